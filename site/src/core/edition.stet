@@ -1,0 +1,68 @@
+// One edition of a classification: a tree of codes, held as a list in which each branch is followed
+// by everything under it. The rest of the program knows a code by its position in that list.
+//
+// Only a leaf can be given to a patient. A branch stands for the leaves under it.
+
+pub data Row { code: Text, label: Text, depth: Int }
+
+// The node and everything under it take up the positions before `end`.
+pub data Node { code: Text, label: Text, parent: Int?, end: Int }
+
+pub type Edition { pub readonly nodes: List<Node>, positions: Map<Text, Int> }
+  claim every at, node in @nodes { at < node.end <= @nodes.size }
+
+// The rows are in outline order, and their codes are all different.
+pub fn Edition.new(rows: [Row]) -> Edition {
+  var nodes = List<Node>(), positions = Map<Text, Int>()
+  for at, row in rows {
+    invariant nodes.size == at and every i, node in nodes { i < node.end <= rows.size }
+
+    parent = find_parent(nodes, at)
+    nodes.push(Node { code: row.code, label: row.label, parent, end: find_end(rows, at) })
+    positions[row.code] = at
+  }
+
+  Edition { nodes, positions }
+}
+
+fn find_end(rows: [Row], at: Int) -> Int {
+  require 0 <= at < rows.size
+  claim at < result <= rows.size
+
+  var end = at + 1
+  while end < rows.size and rows[end].depth > rows[at].depth { end += 1 }
+  end
+}
+
+// The parent is the row before, or else the nearest of that row's ancestors that reaches this far.
+fn find_parent(earlier: [Node], at: Int) -> Int? {
+  if at == 0 { return none }
+  var parent = at - 1
+  while earlier[parent].end <= at { parent = try earlier[parent].parent }
+  parent
+}
+
+pub fn Edition.size(self) -> Size { @nodes.size }
+pub fn Edition.code(self, at: Int) -> Str { @nodes[at].code }
+pub fn Edition.end(self, at: Int) -> Int { @nodes[at].end }
+pub fn Edition.is_leaf(self, at: Int) -> Bool { @nodes[at].end == at + 1 }
+pub fn Edition.find(self, code: Str) -> Int? { @positions.get(code) }
+
+pub fn Edition.leaves(self) -> List<Int> {
+  var leaves = List<Int>()
+  for at in 0..@size() {
+    if @is_leaf(at) { leaves.push(at) }
+  }
+
+  leaves
+}
+
+// Says that a code is unknown, and offers one that differs only in its capitals or its dots.
+pub fn Edition.explain_unknown(self, code: Str, edition_name: Str) -> Text {
+  message = "“{code}” isn’t a code in the {edition_name} edition."
+  wanted = loose_spelling(code)
+  near = @nodes.first_where(node => loose_spelling(node.code) == wanted) else return message
+  "{message} Did you mean {near.code}?"
+}
+
+fn loose_spelling(code: Str) -> Text { code.replace(".", "").lower_ascii() }

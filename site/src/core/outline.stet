@@ -1,0 +1,100 @@
+// Reads a pasted code tree. Each line has a code and then its label. Indentation says what's under
+// what, and if nothing is indented, a code goes under the longest other code that begins it.
+import ./edition { Edition, Row }
+import ./source { Problem, Word }
+
+const tab_width = 4
+const blanks = ascii_set(" \t")
+const separators = ascii_set(" \t,;\"")
+
+const code_characters =
+  ascii_set_where(c => c is 'a'..='z' | 'A'..='Z' | '0'..='9' | '.' | '_' | '-')
+
+// A list or a table of links gives these words a meaning, so they can't be codes.
+const reserved_words: List<Text> = ["except", "to", "none"]
+
+pub data Outline { edition: Edition, problems: List<Problem> }
+
+data Entry { word: Word, label: Text, indent: Int }
+
+pub fn read(text: Str) -> Outline {
+  var problems = List<Problem>()
+  entries = usable_entries(text, edit problems)
+  rows = if entries.all(entry => entry.indent == entries[0].indent) {
+    nest_by_prefix(entries)
+  } else {
+    nest_by_indent(entries, edit problems)
+  }
+
+  problems.sort_by(problem => problem.word.line)
+  Outline { edition: Edition(rows), problems }
+}
+
+fn usable_entries(text: Str, edit problems: List<Problem>) -> List<Entry> {
+  var entries = List<Entry>(), first_lines = Map<Text, Int>()
+  for index, line in source.lines(text) {
+    entry = read_entry(line, index + 1) else continue
+    word = entry.word
+    is_heading = entries.is_empty() and word.text.lower_ascii() == "code"
+    if is_heading { continue }
+
+    if not is_code(word.text) {
+      problems.push(word.error("“{word.text}” can’t be a code. {code_advice}"))
+    } else if first_lines.get(word.text) is some(first) {
+      problems.push(word.error("{word.text} is already on line {first}."))
+    } else {
+      first_lines[word.text] = word.line
+      entries.push(entry)
+    }
+  }
+
+  entries
+}
+
+const code_advice = "Use letters, digits, dots and hyphens, and not the words except, to or none."
+
+fn read_entry(line: Str, line_number: Size) -> Entry? {
+  word = try source.words(line, line_number, separators).first()
+  margin = line[..line.skip(0, blanks)]
+  Entry {
+    word,
+    label: line[word.end..].trim_chars(separators),
+    indent: margin.size + margin.count("\t") * (tab_width - 1),
+  }
+}
+
+fn is_code(text: Str) -> Bool {
+  text.skip(0, code_characters) == text.size
+    and text[0] is not '.' | '-'
+    and not text.ends_with("-")
+    and not reserved_words.has(text.lower_ascii())
+}
+
+fn nest_by_indent(entries: [Entry], edit problems: List<Problem>) -> List<Row> {
+  var rows = List<Row>(), open_indents = List<Int>()
+  for entry in entries {
+    is_outdented = open_indents.any(indent => indent > entry.indent)
+    if is_outdented and not open_indents.has(entry.indent) {
+      problems.push(entry.word.error("{entry.word.text} doesn’t line up with any code above it."))
+    }
+
+    open_indents.retain(indent => indent < entry.indent)
+    rows.push(Row { code: entry.word.text, label: entry.label, depth: open_indents.size })
+    open_indents.push(entry.indent)
+  }
+
+  rows
+}
+
+// Sorting puts each code just before those that it begins.
+fn nest_by_prefix(entries: [Entry]) -> List<Row> {
+  var rows = List<Row>(), open_codes = List<Text>()
+  for entry in entries.sorted_by(entry => entry.word.text[..]) {
+    code = entry.word.text
+    open_codes.retain(prefix => code.starts_with(prefix))
+    rows.push(Row { code, label: entry.label, depth: open_codes.size })
+    open_codes.push(code)
+  }
+
+  rows
+}

@@ -1,0 +1,53 @@
+// Writes each node as its code, followed by its parent's.
+fn shape(text: Str) -> List<Text> {
+  edition = read(text).edition
+  edition.nodes.map(node => if node.parent is some(parent) {
+    "{node.code}<{edition.code(parent)}"
+  } else {
+    node.code
+  })
+}
+
+fn problems(text: Str) -> List<Text> {
+  read(text).problems.map(problem => "{problem.word.line}: {problem.message}")
+}
+
+test "indentation nests codes, whatever they're called" {
+  text = "Z top\n  B\n    Q\n    A\n\n  # A comment\n  C\nY"
+  expect shape(text) == ["Z", "B<Z", "Q<B", "A<B", "C<Z", "Y"]
+  expect read(text).edition.nodes.map(node => node.end) == [5, 4, 3, 4, 5, 6]
+  expect read(text).edition.leaves() == [2, 3, 4, 5]
+  expect shape("A\n\tB\n    C") == ["A", "B<A", "C<A"]
+}
+
+test "a flat list is nested by its prefixes, in any order" {
+  expect shape("K11\nK10.1\nK1\nK10\nK2") == ["K1", "K10<K1", "K10.1<K10", "K11<K1", "K2"]
+  expect shape("  K10\n  K1") == ["K1", "K10<K1"]
+}
+
+test "rows from a spreadsheet are read, without their heading" {
+  nodes = read("Code,Label\n\"K1\",\"Fever, type #2\"\nK2\tChill\nK3").edition.nodes
+  expect nodes.map(node => "{node.code}={node.label}") == ["K1=Fever, type #2", "K2=Chill", "K3="]
+}
+
+test "a repeated code and a stray indent are errors" {
+  expect problems("A\n    B\n  C\nB")
+    == ["3: C doesn’t line up with any code above it.", "4: B is already on line 2."]
+}
+
+test "a code can't look like shorthand" {
+  code = each("K*", "K?", "-K", "K-", ".K", "Except", "É")
+  expect problems(code) == ["1: “{code}” can’t be a code. {code_advice}"]
+}
+
+test "an unknown code is met with a near one" {
+  edition = read("K10.1").edition
+  expect edition.explain_unknown("k101", "old")
+    == "“k101” isn’t a code in the old edition. Did you mean K10.1?"
+  expect edition.explain_unknown("K2", "new") == "“K2” isn’t a code in the new edition."
+}
+
+test "any text gives a tree in which each code can be found" (text: Text) {
+  edition = read(text).edition
+  for at, node in edition.nodes { expect edition.find(node.code) == at }
+}

@@ -1,0 +1,41 @@
+// What the three readers share: pasted text as lines and words, and the problems found in it.
+
+// An error stops the conversion. A warning is about something that was read, but looks like a slip.
+pub type Severity = error | warning
+
+// Lines count from 1, and `start` and `end` are offsets in the line's bytes.
+pub data Word { text: Text, line: Size, start: Size, end: Size }
+pub data Problem { severity: Severity, word: Word, message: Text }
+
+pub fn Word.error(self, message: Str) -> Problem {
+  Problem { severity: :error, word: self, message }
+}
+
+pub fn Word.warning(self, message: Str) -> Problem {
+  Problem { severity: :warning, word: self, message }
+}
+
+pub fn has_errors(problems: [Problem]) -> Bool {
+  problems.any(problem => problem.severity == :error)
+}
+
+// Word processors and spreadsheets leave invisible characters in what they copy. A no-break space
+// takes two bytes, so two spaces in its place keep the offsets of the words after it.
+pub fn lines(text: Str) -> List<Text> {
+  plain = text.trim_prefix("\u{feff}").replace("\u{a0}", "  ")
+  plain.replace("\r\n", "\n").replace("\r", "\n").lines().map(line => "{line}")
+}
+
+// Returns the words of a line up to its comment, if it has one.
+pub fn words(line: Str, line_number: Size, separators: AsciiSet) -> List<Word> {
+  (content, _) = line.cut('#')
+  var found = List<Word>(), start = content.skip(0, separators)
+  while start < content.size {
+    (text, _) = content[start..].cut_in(separators)
+    end = start + text.size
+    found.push(Word { text, line: line_number, start, end })
+    start = content.skip(end, separators)
+  }
+
+  found
+}
