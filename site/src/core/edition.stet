@@ -47,6 +47,7 @@ pub fn Edition.code(self, at: Int) -> Str { @nodes[at].code }
 pub fn Edition.end(self, at: Int) -> Int { @nodes[at].end }
 pub fn Edition.is_leaf(self, at: Int) -> Bool { @nodes[at].end == at + 1 }
 pub fn Edition.find(self, code: Str) -> Int? { @positions.get(code) }
+pub fn Edition.has(self, code: Str) -> Bool { @positions.has(code) }
 
 pub fn Edition.leaves(self) -> List<Int> {
   var leaves = List<Int>()

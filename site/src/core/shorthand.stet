@@ -1,0 +1,139 @@
+// Reads an author's list. A line has terms, and may go on with "except" and more terms, which come
+// out of that line. A line that begins with "except" takes its terms out of every line above it.
+import ./clauses { Clause, Span }
+import ./edition { Edition }
+import ./source { Problem, Word }
+import ./terms
+
+const separators = ascii_set(" \t,;")
+
+pub data Term { word: Word, spans: List<Span> }
+pub data Line { number: Size, included: List<Term>, excepted: List<Term> }
+
+// `is_listed` has an entry for each position in the edition.
+pub data Reading { lines: List<Line>, is_listed: List<Bool>, problems: List<Problem> }
+
+pub fn read(edition: Edition, text: Str) -> Reading {
+  var lines = List<Line>(), problems = List<Problem>()
+  for index, line_text in source.lines(text) {
+    words = join_ranges(source.words(line_text, index + 1, separators), line_text)
+    if not words.is_empty() {
+      lines.push(read_line(edition, line_text, words, edit problems))
+    }
+  }
+
+  is_listed = clauses.expand(edition, to_clauses(lines))
+  if not source.has_errors(problems) { problems.append(idle_exceptions(edition, lines, is_listed)) }
+  Reading { lines, is_listed, problems }
+}
+
+pub fn spans_of(terms: [Term]) -> List<Span> { terms.flat_map(term => term.spans) }
+
+fn to_clauses(lines: [Line]) -> List<Clause> {
+  var found = List<Clause>()
+  for line in lines {
+    excepted = spans_of(line.excepted)
+    if line.included.is_empty() {
+      for edit clause in found { clause.excepted.extend(excepted) }
+    } else {
+      found.push(Clause { included: spans_of(line.included), excepted })
+    }
+  }
+
+  found
+}
+
+// Makes one word of a range that's written with spaces, such as "K1 - K3" or "K1 to K3".
+fn join_ranges(words: [Word], line: Str) -> List<Word> {
+  var joined = List<Word>(), at = 0
+  while at < words.size {
+    word = words[at]
+    if words[at..] is [_, sign, last, ..] and is_range(line, word, sign, last) {
+      joined.push(Word { ..word, text: "{word.text} to {last.text}", end: last.end })
+      at += 3
+    } else {
+      joined.push(word)
+      at += 1
+    }
+  }
+
+  joined
+}
+
+fn is_range(line: Str, first: Word, sign: Word, last: Word) -> Bool {
+  terms.range_signs.any(known => known.trim() == sign.text.lower_ascii())
+    and line[first.end..last.start].trim() == sign.text
+    and not is_except(first)
+}
+
+fn is_except(word: Word) -> Bool { word.text.lower_ascii() == "except" }
+
+fn read_line(edition: Edition, text: Str, words: [Word], edit problems: List<Problem>) -> Line {
+  number = words[0].line
+  split = words.find_where(is_except) else words.size
+  included = look_up_all(edition, words[..split], edit problems)
+  if split == words.size { return Line { number, included, excepted: [] } }
+
+  exceptions = words[split + 1..]
+  if doubt_about_exceptions(text, words[split], exceptions) is some(message) {
+    problems.push(words[split].error(message))
+    return Line { number, included, excepted: [] }
+  }
+
+  Line { number, included, excepted: look_up_all(edition, exceptions, edit problems) }
+}
+
+// Where the exceptions stop decides what's on the list, so any doubt about that is refused.
+fn doubt_about_exceptions(line: Str, keyword: Word, exceptions: [Word]) -> Str? {
+  (rest, _) = line[keyword.end..].cut('#')
+  if exceptions.is_empty() {
+    "Put the codes to leave out after “except”, on the same line."
+  } else if exceptions.any(is_except) {
+    "A line can have only one “except”."
+  } else if rest.trim().ends_with(",") {
+    "These exceptions end in a comma, but can’t run on. Begin the next line with “except” too."
+  } else if rest.trim().trim_suffix(";").has(';') {
+    "It isn’t clear whether the semicolon ends these exceptions. Use a comma or a new line."
+  } else {
+    none
+  }
+}
+
+fn look_up_all(edition: Edition, words: [Word], edit problems: List<Problem>) -> List<Term> {
+  var found = List<Term>()
+  for word in words {
+    spans = terms.look_up(edition, word.text) catch bad {
+      problems.push(word.error(bad.message))
+      continue
+    }
+
+    found.push(Term { word, spans })
+  }
+
+  found
+}
+
+// An exception that takes nothing off the list is usually on the wrong line.
+fn idle_exceptions(edition: Edition, lines: [Line], is_listed: [Bool]) -> List<Problem> {
+  var warnings = List<Problem>()
+  for index, line in lines {
+    for term in line.excepted {
+      removed = removed_by(edition, lines, index, term.spans)
+      if removed.is_empty() {
+        warnings.push(term.word.warning("There’s nothing here for “{term.word.text}” to take out."))
+      } else if removed.all(at => is_listed[at]) {
+        warnings.push(term.word.warning("Another line puts “{term.word.text}” back on the list."))
+      }
+    }
+  }
+
+  warnings
+}
+
+// Returns the leaves that these exceptions, on the line at `index`, take out of the terms that
+// they apply to.
+pub fn removed_by(edition: Edition, lines: [Line], index: Int, exceptions: [Span]) -> List<Int> {
+  scope = if lines[index].included.is_empty() { lines[..index] } else { lines[index..index + 1] }
+  included = scope.flat_map(line => spans_of(line.included))
+  clauses.leaves_in(edition, exceptions).filter(at => included.any(span => span.has(at)))
+}

@@ -1,0 +1,101 @@
+import ./outline
+
+// K9 is out of order, to show that a range follows the tree and not the spelling.
+const tree = """
+  K1
+    K10
+      K10.1
+      K10.2
+      K10.3
+    K9
+    K11
+      K11.1
+      K11.2
+  K2
+    K20
+    K2-A
+    K2.x
+  """
+
+fn expansion(text: Str) -> Text {
+  edition = outline.read(tree).edition
+  reading = read(edition, text)
+  expect not source.has_errors(reading.problems)
+  edition.leaves().filter(at => reading.is_listed[at]).map(at => "{edition.code(at)}").join(" ")
+}
+
+fn problems(text: Str) -> List<Text> {
+  read(outline.read(tree).edition, text).problems
+    .map(problem => "{problem.severity.name} at {problem.word.text}: {problem.message}")
+}
+
+test "a branch stands for its leaves, and a code counts once" {
+  expect expansion("K11, K9; K11.1 # K20") == "K9 K11.1 K11.2"
+  expect expansion("") == ""
+}
+
+test "a range follows the tree, through the whole of its last code" {
+  text = each("K10.3-K11", "K10.3–K11", "K10.3..K11", "K10.3 - K11", "K10.3 TO K11")
+  expect expansion(text) == "K10.3 K9 K11.1 K11.2"
+}
+
+test "a wildcard takes each code that it matches, with what's under it" {
+  expect expansion("K11*") == "K11.1 K11.2"
+  expect expansion("K1?.2") == "K10.2 K11.2"
+  expect expansion("K1%") == "K10.1 K10.2 K10.3 K9 K11.1 K11.2"
+  expect expansion("K10.x") == "K10.1 K10.2 K10.3"
+}
+
+test "a real code isn't mistaken for shorthand" {
+  expect expansion("K2-A K2.x") == "K2-A K2.x"
+  expect expansion("K20-K2-A") == "K20 K2-A"
+  edition = outline.read("A\nA-B\nB-C\nC").edition
+  expect read(edition, "A-B-C").problems.map(problem => problem.message)
+    == ["“A-B-C” could be more than one range."]
+}
+
+test "an exception comes out of its own line" {
+  expect expansion("K1 except K10.1 - K10.2, K11*") == "K10.3 K9"
+  expect expansion("K10.1\nK1 EXCEPT K10;") == "K10.1 K9 K11.1 K11.2"
+}
+
+test "a line of exceptions comes out of every line above it, and none below" {
+  expect expansion("K10\nK11\nexcept K1?.2, K10.3\nK10.3") == "K10.1 K10.3 K11.1"
+}
+
+test "a term that names nothing is an error" {
+  expect problems("k9") == ["error at k9: “k9” isn’t a code in the old edition. Did you mean K9?"]
+  expect problems("K7*") == ["error at K7*: No code in the old edition matches “K7*”."]
+  expect problems("K9-K12") == ["error at K9-K12: “K12” isn’t a code in the old edition."]
+  expect problems("K9-K10")
+    == ["error at K9-K10: This range runs backward: K10 comes before K9 in the tree."]
+}
+
+test "what could be read in two ways is refused" {
+  text = each(
+    "K10 -K10.3",
+    "K10, - K10.3",
+    "K10 except",
+    "K1 except K10 except K10.1",
+    "K10 except K10.1, # and\nK10.2",
+    "K10 except K10.1; K20",
+    "K10 (except K10.1)",
+    "K10.1 to\nK10.3",
+  )
+
+  expect source.has_errors(read(outline.read(tree).edition, text).problems)
+}
+
+test "an exception that changes nothing gets a warning" {
+  expect problems("K10 except K9") == ["warning at K9: There’s nothing here for “K9” to take out."]
+  expect problems("except K9\nK1") == ["warning at K9: There’s nothing here for “K9” to take out."]
+  expect problems("K10 except K10.1\nK1")
+    == ["warning at K10.1: Another line puts “K10.1” back on the list."]
+  expect problems("K1 except K10\nK10.1") == []
+}
+
+test "any text can be read, and each problem points into its line" (text: Text) {
+  for problem in read(outline.read(tree).edition, text).problems {
+    expect problem.word.start < problem.word.end <= source.lines(text)[problem.word.line - 1].size
+  }
+}

@@ -1,0 +1,83 @@
+// Looks up one term of a list: a code, a range or a wildcard.
+import glob
+import ./clauses { Span, branch_span }
+import ./edition { Edition }
+
+pub data BadTerm { message: Text }
+
+pub const range_signs: List<Text> = ["-", "–", "..", " to "]
+
+// A code comes first, since some classifications have codes with a hyphen or a final x in them.
+pub fn look_up(edition: Edition, term: Str) -> List<Span> fails BadTerm {
+  if edition.find(term) is some(at) { return [branch_span(edition, at)] }
+
+  ranges = range_readings(term)
+  known = ranges.filter(((from, to)) => edition.has(from) and edition.has(to))
+  if known.size > 1 {
+    fail BadTerm { message: "“{term}” could be more than one range." }
+  }
+
+  if (known.first() else ranges.first()) is some((from, to)) { return [range(edition, from, to)] }
+
+  if wildcard_pattern(term) is some(pattern) { return matches(edition, term, pattern) }
+  fail BadTerm { message: edition.explain_unknown(term, "old") }
+}
+
+// Returns each way to read the term as two ends with a range's sign between them.
+fn range_readings(term: Str) -> List<(Text, Text)> {
+  var readings = List<(Text, Text)>()
+  for sign in range_signs {
+    parts = term.split_text(sign)
+    for count in 1..parts.size {
+      readings.push((parts[..count].join(sign), parts[count..].join(sign)))
+    }
+  }
+
+  readings
+}
+
+// A range runs in the order of the tree, to the end of what's under its last code.
+fn range(edition: Edition, from: Str, to: Str) -> Span fails BadTerm {
+  start = range_end(edition, from)
+  last = range_end(edition, to)
+  if last < start {
+    fail BadTerm { message: "This range runs backward: {to} comes before {from} in the tree." }
+  }
+
+  Span { start, end: edition.end(last) }
+}
+
+fn range_end(edition: Edition, code: Str) -> Int fails BadTerm {
+  if code.is_empty() {
+    fail BadTerm {
+      message: "A range needs a code at each end. To leave a code out, write “except”.",
+    }
+  }
+
+  edition.find(code) else fail BadTerm { message: edition.explain_unknown(code, "old") }
+}
+
+// Authors write K10.x for K10.*, and those who think in SQL write K10%.
+fn wildcard_pattern(term: Str) -> Text? {
+  if term.strip_suffix(".x") is some(stem) { return "{stem}.*" }
+  pattern = term.replace("%", "*")
+  if pattern.has('*') or pattern.has('?') { pattern } else { none }
+}
+
+fn matches(edition: Edition, term: Str, pattern: Str) -> List<Span> fails BadTerm {
+  var spans = List<Span>(), at = 0
+  while at < edition.size() {
+    if glob.matches_wildcard(pattern, edition.code(at)) {
+      spans.push(branch_span(edition, at))
+      at = edition.end(at)
+    } else {
+      at += 1
+    }
+  }
+
+  if spans.is_empty() {
+    fail BadTerm { message: "No code in the old edition matches “{term}”." }
+  }
+
+  spans
+}
