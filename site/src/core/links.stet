@@ -1,0 +1,82 @@
+// Reads the table that links old codes to new ones. A row is an old code and then its successors,
+// as a spreadsheet would copy them, or any number of old codes, an arrow and their successors.
+import ./edition { Edition }
+import ./source { Problem, Word }
+
+const separators = ascii_set(" \t,;|\"")
+const arrows: List<Text> = ["->", "=>", "→"]
+
+// `from` is a leaf of the old edition, and `to` is a leaf of the new one.
+pub data Link { from: Int, to: Int }
+
+// The links are sorted and all different, so the order of the rows never shows.
+pub data Table { links: List<Link>, problems: List<Problem> }
+
+data Row { old_codes: List<Word>, new_codes: List<Word> }
+
+pub fn read(old_edition: Edition, new_edition: Edition, text: Str) -> Table {
+  var links = Set<Link>(), problems = List<Problem>(), is_first = true
+  for index, line in source.lines(text) {
+    row = read_row(line, index + 1) else continue
+    if replace(edit is_first, false) and row.is_heading(old_edition, new_edition) { continue }
+    if row.old_codes.is_empty() {
+      problems.push(
+        row.new_codes[0].error("This row has no old code. If it has none, write “none”.")
+      )
+    }
+
+    old_leaves = find_leaves(old_edition, "old", row.old_codes, edit problems)
+    for to in find_leaves(new_edition, "new", row.new_codes, edit problems) {
+      for from in old_leaves { links.add(Link { from, to }) }
+    }
+  }
+
+  Table { links: links.into_list().sorted_by(link => (link.from, link.to)), problems }
+}
+
+fn read_row(line: Str, line_number: Size) -> Row? {
+  (content, _) = line.cut('#')
+  arrow = arrows.first_where(arrow => content.contains(arrow)) else "->"
+  words =
+    source.words(content.replace_first(arrow, " ".repeat(arrow.size)), line_number, separators)
+  if words.is_empty() { return none }
+
+  old_count = if content.find_bytes(arrow) is some(arrow_at) {
+    words.count(word => word.start < arrow_at)
+  } else if has_empty_first_cell(content[..words[0].start]) {
+    0
+  } else {
+    1
+  }
+
+  Row { old_codes: words[..old_count], new_codes: words[old_count..] }
+}
+
+fn has_empty_first_cell(margin: Str) -> Bool { not margin.bytes.all(byte => byte is ' ' | '"') }
+
+// A heading has only plain words. Anything else may be a mistyped link, which mustn't be skipped.
+fn Row.is_heading(self, old_edition: Edition, new_edition: Edition) -> Bool {
+  (@old_codes + @new_codes).all(word => {
+    is_plain = word.text.bytes.all(byte => byte is 'a'..='z' | 'A'..='Z' | '_')
+    is_plain and not old_edition.has(word.text) and not new_edition.has(word.text)
+  })
+}
+
+fn find_leaves(
+  edition: Edition,
+  name: Str,
+  words: [Word],
+  edit problems: List<Problem>,
+) -> List<Int> {
+  var leaves = List<Int>()
+  for word in words {
+    if word.text.lower_ascii() is "none" | "-" { continue }
+    match edition.find(word.text) {
+      some(at) if edition.is_leaf(at) => leaves.push(at)
+      some(_) => problems.push(word.error("{word.text} is a branch. Link the codes under it."))
+      none => problems.push(word.error(edition.explain_unknown(word.text, name)))
+    }
+  }
+
+  leaves
+}

@@ -1,0 +1,50 @@
+import ./outline
+
+// B2 is in both editions, as a code that's kept would be.
+const old_tree = "A\n  A1\n  A2\nB2"
+const new_tree = "N\n  N1\n  N2\nB2"
+
+fn outcome(text: Str) -> List<Text> {
+  (old_edition, new_edition) = (outline.read(old_tree).edition, outline.read(new_tree).edition)
+  table = read(old_edition, new_edition, text)
+  if table.problems.is_empty() {
+    table.links.map(link => "{old_edition.code(link.from)}>{new_edition.code(link.to)}")
+  } else {
+    table.problems.map(problem => "{problem.word.line}: {problem.message}")
+  }
+}
+
+test "rows are read however they're separated, ordered or repeated" {
+  text = each(
+    "A1 -> N1, N2\nA2->N1",
+    "A2 → N1 # kept -> as it was\n\nA1 => N2 N1\nA1 N1",
+    "old,new\n\"A1\",\"N1\"\nA1,N2\nA2,N1",
+    "Old code\tNew code\nA1\tN1\nA1\tN2\nA2\tN1",
+  )
+
+  expect outcome(text) == ["A1>N1", "A1>N2", "A2>N1"]
+}
+
+test "every code before an arrow is an old one" {
+  expect outcome("A1, B2 -> N1") == ["A1>N1", "B2>N1"]
+}
+
+test "a row may say that there's no link" {
+  expect outcome("A1 -> none\nA2,\nB2,-\nnone -> N1") == []
+}
+
+test "a code that can't be linked is an error, on the first row too" {
+  expect outcome("A7,N7\nA,N1\nA1,n2\n,B2,N1") == [
+    "1: “A7” isn’t a code in the old edition.",
+    "1: “N7” isn’t a code in the new edition.",
+    "2: A is a branch. Link the codes under it.",
+    "3: “n2” isn’t a code in the new edition. Did you mean N2?",
+    "4: This row has no old code. If it has none, write “none”.",
+  ]
+}
+
+test "only the first row can be a heading" {
+  expect outcome("A1,N1\nold,N2") == ["2: “old” isn’t a code in the old edition."]
+}
+
+test "any text can be read" (text: Text) { _ = outcome(text) }
