@@ -2,6 +2,11 @@
 // by everything under it. The rest of the program knows a code by its position in that list.
 //
 // Only a leaf can be given to a patient. A branch stands for the leaves under it.
+import json { Json }
+
+// A code with its meaning, apart from any tree.
+pub data Concept { code: Text, label: Text }
+pub Concept is Json
 
 pub data Row { code: Text, label: Text, depth: Int }
 
@@ -48,6 +53,10 @@ pub fn Edition.end(self, at: Int) -> Int { @nodes[at].end }
 pub fn Edition.is_leaf(self, at: Int) -> Bool { @nodes[at].end == at + 1 }
 pub fn Edition.find(self, code: Str) -> Int? { @positions.get(code) }
 pub fn Edition.has(self, code: Str) -> Bool { @positions.has(code) }
+
+pub fn Edition.concept(self, at: Int) -> Concept {
+  Concept { code: @nodes[at].code, label: @nodes[at].label }
+}
 
 pub fn Edition.leaves(self) -> List<Int> {
   var leaves = List<Int>()

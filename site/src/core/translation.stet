@@ -1,5 +1,9 @@
 // Follows the links from a list's old codes, and finds out what each new code is made of.
+import ./edition { Edition }
 import ./links { Link }
+
+pub data Crosswalk { old_edition: Edition, new_edition: Edition, links: List<Link> }
+  where links.all(link => 0 <= link.from < old_edition.size() and 0 <= link.to < new_edition.size())
 
 // The old codes that lead to one new code, split by whether they're on the list.
 pub data Sources { listed: List<Int> = [], unlisted: List<Int> = [] }
@@ -29,6 +33,13 @@ pub spec fn has_unlisted_source(links: [Link], is_listed: [Bool], to: Int) -> Bo
 // Returns the sources of each position in the new edition.
 pub fn find_sources(links: [Link], is_listed: [Bool], new_size: Size) -> List<Sources> {
   claim result.size == new_size
+  claim every to, sources in result {
+    sources.listed
+        == links.filter(link => link.to == to and is_listed[link.from]).map(link => link.from)
+      and sources.unlisted
+        == links.filter(link => link.to == to and not is_listed[link.from]).map(link => link.from)
+  }
+
   claim every to, sources in result {
     sources.listed.is_empty() != has_listed_source(links, is_listed, to)
       and sources.unlisted.is_empty() != has_unlisted_source(links, is_listed, to)

@@ -1,0 +1,107 @@
+// Carries a list into the new edition. The claims on `convert` are the rules that the page keeps.
+import ./clauses { Clause }
+import ./compact
+import ./decisions { Choice, Decision }
+import ./translation { Crosswalk, Origin, Sources, has_listed_source, has_unlisted_source }
+
+pub type Verdict = approved | left_out | waiting
+
+table verdict(origin: Origin, choice: Choice?) -> Verdict {
+  :outside  | _                => :left_out
+  _         | some(:include)   => :approved
+  _         | some(:leave_out) => :left_out
+  :clean    | none             => :approved
+  :blend    | none             => :waiting
+  :newcomer | none             => :left_out
+}
+
+// Only `convert` can make one of these.
+pub type Conversion {
+  // These are by position in the new edition.
+  pub readonly sources: List<Sources>,
+  pub readonly decisions: Map<Int, Decision>,
+  pub readonly verdicts: List<Verdict>,
+  // These are by position in the old one.
+  pub readonly is_listed: List<Bool>,
+  pub readonly successors: List<List<Int>>,
+  // There's no list while a decision is waiting.
+  pub readonly compact_list: List<Clause>?,
+}
+
+pub fn Conversion.choice(self, at: Int) -> Choice? { @decisions.get(at)?.choice }
+
+pub fn convert(crosswalk: Crosswalk, is_listed: [Bool], made: [Decision]) -> Conversion {
+  require is_listed.size == crosswalk.old_edition.size()
+  spec new_edition = crosswalk.new_edition
+  spec links = crosswalk.links
+  claim result.is_listed == is_listed and result.verdicts.size == new_edition.size()
+
+  // The compact list expands to exactly the approved codes.
+  claim if result.compact_list is some(list) {
+    every at in 0..new_edition.size() {
+      if new_edition.is_leaf(at) {
+        list.any(clause => clause.has(at)) == (result.verdicts[at] == :approved)
+      }
+    }
+  }
+
+  // A code waits just when it's a blend with no decision, and there's a list just when none waits.
+  claim every at, verdict in result.verdicts {
+    (verdict == :waiting)
+      == (has_listed_source(links, is_listed, at)
+        and has_unlisted_source(links, is_listed, at)
+        and not result.decisions.has(at))
+  }
+
+  claim (result.compact_list is none) == result.verdicts.has(:waiting)
+
+  // Each decision that counts is the author's, and answered the question as it stands now.
+  claim every at, decision in result.decisions {
+    made.has(decision)
+      and decision.question == decisions.question(crosswalk, at, result.sources[at])
+  }
+
+  // The rule never catches what the author didn't list, unless they chose that.
+  claim every link in links {
+    if not is_listed[link.from] and result.verdicts[link.to] == :approved {
+      result.choice(link.to) == some(:include) and has_listed_source(links, is_listed, link.to)
+    }
+  }
+
+  claim every at, verdict in result.verdicts {
+    if verdict == :approved and not has_listed_source(links, is_listed, at) {
+      result.choice(at) == some(:include)
+    }
+  }
+
+  // The rule never loses a successor of what they did list, unless they chose that.
+  claim every link in links {
+    if is_listed[link.from] {
+      (result.verdicts[link.to] == :left_out) == (result.choice(link.to) == some(:leave_out))
+    }
+  }
+
+  claim result.successors.size == crosswalk.old_edition.size()
+  claim every from, successors in result.successors {
+    successors.is_empty() != links.any(link => link.from == from)
+  }
+
+  sources = translation.find_sources(crosswalk.links, is_listed, crosswalk.new_edition.size())
+  counted = decisions.in_force(crosswalk, sources, made)
+  verdicts =
+    List.filled_by(sources.size, at => verdict(sources[at].origin(), counted.get(at)?.choice))
+  compact_list = if verdicts.has(:waiting) {
+    none
+  } else {
+    compact.compact(crosswalk.new_edition, verdicts.map(each => each == :approved))
+  }
+
+  Conversion {
+    sources,
+    decisions: counted,
+    verdicts,
+    is_listed,
+    successors: translation.find_successors(crosswalk.links, crosswalk.old_edition.size()),
+    compact_list,
+  }
+}

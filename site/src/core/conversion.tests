@@ -1,0 +1,56 @@
+import ./helpers { converted, crosswalk, decision }
+
+fn codes(walk: Crosswalk, outcome: Conversion, wanted: Verdict) -> Text {
+  leaves = walk.new_edition.leaves().filter(at => outcome.verdicts[at] == wanted)
+  leaves.map(at => "{walk.new_edition.code(at)}").join(" ")
+}
+
+test "splits and mergers within the list are approved, and a blend holds the list back" {
+  walk = crosswalk()
+  outcome = converted(walk, "K")
+  expect codes(walk, outcome, :approved) == "N1 N2 N3 N4"
+  expect codes(walk, outcome, :waiting) == "N5"
+  expect outcome.compact_list is none
+}
+
+test "either decision about a blend releases the list" {
+  walk = crosswalk()
+  included = converted(walk, "K", [decision(walk, "K", "N5", :include)])
+  expect codes(walk, included, :approved) == "N1 N2 N3 N4 N5" and included.compact_list is not none
+  left_out = converted(walk, "K", [decision(walk, "K", "N5", :leave_out)])
+  expect codes(walk, left_out, :approved) == "N1 N2 N3 N4" and left_out.compact_list is not none
+}
+
+test "an author can drop half of a split and add a newcomer, but not an unrelated code" {
+  walk = crosswalk()
+  made = [
+    decision(walk, "K2", "N3", :leave_out),
+    decision(walk, "K2", "N6", :include),
+    decision(walk, "K2", "P1", :include),
+  ]
+
+  expect codes(walk, converted(walk, "K2", made), :approved) == "N2 N6"
+}
+
+test "a decision outlasts an edit that leaves its blend alone" {
+  made = [decision(crosswalk(), "K", "N5", :include)]
+  walk = crosswalk(table: "L1 N5\nK5 N5\nK1 N2")
+  expect codes(walk, converted(walk, "K1, K5", made), :approved) == "N2 N5"
+}
+
+test "a blend has to be decided again once it means something else" {
+  made = [decision(crosswalk(), "K", "N5", :include)]
+  expect converted(crosswalk(), "L1", made).compact_list is none
+
+  more_links = crosswalk(table: "{helpers.link_table}\nL2 N5")
+  expect converted(more_links, "K", made).compact_list is none
+
+  relabeled = crosswalk(new_text: helpers.new_tree.replace("Any fever", "Any illness"))
+  expect converted(relabeled, "K", made).compact_list is none
+}
+
+test "including a clean code doesn't settle the blend that it becomes" {
+  walk = crosswalk()
+  made = [decision(walk, "K3, K4", "N4", :include)]
+  expect codes(walk, converted(walk, "K3", made), :waiting) == "N4"
+}

@@ -1,0 +1,56 @@
+// A small pair of editions with one of each kind of change, which several files' tests share.
+import ./conversion { Conversion }
+import ./decisions { Choice, Decision }
+import ./links
+import ./outline
+import ./shorthand
+import ./translation { Crosswalk }
+
+pub const old_tree = """
+  K Fevers
+    K1 Plain fever
+    K2 Split fever
+    K3 Day fever
+    K4 Night fever
+    K5 True fever
+    K6 Forgotten fever
+  L Chills
+    L1 False fever
+    L2 Plain chill
+    L3 Forgotten chill
+  """
+
+pub const new_tree = """
+  N Fevers
+    N1 Plain fever
+    N2 Left fever
+    N3 Right fever
+    N4 Daily fever
+    N5 Any fever
+    N6 Novel fever
+  P Chills
+    P1 Plain chill
+    P2 Novel chill
+  """
+
+pub const link_table = "K1 N1\nK2 N2 N3\nK3 N4\nK4 N4\nK5 N5\nL1 N5\nL2 P1"
+
+pub fn crosswalk(
+  old_text: Str = old_tree,
+  new_text: Str = new_tree,
+  table: Str = link_table,
+) -> Crosswalk {
+  old_edition = outline.read(old_text).edition
+  new_edition = outline.read(new_text).edition
+  Crosswalk { old_edition, new_edition, links: links.read(old_edition, new_edition, table).links }
+}
+
+pub fn converted(walk: Crosswalk, list: Str, made: [Decision] = []) -> Conversion {
+  conversion.convert(walk, shorthand.read(walk.old_edition, list).is_listed, made)
+}
+
+// Returns the decision that an author would make about a new code while looking at this list.
+pub fn decision(walk: Crosswalk, list: Str, code: Str, choice: Choice) -> Decision {
+  at = walk.new_edition.find(code) else panic("a test names a code that isn't there")
+  Decision { question: decisions.question(walk, at, converted(walk, list).sources[at]), choice }
+}
