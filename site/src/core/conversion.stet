@@ -1,4 +1,5 @@
 // Carries a list into the new edition. The claims on `convert` are the rules that the page keeps.
+import ./changes { Change }
 import ./clauses { Clause }
 import ./compact
 import ./decisions { Choice, Decision }
@@ -24,6 +25,7 @@ pub type Conversion {
   // These are by position in the old one.
   pub readonly is_listed: List<Bool>,
   pub readonly successors: List<List<Int>>,
+  pub readonly changes: List<Change>,
   // There's no list while a decision is waiting.
   pub readonly compact_list: List<Clause>?,
 }
@@ -57,8 +59,9 @@ pub fn convert(crosswalk: Crosswalk, is_listed: [Bool], made: [Decision]) -> Con
 
   // Each decision that counts is the author's, and answered the question as it stands now.
   claim every at, decision in result.decisions {
-    made.has(decision)
-      and decision.question == decisions.question(crosswalk, at, result.sources[at])
+    if decisions.question(crosswalk, at, result.sources[at]) returns asked {
+      made.has(decision) and decision.question == asked
+    }
   }
 
   // The rule never catches what the author didn't list, unless they chose that.
@@ -81,11 +84,32 @@ pub fn convert(crosswalk: Crosswalk, is_listed: [Bool], made: [Decision]) -> Con
     }
   }
 
-  claim result.successors.size == crosswalk.old_edition.size()
-  claim every from, successors in result.successors {
-    successors.is_empty() != links.any(link => link.from == from)
+  // An old code with no successor is among the changes, whether or not it's on the list.
+  claim every from in 0..is_listed.size {
+    if crosswalk.old_edition.is_leaf(from) and not links.any(link => link.from == from) {
+      result.changes.has(Change {
+        from,
+        effect: if is_listed[from] { :no_successor } else { :retired },
+      })
+    }
   }
 
+  // Every listed code is among them too, and isn't called kept if it has lost a successor.
+  claim every from in 0..is_listed.size {
+    if crosswalk.old_edition.is_leaf(from) and is_listed[from] {
+      result.changes.any(change => change.from == from)
+    }
+  }
+
+  claim every change in result.changes {
+    if change.effect == :kept {
+      every link in links {
+        if link.from == change.from { result.verdicts[link.to] == :approved }
+      }
+    }
+  }
+
+  successors = translation.find_successors(crosswalk.links, crosswalk.old_edition.size())
   sources = translation.find_sources(crosswalk.links, is_listed, crosswalk.new_edition.size())
   counted = decisions.in_force(crosswalk, sources, made)
   verdicts =
@@ -101,7 +125,8 @@ pub fn convert(crosswalk: Crosswalk, is_listed: [Bool], made: [Decision]) -> Con
     decisions: counted,
     verdicts,
     is_listed,
-    successors: translation.find_successors(crosswalk.links, crosswalk.old_edition.size()),
+    successors,
+    changes: changes.find(crosswalk.old_edition, is_listed, successors, verdicts),
     compact_list,
   }
 }

@@ -64,6 +64,8 @@ pub fn find_successors(links: [Link], old_size: Size) -> List<List<Int>> {
     successors.is_empty() != links.any(link => link.from == from)
   }
 
+  claim every link in links { result[link.from].has(link.to) }
+
   var found = List.filled(old_size, List<Int>())
   for link in links { found[link.from].push(link.to) }
   found
