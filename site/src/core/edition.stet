@@ -8,6 +8,10 @@ import json { Json }
 pub data Concept { code: Text, label: Text }
 pub Concept is Json
 
+pub fn Concept.title(self) -> Text {
+  if @label.is_empty() { @code } else { "{@code} {@label}" }
+}
+
 pub data Row { code: Text, label: Text, depth: Int }
 
 // The node and everything under it take up the positions before `end`.

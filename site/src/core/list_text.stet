@@ -1,0 +1,59 @@
+// Writes the compact list in the same shorthand that authors paste.
+import ./clauses { Clause, Span }
+import ./conversion { Conversion }
+import ./edition { Edition }
+import ./shorthand
+import ./source
+import ./translation { Crosswalk }
+
+// Returns none while a decision is waiting. The codes with no successor are named in comments, so
+// that the warning goes wherever the list is pasted.
+pub fn write(name: Str, crosswalk: Crosswalk, outcome: Conversion) -> Text? {
+  list = try outcome.compact_list
+  var lines = [comment(name)] + clause_lines(crosswalk.new_edition, list)
+  for change in outcome.changes {
+    if change.effect == :no_successor {
+      lines.push(
+        comment(
+          "No successor, so not covered: {crosswalk.old_edition.concept(change.from).title()}"
+        )
+      )
+    }
+  }
+
+  text = lines.join("\n")
+  check_reads_back(crosswalk.new_edition, text, outcome)
+  text
+}
+
+// The clauses are proved exact, but their text isn't. So it's read again, as if it had been pasted.
+fn check_reads_back(edition: Edition, text: Str, outcome: Conversion) {
+  reading = shorthand.read(edition, text)
+  is_exact =
+    edition.leaves().all(at => reading.is_listed[at] == (outcome.verdicts[at] == :approved))
+  if source.has_errors(reading.problems) or not is_exact {
+    panic("the compact list doesn't read back as the approved codes")
+  }
+}
+
+const widest_aligned = 32
+
+fn clause_lines(edition: Edition, list: [Clause]) -> List<Text> {
+  texts = list.map(clause => clause_text(edition, clause))
+  width = texts.map(text => text.size).filter(size => size <= widest_aligned).max() else 0
+  List.filled_by(list.size, index => {
+    label = edition.nodes[list[index].included[0].start].label
+    if label.is_empty() { texts[index] } else { "{texts[index].pad_end(width)}  {comment(label)}" }
+  })
+}
+
+fn clause_text(edition: Edition, clause: Clause) -> Text {
+  if clause.excepted.is_empty() { return codes(edition, clause.included) }
+  "{codes(edition, clause.included)} except {codes(edition, clause.excepted)}"
+}
+
+fn codes(edition: Edition, branches: [Span]) -> Text {
+  branches.map(branch => "{edition.code(branch.start)}").join(", ")
+}
+
+fn comment(text: Str) -> Text { "# {source.lines(text).join(" ")}" }
