@@ -17,7 +17,11 @@ pub data Row { code: Text, label: Text, depth: Int }
 // The node and everything under it take up the positions before `end`.
 pub data Node { code: Text, label: Text, parent: Int?, end: Int }
 
-pub type Edition { pub readonly nodes: List<Node>, positions: Map<Text, Int> }
+pub type Edition {
+  pub readonly nodes: List<Node>,
+  positions: Map<Text, Int>,
+  spellings: Map<Text, Text>,
+}
   claim every at, node in @nodes { at < node.end <= @nodes.size }
 
 // The rows are in outline order, and their codes are all different.
@@ -31,7 +35,8 @@ pub fn Edition.new(rows: [Row]) -> Edition {
     positions[row.code] = at
   }
 
-  Edition { nodes, positions }
+  spellings = Map.of(rows, row => (loose_spelling(row.code), row.code))
+  Edition { nodes, positions, spellings }
 }
 
 fn find_end(rows: [Row], at: Int) -> Int {
@@ -74,9 +79,8 @@ pub fn Edition.leaves(self) -> List<Int> {
 // Says that a code is unknown, and offers one that differs only in its capitals or its dots.
 pub fn Edition.explain_unknown(self, code: Str, edition_name: Str) -> Text {
   message = "“{code}” isn’t a code in the {edition_name} edition."
-  wanted = loose_spelling(code)
-  near = @nodes.first_where(node => loose_spelling(node.code) == wanted) else return message
-  "{message} Did you mean {near.code}?"
+  near = @spellings.get(loose_spelling(code)) else return message
+  "{message} Did you mean {near}?"
 }
 
 fn loose_spelling(code: Str) -> Text { code.replace(".", "").lower_ascii() }

@@ -1,0 +1,71 @@
+// One of the four things to paste, with what's wrong with it.
+import extra/code_view { CodeField, Mark }
+import ../core/source { Problem }
+import ../workspace { Input }
+
+const most_problems_shown = 8
+
+pub view Editor(input: Input, children: view()) {
+  live problems = workspace.problems(input)
+  live shown = @problems[..min(@problems.size, most_problems_shown)].map(problem => problem)
+
+  <section class="panel editor" id="input-{input.name}">
+    <header>
+      <h3>{input.title}</h3>
+      <Status input={input} problems={@problems}/>
+    </header>
+    <Field input={input} marks={@shown.map(to_mark)}/>
+    if not @shown.is_empty() {
+      <ul class="problems">
+        for index, problem in @shown key index {
+          <li class="{problem.severity.name}">
+            <b>"Line {problem.word.line}: "</b>{problem.message}
+          </li>
+        }
+        if @problems.size > @shown.size {
+          <li>"And {(@problems.size - @shown.size).with_commas()} more."</li>
+        }
+      </ul>
+    }
+    <div class="hint">children()</div>
+  </section>
+}
+
+fn to_mark(problem: Problem) -> Mark {
+  Mark { line: problem.word.line, start: problem.word.start, end: problem.word.end }
+}
+
+view Status(input: Input, problems: [Problem]) {
+  live errors = problems.count(problem => problem.severity == :error)
+  live noun = if input == :link_table { "link" } else { "code" }
+
+  if workspace.waits_for(input) is some(needed) {
+    <span class="badge">"Needs the {needed.title.lower_ascii()}"</span>
+  } else if @errors > 0 {
+    <span class="badge danger">{@errors.with_noun("error", "errors")}</span>
+  } else if workspace.count(input) == 0 {
+    <span class="badge warning">"No {@noun}s yet"</span>
+  } else {
+    <span class="badge primary">{workspace.count(input).with_noun(@noun, "{@noun}s")}</span>
+  }
+}
+
+// A CodeField edits a var, so this keeps one in step with the saved text, in both directions.
+view Field(input: Input, marks: [Mark]) {
+  var draft = workspace.text(input)
+  live saved = workspace.text(input)
+
+  task follow_saved {
+    restart on @saved
+
+    @draft = @saved
+  }
+
+  task save_draft {
+    restart on @draft
+
+    if @draft != @saved { workspace.set_text(input, @draft) }
+  }
+
+  <CodeField aria-label={input.title} value={edit @draft} marks={marks}/>
+}

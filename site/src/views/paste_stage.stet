@@ -1,0 +1,27 @@
+// The first stage, where the list, both trees and the links are pasted.
+import ./editor { Editor }
+
+pub view PasteStage() {
+  <div class="list-and-map">
+    <Editor input={:list}>
+      <dl class="syntax">
+        <dt><code>"FV12"</code></dt><dd>"a code, or a whole branch"</dd>
+        <dt><code>"FV11.0-FV11.2"</code></dt><dd>"a range, in the tree’s order"</dd>
+        <dt><code>"FV1*"</code>" "<code>"FV1?.0"</code></dt><dd>"any ending, any one character"</dd>
+        <dt><code>"… except FV10.8"</code></dt><dd>"out of this line"</dd>
+        <dt><code>"except FV10.8"</code></dt><dd>"out of all the lines above"</dd>
+      </dl>
+    </Editor>
+  </div>
+  <div class="editions">
+    <Editor input={:old_tree}>
+      "One code to a line, and then its label. Indent a code to put it under another."
+    </Editor>
+    <Editor input={:link_table}>
+      "An old code, and then its successors. Columns from a spreadsheet work too."
+    </Editor>
+    <Editor input={:new_tree}>
+      "If nothing is indented, in either tree, a code goes under the longest one that begins it."
+    </Editor>
+  </div>
+}

@@ -1,0 +1,102 @@
+// What the author has pasted and decided, which is saved in the browser, and all that follows from
+// it. Each input is saved and read by itself, so that typing in the list doesn't read a tree again.
+import storage
+import ./core/conversion { Conversion }
+import ./core/example
+import ./core/links
+import ./core/outline
+import ./core/rule { Rule }
+import ./core/shorthand
+import ./core/source { Problem }
+import ./core/translation { Crosswalk }
+
+pub table Input | title: Str {
+  list          | "Code list"
+  old_tree      | "Old edition"
+  new_tree      | "New edition"
+  link_table    | "Links from old to new"
+}
+
+live saved_old_tree = storage.slot<Text>("old-tree", example.old_tree)
+live saved_new_tree = storage.slot<Text>("new-tree", example.new_tree)
+live saved_link_table = storage.slot<Text>("link-table", example.link_table)
+live saved_rules = storage.slot("rules", example.rules)
+
+pub live rule: Rule = @saved_rules.value[0]
+
+live old_outline = outline.read(@saved_old_tree.value)
+live new_outline = outline.read(@saved_new_tree.value)
+pub live old_edition = @old_outline.edition
+pub live new_edition = @new_outline.edition
+
+live list = @rule.list
+live decisions = @rule.decisions
+pub live reading = shorthand.read(@old_edition, @list)
+pub live listed_count = @reading.is_listed.count(is_listed => is_listed)
+
+live table = links.read(@old_edition, @new_edition, @saved_link_table.value)
+
+pub live crosswalk = Crosswalk {
+  old_edition: @old_edition,
+  new_edition: @new_edition,
+  links: @table.links,
+}
+
+// One mistyped link could hide a blend, so nothing is converted until all four inputs are sound.
+pub live unready_inputs = Input.all.filter(input => not is_ready(input))
+
+pub live outcome: Conversion? = if @unready_inputs.is_empty() {
+  conversion.convert(@crosswalk, @reading.is_listed, @decisions)
+} else {
+  none
+}
+
+pub fn text(input: Input) -> Text {
+  match input {
+    :list => @list
+    :old_tree => @saved_old_tree.value
+    :new_tree => @saved_new_tree.value
+    :link_table => @saved_link_table.value
+  }
+}
+
+pub fn set_text(input: Input, text: Str) {
+  match input {
+    :list => @saved_rules.change(rules => rules[0].list = text)
+    :old_tree => @saved_old_tree.set(text)
+    :new_tree => @saved_new_tree.set(text)
+    :link_table => @saved_link_table.set(text)
+  }
+}
+
+// Returns an edition that this input's codes are looked up in, if that isn't ready yet.
+pub fn waits_for(input: Input) -> Input? {
+  if input is :list | :link_table and not is_ready(:old_tree) { return :old_tree }
+  if input == :link_table and not is_ready(:new_tree) { return :new_tree }
+  none
+}
+
+// Without its editions, every code in a list or a link would be an error, so none is shown.
+pub fn problems(input: Input) -> List<Problem> {
+  if waits_for(input) is not none { return [] }
+  match input {
+    :list => @reading.problems
+    :old_tree => @old_outline.problems
+    :new_tree => @new_outline.problems
+    :link_table => @table.problems
+  }
+}
+
+// How many codes or links were read.
+pub fn count(input: Input) -> Int {
+  match input {
+    :list => @listed_count
+    :old_tree => @old_edition.leaves().size
+    :new_tree => @new_edition.leaves().size
+    :link_table => @table.links.size
+  }
+}
+
+pub fn is_ready(input: Input) -> Bool {
+  waits_for(input) is none and count(input) > 0 and not source.has_errors(problems(input))
+}
