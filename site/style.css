@@ -9,12 +9,14 @@
   --paper: light-dark(#f7f5f0, #141413);
 }
 
-body { background: var(--paper) }
+html, body { background: var(--paper) }
 
 /* The frame */
 
 .app { max-width: 82rem; margin-inline: auto; padding: 1.5rem clamp(0.75rem, 3vw, 2rem) 3rem }
-.app main { padding: 0 }
+.app main, .app [role=tabpanel] { padding: 0; outline: none }
+.app :is(h1, h2, h3) { margin: 0; font-family: var(--font-heading) }
+.app h2 { font-size: 1.35rem }
 
 .masthead { display: flex; flex-wrap: wrap; gap: 1rem; align-items: center; justify-content: space-between; margin-bottom: 1.25rem }
 .masthead h1 { display: flex; gap: 0.6rem; align-items: center; font-size: clamp(1.25rem, 5vw, 1.75rem) }
@@ -27,3 +29,7 @@ body { background: var(--paper) }
 .panel > header { display: flex; flex-wrap: wrap; gap: 0.5rem; align-items: center; min-height: 1.75rem }
 .panel h3 { font-size: 1.1rem }
 .hint { color: var(--muted-foreground); font-size: 0.85rem }
+.code { font-family: var(--mono); font-size: 0.85rem; font-weight: 600 }
+.panel.empty { align-items: center; margin-top: 1.5rem; padding-block: 3rem }
+
+.pair { display: grid; gap: 1rem; grid-template-columns: repeat(auto-fit, minmax(min(28rem, 100%), 1fr)); align-items: start }

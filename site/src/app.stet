@@ -1,5 +1,10 @@
 import icons { Icon }
+import widgets/tabs
+import ./stages
+import ./views/expand_stage { ExpandStage }
 import ./views/paste_stage { PasteStage }
+import ./views/stage_bar { NotReady, StageBar }
+import ./workspace
 
 view Page() {
   <div class="app">
@@ -11,6 +16,15 @@ view Page() {
         </p>
       </hgroup>
     </header>
-    <main><PasteStage/></main>
+    <StageBar/>
+    <main id="stage" tabindex="-1"><tabs.Panel id="stages"><CurrentStage/></tabs.Panel></main>
   </div>
+}
+
+view CurrentStage() {
+  match (stages.current, workspace.outcome) {
+    (:paste, _) => <PasteStage/>
+    (_, none) => <NotReady/>
+    (:expand, _) => <ExpandStage/>
+  }
 }

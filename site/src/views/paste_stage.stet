@@ -1,7 +1,11 @@
 // The first stage, where the list, both trees and the links are pasted.
 import ./editor { Editor }
+import ./stage_bar { StageHeader }
 
 pub view PasteStage() {
+  <StageHeader title="Paste a list, both editions and the links" next={:expand}>
+    "Or try editing the invented example. Nothing that you paste leaves this browser."
+  </StageHeader>
   <div class="list-and-map">
     <Editor input={:list}>
       <dl class="syntax">

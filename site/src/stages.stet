@@ -1,0 +1,34 @@
+// The five stages, and which of them is showing.
+import ./workspace
+
+pub table Stage | title: Str {
+  paste         | "Paste"
+  expand        | "Expand"
+}
+
+pub var current = Stage.paste
+
+pub fn select(stage: Stage) { @current = stage }
+
+// The button that was pressed goes with the old stage, so the focus moves to the new one.
+pub fn go_to(stage: Stage) {
+  @current = stage
+  Window.focus("stage")
+  Window.scroll_into_view("stage-bar")
+}
+
+// A stage's progress, in a few words. `needs_author` says that the conversion is stopped there.
+pub data Status { text: Text, needs_author: Bool = false }
+
+pub fn status(stage: Stage) -> Status {
+  unready = workspace.unready_inputs.size
+  if unready > 0 {
+    if stage != :paste { return Status { text: "Not ready" } }
+    return Status { text: "{unready.with_noun("input", "inputs")} to mend", needs_author: true }
+  }
+
+  match stage {
+    :paste => Status { text: "4 inputs read" }
+    :expand => Status { text: workspace.listed_count.with_noun("old code", "old codes") }
+  }
+}
