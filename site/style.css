@@ -33,3 +33,11 @@ html, body { background: var(--paper) }
 .panel.empty { align-items: center; margin-top: 1.5rem; padding-block: 3rem }
 
 .pair { display: grid; gap: 1rem; grid-template-columns: repeat(auto-fit, minmax(min(28rem, 100%), 1fr)); align-items: start }
+
+/* The tones of src/core/tones.stet, each with a color for text, for lines and for a background */
+
+.tone-carried { --tone: var(--primary-text); --tone-mark: light-dark(#1a9488, #3cc4b4); --tone-soft: var(--selected) }
+.tone-waiting { --tone: var(--warning); --tone-mark: light-dark(#e0960b, #f2b33d); --tone-soft: var(--warning-soft) }
+.tone-gained { --tone: light-dark(#6435c2, #c4adff); --tone-mark: light-dark(#8657e6, #a888f5); --tone-soft: light-dark(#f2edff, #2b2342) }
+.tone-lost { --tone: var(--destructive); --tone-mark: light-dark(#dc4640, #f4756f); --tone-soft: var(--destructive-soft) }
+.tone-outside { --tone: var(--muted-foreground); --tone-mark: light-dark(#b5b0a8, #66625c); --tone-soft: var(--muted) }

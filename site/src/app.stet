@@ -4,6 +4,7 @@ import ./stages
 import ./views/expand_stage { ExpandStage }
 import ./views/paste_stage { PasteStage }
 import ./views/stage_bar { NotReady, StageBar }
+import ./views/translate_stage { TranslateStage }
 import ./workspace
 
 view Page() {
@@ -26,5 +27,6 @@ view CurrentStage() {
     (:paste, _) => <PasteStage/>
     (_, none) => <NotReady/>
     (:expand, _) => <ExpandStage/>
+    (:translate, some(outcome)) => <TranslateStage outcome={outcome}/>
   }
 }

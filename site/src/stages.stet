@@ -4,6 +4,7 @@ import ./workspace
 pub table Stage | title: Str {
   paste         | "Paste"
   expand        | "Expand"
+  translate     | "Translate"
 }
 
 pub var current = Stage.paste
@@ -21,8 +22,8 @@ pub fn go_to(stage: Stage) {
 pub data Status { text: Text, needs_author: Bool = false }
 
 pub fn status(stage: Stage) -> Status {
-  unready = workspace.unready_inputs.size
-  if unready > 0 {
+  outcome = workspace.outcome else {
+    unready = workspace.unready_inputs.size
     if stage != :paste { return Status { text: "Not ready" } }
     return Status { text: "{unready.with_noun("input", "inputs")} to mend", needs_author: true }
   }
@@ -30,5 +31,6 @@ pub fn status(stage: Stage) -> Status {
   match stage {
     :paste => Status { text: "4 inputs read" }
     :expand => Status { text: workspace.listed_count.with_noun("old code", "old codes") }
+    :translate => Status { text: outcome.reached_count().with_noun("new code", "new codes") }
   }
 }

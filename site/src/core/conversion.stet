@@ -32,6 +32,11 @@ pub type Conversion {
 
 pub fn Conversion.choice(self, at: Int) -> Choice? { @decisions.get(at)?.choice }
 
+// How many new codes the listed ones lead to, whatever is decided about them.
+pub fn Conversion.reached_count(self) -> Int {
+  @sources.count(sources => not sources.listed.is_empty())
+}
+
 pub fn convert(crosswalk: Crosswalk, is_listed: [Bool], made: [Decision]) -> Conversion {
   require is_listed.size == crosswalk.old_edition.size()
   spec new_edition = crosswalk.new_edition

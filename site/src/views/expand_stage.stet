@@ -9,7 +9,7 @@ const most_chips = 40
 pub view ExpandStage() {
   live lines = expansion.spell_out(workspace.old_edition, workspace.reading.lines)
 
-  <StageHeader title="The shorthand, spelled out">
+  <StageHeader title="The shorthand, spelled out" next={:translate}>
     "The list takes in {workspace.listed_count.with_commas()} of the old edition’s "
     "{workspace.count(:old_tree).with_noun("code", "codes")}. All the rest count as excluded."
   </StageHeader>
