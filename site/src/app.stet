@@ -1,6 +1,7 @@
 import icons { Icon }
 import widgets/tabs
 import ./stages
+import ./views/decide_stage { DecideStage }
 import ./views/expand_stage { ExpandStage }
 import ./views/paste_stage { PasteStage }
 import ./views/stage_bar { NotReady, StageBar }
@@ -28,5 +29,6 @@ view CurrentStage() {
     (_, none) => <NotReady/>
     (:expand, _) => <ExpandStage/>
     (:translate, some(outcome)) => <TranslateStage outcome={outcome}/>
+    (:decide, some(outcome)) => <DecideStage outcome={outcome}/>
   }
 }

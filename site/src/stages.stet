@@ -5,6 +5,7 @@ pub table Stage | title: Str {
   paste         | "Paste"
   expand        | "Expand"
   translate     | "Translate"
+  decide        | "Decide"
 }
 
 pub var current = Stage.paste
@@ -32,5 +33,11 @@ pub fn status(stage: Stage) -> Status {
     :paste => Status { text: "4 inputs read" }
     :expand => Status { text: workspace.listed_count.with_noun("old code", "old codes") }
     :translate => Status { text: outcome.reached_count().with_noun("new code", "new codes") }
+    :decide => decide_status(outcome.count(:waiting))
   }
+}
+
+fn decide_status(waiting: Int) -> Status {
+  if waiting == 0 { return Status { text: "None waiting" } }
+  Status { text: "{waiting.with_noun("blend", "blends")} waiting", needs_author: true }
 }

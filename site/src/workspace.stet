@@ -2,6 +2,7 @@
 // it. Each input is saved and read by itself, so that typing in the list doesn't read a tree again.
 import storage
 import ./core/conversion { Conversion }
+import ./core/decisions { Choice, Question }
 import ./core/example
 import ./core/links
 import ./core/outline
@@ -30,7 +31,7 @@ pub live old_edition = @old_outline.edition
 pub live new_edition = @new_outline.edition
 
 live list = @rule.list
-live decisions = @rule.decisions
+live made_decisions = @rule.decisions
 pub live reading = shorthand.read(@old_edition, @list)
 pub live listed_count = @reading.is_listed.count(is_listed => is_listed)
 
@@ -46,7 +47,7 @@ pub live crosswalk = Crosswalk {
 pub live unready_inputs = Input.all.filter(input => not is_ready(input))
 
 pub live outcome: Conversion? = if @unready_inputs.is_empty() {
-  conversion.convert(@crosswalk, @reading.is_listed, @decisions)
+  conversion.convert(@crosswalk, @reading.is_listed, @made_decisions)
 } else {
   none
 }
@@ -62,7 +63,7 @@ pub fn text(input: Input) -> Text {
 
 pub fn set_text(input: Input, text: Str) {
   match input {
-    :list => @saved_rules.change(rules => rules[0].list = text)
+    :list => change_rule(rule => rule.list = text)
     :old_tree => @saved_old_tree.set(text)
     :new_tree => @saved_new_tree.set(text)
     :link_table => @saved_link_table.set(text)
@@ -99,4 +100,28 @@ pub fn count(input: Input) -> Int {
 
 pub fn is_ready(input: Input) -> Bool {
   waits_for(input) is none and count(input) > 0 and not source.has_errors(problems(input))
+}
+
+fn change_rule(make_change: pure fn(edit Rule)) {
+  @saved_rules.change(rules => make_change(edit rules[0]))
+}
+
+// These three take the position of a code in the new edition.
+pub fn decide(at: Int, choice: Choice) {
+  question = question_about(at) else return
+  change_rule(rule => rule.decide(question, choice))
+}
+
+pub fn withdraw(at: Int) {
+  question = question_about(at) else return
+  change_rule(rule => rule.withdraw(question))
+}
+
+pub fn give_reason(at: Int, reason: Str) {
+  question = question_about(at) else return
+  change_rule(rule => rule.give_reason(question, reason))
+}
+
+fn question_about(at: Int) -> Question? {
+  decisions.question(@crosswalk, at, (try @outcome).sources[at])
 }

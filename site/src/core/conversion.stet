@@ -1,5 +1,5 @@
 // Carries a list into the new edition. The claims on `convert` are the rules that the page keeps.
-import ./changes { Change }
+import ./changes { Change, Effect }
 import ./clauses { Clause }
 import ./compact
 import ./decisions { Choice, Decision }
@@ -31,6 +31,13 @@ pub type Conversion {
 }
 
 pub fn Conversion.choice(self, at: Int) -> Choice? { @decisions.get(at)?.choice }
+
+pub fn Conversion.is_split(self, from: Int) -> Bool { @successors[from].size > 1 }
+pub fn Conversion.count(self, wanted: Verdict) -> Int { @verdicts.count(each => each == wanted) }
+
+pub fn Conversion.old_codes_with(self, effect: Effect) -> List<Int> {
+  @changes.filter(change => change.effect == effect).map(change => change.from)
+}
 
 // How many new codes the listed ones lead to, whatever is decided about them.
 pub fn Conversion.reached_count(self) -> Int {

@@ -24,6 +24,17 @@ pub fn find(outcome: Conversion) -> List<Group> {
   groups.sorted_by(group => Int(group.kind))
 }
 
+// One blend by itself, without the other successors of its old codes.
+pub fn around_blend(outcome: Conversion, to: Int) -> Group {
+  old_codes = (outcome.sources[to].listed + outcome.sources[to].unlisted).sorted()
+  Group {
+    kind: :blend,
+    old_codes,
+    new_codes: [to],
+    links: old_codes.map(from => Link { from, to }),
+  }
+}
+
 // Follows the links back and forth from one listed code. It doesn't go on from an unlisted one,
 // whose other successors have nothing to do with the list.
 fn gather(outcome: Conversion, first: Int, edit reached: Set<Int>) -> Group {

@@ -9,7 +9,7 @@ pub view TranslateStage(outcome: Conversion) {
   live all_groups = groups.find(outcome)
   live shown = @all_groups.filter(group => @chosen is none or @chosen == some(group.kind))
 
-  <StageHeader title="Where each code goes">
+  <StageHeader title="Where each code goes" next={:decide}>
     "A split or a merger within the list keeps its meaning. "
     "A blend doesn’t, since one new code also takes in an old code that the list excludes."
   </StageHeader>

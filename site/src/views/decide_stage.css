@@ -1,0 +1,18 @@
+.decide { display: grid; gap: 0 1rem; grid-template-columns: minmax(0, 1fr); align-items: start }
+.decide aside { display: grid; gap: 1rem; grid-template-columns: minmax(0, 1fr) }
+.blends, .short-list { margin: 0; padding: 0; list-style: none }
+.no-blends { margin-bottom: 1rem }
+
+.panel:is(.orphans, .optional) { gap: 0.4rem }
+.orphans { border-color: var(--tone-mark) }
+.orphans :is(h3, .code) { color: var(--tone) }
+
+/* The padding leaves room for a focus ring inside the box that scrolls. */
+.short-list { max-height: 20rem; margin-inline: -0.25rem; padding-inline: 0.25rem; overflow-y: auto; font-size: 0.9rem }
+.short-list li { margin: 0; padding-block: 0.25rem; overflow-wrap: anywhere }
+.short-list label { font-weight: 400 }
+.short-list :global(.reason) { margin-top: 0.35rem }
+
+@media (min-width: 60rem) {
+  .decide { grid-template-columns: minmax(0, 1fr) 22rem }
+}

@@ -1,0 +1,84 @@
+import test_tabs { css, open_tab }
+import ./helpers { open_stage, statuses }
+
+with test_tabs
+
+test "each blend says what either choice would cost" {
+  tab = open_tab("/")
+  open_stage(tab, "decide")
+  expect tab.count(css(".option input:checked")) == 0
+  expect tab.texts(css(".option small")) == [
+    "The rule widens, and also catches “Lantern fever, suspected”.",
+    "The rule narrows, and misses “Lantern fever, early”.",
+    "The rule widens, and also catches some cases of “Fever after surgery”.",
+    "The rule narrows, and misses some cases of “Ember sickness, severe”.",
+    "The rule widens, and also catches “Glass lung from dust, acute”.",
+    "The rule narrows, and misses “Glass lung from lantern fever”.",
+  ]
+  expect tab.texts(css(".orphans li")) == ["FV12.2 Millers’ ember sickness"]
+  expect tab.texts(css(".optional .code")) == ["4F1.G", "4F1.C", "4F1.D", "4F3.B"]
+}
+
+test "a decision is drawn, saved, changed and taken back" {
+  tab = open_tab("/")
+  open_stage(tab, "decide")
+  expect statuses(tab)[3] == "3 blends waiting"
+  tab.double_click("Include 4F1.A")
+  tab.type("Reason for 4F1.A", "Safer to isolate")
+  expect tab.texts(css(".code-card.tone-gained b")) == ["4F1.A"]
+
+  tab.reload()
+  open_stage(tab, "decide")
+  expect statuses(tab)[3] == "2 blends waiting" and tab.is_checked("Include 4F1.A")
+  expect tab.value("Reason for 4F1.A") == "Safer to isolate"
+
+  tab.click("Leave out 4F1.A")
+  expect tab.value("Reason for 4F1.A") == ""
+  expect tab.texts(css(".code-card.tone-lost b")) == ["FV10.0"]
+
+  tab.click("Take back the decision on 4F1.A")
+  expect statuses(tab)[3] == "3 blends waiting" and tab.count(css(".option input:checked")) == 0
+}
+
+test "a blend that the list has turned around is asked about again" {
+  tab = open_tab("/")
+  open_stage(tab, "decide")
+  tab.click("Include 4F1.A")
+  open_stage(tab, "paste")
+  tab.type("Code list", "FV10.8")
+  open_stage(tab, "decide")
+  expect statuses(tab)[3] == "1 blend waiting" and not tab.is_checked("Include 4F1.A")
+  expect tab.is_visible("You decided on 4F1.A before, but what it stands for has changed since.")
+
+  open_stage(tab, "paste")
+  tab.type("Code list", "FV10.0")
+  expect statuses(tab)[3] == "None waiting"
+}
+
+test "two tabs can decide different blends" {
+  (first, second) = (open_tab("/"), open_tab("/"))
+  open_stage(first, "decide")
+  open_stage(second, "decide")
+  first.click("Include 4F1.A")
+  second.click("Leave out 5T3")
+  expect statuses(first)[3] == "1 blend waiting" and second.is_checked("Include 4F1.A")
+}
+
+test "ticking an optional code back leaves no decision behind" {
+  tab = open_tab("/")
+  open_stage(tab, "decide")
+  for code in ["4F1.G Lantern fever, drug-resistant", "4F1.D Lantern fever with blisters"] {
+    was_checked = tab.is_checked(code)
+    tab.click(code)
+    expect tab.is_checked(code) != was_checked and tab.count(css(".reason")) == 1
+    tab.click(code)
+    expect tab.is_checked(code) == was_checked and tab.count(css(".reason")) == 0
+  }
+}
+
+test "a list with no blends has nothing to decide" {
+  tab = open_tab("/")
+  tab.type("Code list", "FV11")
+  open_stage(tab, "decide")
+  expect tab.is_visible("Nothing to decide") and statuses(tab)[3] == "None waiting"
+}
