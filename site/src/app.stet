@@ -1,9 +1,11 @@
 import icons { Icon }
 import widgets/tabs
+import widgets/toasts
 import ./stages
 import ./views/decide_stage { DecideStage }
 import ./views/expand_stage { ExpandStage }
 import ./views/paste_stage { PasteStage }
+import ./views/result_stage { ResultStage }
 import ./views/stage_bar { NotReady, StageBar }
 import ./views/translate_stage { TranslateStage }
 import ./workspace
@@ -20,6 +22,7 @@ view Page() {
     </header>
     <StageBar/>
     <main id="stage" tabindex="-1"><tabs.Panel id="stages"><CurrentStage/></tabs.Panel></main>
+    <toasts.ToastList/>
   </div>
 }
 
@@ -30,5 +33,6 @@ view CurrentStage() {
     (:expand, _) => <ExpandStage/>
     (:translate, some(outcome)) => <TranslateStage outcome={outcome}/>
     (:decide, some(outcome)) => <DecideStage outcome={outcome}/>
+    (:result, some(outcome)) => <ResultStage outcome={outcome}/>
   }
 }

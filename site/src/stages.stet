@@ -1,4 +1,5 @@
 // The five stages, and which of them is showing.
+import ./core/conversion { Conversion }
 import ./workspace
 
 pub table Stage | title: Str {
@@ -6,6 +7,7 @@ pub table Stage | title: Str {
   expand        | "Expand"
   translate     | "Translate"
   decide        | "Decide"
+  result        | "Result"
 }
 
 pub var current = Stage.paste
@@ -34,10 +36,16 @@ pub fn status(stage: Stage) -> Status {
     :expand => Status { text: workspace.listed_count.with_noun("old code", "old codes") }
     :translate => Status { text: outcome.reached_count().with_noun("new code", "new codes") }
     :decide => decide_status(outcome.count(:waiting))
+    :result => result_status(outcome)
   }
 }
 
 fn decide_status(waiting: Int) -> Status {
   if waiting == 0 { return Status { text: "None waiting" } }
   Status { text: "{waiting.with_noun("blend", "blends")} waiting", needs_author: true }
+}
+
+fn result_status(outcome: Conversion) -> Status {
+  if outcome.compact_list is none { return Status { text: "Held back" } }
+  Status { text: "{outcome.count(:approved).with_noun("code", "codes")} approved" }
 }

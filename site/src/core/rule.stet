@@ -3,11 +3,19 @@
 import json { Json }
 import ./decisions { Choice, Decision, Question }
 
+const not_in_file_names = ascii_set_where(c => c is not 'a'..='z' | '0'..='9')
+
 pub data Rule { key id: Int, name: Text = "", list: Text = "", decisions: List<Decision> = [] }
 pub Rule is Json
 
 pub fn Rule.title(self) -> Str {
   if @name.is_blank() { "Untitled rule" } else { @name.trim() }
+}
+
+// The start of the names of this rule's downloads.
+pub fn Rule.file_stem(self) -> Text {
+  words = @title().lower_ascii().split_in(not_in_file_names).filter(word => not word.is_empty())
+  if words.is_empty() { "rule" } else { words.join("-") }
 }
 
 // A change of mind clears the reason, which was given for the other choice.

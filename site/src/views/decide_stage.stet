@@ -8,7 +8,7 @@ import ./stage_bar { StageHeader }
 pub view DecideStage(outcome: Conversion) {
   live items = agenda.find(workspace.new_edition, outcome)
 
-  <StageHeader title="Decide what the rule should mean">
+  <StageHeader title="Decide what the rule should mean" next={:result}>
     "Each blend has to be included or left out whole, so the rule either widens or narrows. "
     "There’s no default."
   </StageHeader>

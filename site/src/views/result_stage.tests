@@ -1,0 +1,49 @@
+import test_tabs { css, open_tab }
+import ./helpers { finish_example, open_stage, statuses }
+
+with test_tabs
+
+const example_list = """
+  # Isolation alert
+  4F except 4F1.G, 4F2.C  # Catching fevers
+  # No successor, so not covered: FV12.2 Millers’ ember sickness
+  """
+
+test "there's no list until the last blend is decided" {
+  tab = open_tab("/")
+  open_stage(tab, "decide")
+  tab.click("Include 4F1.A")
+  tab.click("Leave out 5T3")
+  tab.click("Next: Result")
+  expect tab.is_visible("1 blend still needs a decision.") and statuses(tab)[4] == "Held back"
+  expect not tab.is_visible("Copy list")
+
+  tab.click("Back to Decide")
+  tab.click("Include 6L1.A")
+  tab.click("Next: Result")
+  expect tab.is_visible("Copy list") and statuses(tab)[4] == "11 codes approved"
+}
+
+test "the list that's shown, copied and downloaded is the approved one" {
+  tab = open_tab("/")
+  finish_example(tab)
+  expect tab.has_text(css(".list-text"), "4F except 4F1.G, 4F2.C")
+  expect tab.texts(css(".stage-header p")) == ["12 old codes became 10 approved codes."]
+  expect tab.texts(css(".figure dd")) == ["9", "1", "2", "1"]
+  expect tab.texts(css(".node.leaf.taken .code")).join(" ")
+    == "4F1.A 4F1.B 4F1.C 4F1.D 4F1.E 4F1.F 4F2.A 4F2.B 4F3.A 4F3.B"
+
+  tab.click("Copy list")
+  expect tab.copied() == example_list
+  tab.click("Download list")
+  expect tab.downloads().map(file => (file.name, file.text()))
+    == [("isolation-alert-list.txt", "{example_list}\n")]
+}
+
+test "a list that has lost every code says so" {
+  tab = open_tab("/")
+  tab.type("Code list", "FV12.2")
+  open_stage(tab, "result")
+  expect tab.is_visible("No code is approved, so this rule would catch nobody.")
+  expect tab.texts(css(".figure dd")) == ["0", "0", "0", "1"]
+}
