@@ -1,4 +1,5 @@
 // What becomes of each old code: whether the rule still catches the patients who had it.
+import fields
 import ./conversion { Verdict }
 import ./edition { Edition }
 
@@ -14,6 +15,8 @@ pub table Effect | label: Str {
   kept           | "Carried over"
   retired        | "No successor, not on the list"
 }
+
+pub Effect is fields.Fields
 
 pub data Change { from: Int, effect: Effect }
 

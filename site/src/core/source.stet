@@ -19,10 +19,10 @@ pub fn has_errors(problems: [Problem]) -> Bool {
   problems.any(problem => problem.severity == :error)
 }
 
-// Word processors and spreadsheets leave invisible characters in what they copy. A no-break space
-// takes two bytes, so two spaces in its place keep the offsets of the words after it.
+// Word processors put no-break spaces in what they copy. One of those takes two bytes, so two
+// spaces in its place keep the offsets of the words after it.
 pub fn lines(text: Str) -> List<Text> {
-  plain = text.trim_prefix("\u{feff}").replace("\u{a0}", "  ")
+  plain = text.replace("\u{a0}", "  ")
   plain.replace("\r\n", "\n").replace("\r", "\n").lines().map(line => "{line}")
 }
 

@@ -1,4 +1,5 @@
 // What the color of a code or a link means, in every drawing on the page.
+import ./changes { Effect }
 import ./conversion { Conversion, Verdict }
 import ./links { Link }
 
@@ -33,4 +34,12 @@ pub fn of_new_code(outcome: Conversion, at: Int) -> Tone {
     :left_out => :outside
     :approved => if outcome.sources[at].origin() == :clean { :carried } else { :gained }
   }
+}
+
+pub table of_effect(effect: Effect) -> Tone {
+  :kept                                  => :carried
+  :waiting                               => :waiting
+  :gained or :partly_gained or :added    => :gained
+  :no_successor or :lost or :partly_lost => :lost
+  :retired                               => :outside
 }

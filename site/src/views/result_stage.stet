@@ -9,6 +9,7 @@ import ../exporting
 import ../stages
 import ../workspace
 import ./code_tree { CodeTree }
+import ./report_table { ReportTable }
 import ./stage_bar { StageHeader }
 
 pub view ResultStage(outcome: Conversion) {
@@ -36,6 +37,7 @@ pub view ResultStage(outcome: Conversion) {
   } else {
     <HeldBack waiting={outcome.count(:waiting)}/>
   }
+  <ReportTable outcome={outcome} new_list={@list}/>
 }
 
 view HeldBack(waiting: Int) {
@@ -58,7 +60,7 @@ view CompactList(text: Str, approved: Int) {
         <Icon name={icons.clipboard}/>"Copy list"
       </button>
     </header>
-    <div class="list-text"><code_view.Lines text={text} language="toml" wrap={true}/></div>
+    <div class="list-text"><code_view.Lines text={text} language="sh" wrap={true}/></div>
     if approved == 0 {
       <p class="alert warning">"No code is approved, so this rule would catch nobody."</p>
     } else {
