@@ -39,7 +39,9 @@ pub fn Conversion.old_codes_with(self, effect: Effect) -> List<Int> {
   @changes.filter(change => change.effect == effect).map(change => change.from)
 }
 
-// How many new codes the listed ones lead to, whatever is decided about them.
+// Whether a listed code leads to this new one, whatever is decided about it.
+pub fn Conversion.is_reached(self, to: Int) -> Bool { not @sources[to].listed.is_empty() }
+
 pub fn Conversion.reached_count(self) -> Int {
   @sources.count(sources => not sources.listed.is_empty())
 }

@@ -1,5 +1,6 @@
 // The first stage, where the list, both trees and the links are pasted.
 import ./editor { Editor }
+import ./overview_map { OverviewMap }
 import ./stage_bar { StageHeader }
 
 pub view PasteStage() {
@@ -16,6 +17,7 @@ pub view PasteStage() {
         <dt><code>"except FV10.8"</code></dt><dd>"out of all the lines above"</dd>
       </dl>
     </Editor>
+    <OverviewMap/>
   </div>
   <div class="editions">
     <Editor input={:old_tree}>
