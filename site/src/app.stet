@@ -1,4 +1,5 @@
 import icons { Icon }
+import widgets/dialog
 import widgets/tabs
 import widgets/toasts
 import ./stages
@@ -6,6 +7,7 @@ import ./views/decide_stage { DecideStage }
 import ./views/expand_stage { ExpandStage }
 import ./views/paste_stage { PasteStage }
 import ./views/result_stage { ResultStage }
+import ./views/rule_picker { RulePicker }
 import ./views/stage_bar { NotReady, StageBar }
 import ./views/translate_stage { TranslateStage }
 import ./workspace
@@ -19,9 +21,13 @@ view Page() {
           "Carry a rule’s codes into a revised classification, and see where its meaning would change."
         </p>
       </hgroup>
+      <div class="row"><RulePicker/></div>
     </header>
     <StageBar/>
-    <main id="stage" tabindex="-1"><tabs.Panel id="stages"><CurrentStage/></tabs.Panel></main>
+    <main id="stage" tabindex="-1">
+      <tabs.Panel id="stages"><CurrentStage key={workspace.rule.id}/></tabs.Panel>
+    </main>
+    <dialog.ConfirmDialog/>
     <toasts.ToastList/>
   </div>
 }

@@ -21,9 +21,13 @@ pub table Input | title: Str {
 live saved_old_tree = storage.slot<Text>("old-tree", example.old_tree)
 live saved_new_tree = storage.slot<Text>("new-tree", example.new_tree)
 live saved_link_table = storage.slot<Text>("link-table", example.link_table)
-live saved_rules = storage.slot("rules", example.rules)
+live saved_rules = storage.slot("rules", example.book)
 
-pub live rule: Rule = @saved_rules.value[0]
+// Each tab can be on a rule of its own.
+live chosen_id = storage.slot("chosen-rule", 1, area: :session)
+
+pub live rules = @saved_rules.value.rules
+pub live rule: Rule = @saved_rules.value.find_or_first(@chosen_id.value)
 
 live old_outline = outline.read(@saved_old_tree.value)
 live new_outline = outline.read(@saved_new_tree.value)
@@ -102,8 +106,14 @@ pub fn is_ready(input: Input) -> Bool {
   waits_for(input) is none and count(input) > 0 and not source.has_errors(problems(input))
 }
 
+pub fn switch_to(id: Int) { @chosen_id.set(id) }
+pub fn add_rule() { switch_to(@saved_rules.change(book => book.add())) }
+pub fn delete_rule(id: Int) { @saved_rules.change(book => book.remove(id)) }
+pub fn rename_rule(name: Str) { change_rule(rule => rule.name = name) }
+
 fn change_rule(make_change: pure fn(edit Rule)) {
-  @saved_rules.change(rules => make_change(edit rules[0]))
+  id = @rule.id
+  @saved_rules.change(book => book.change(id, make_change))
 }
 
 // These three take the position of a code in the new edition.

@@ -1,5 +1,6 @@
 // What the page opens with. Every code and illness in it is invented.
 import ./rule { Rule }
+import ./rulebook { Rulebook }
 
 pub const old_tree = """
   FV Fevers
@@ -95,7 +96,9 @@ const isolation_list = """
   BR20.2
   """
 
-pub const rules: List<Rule> = [
-  Rule { id: 1, name: "Isolation alert", list: isolation_list },
-  Rule { id: 2, name: "Lung clinic recall", list: "BR2? except BR21.2" },
-]
+pub const book = Rulebook {
+  rules: [
+    Rule { id: 1, name: "Isolation alert", list: isolation_list },
+    Rule { id: 2, name: "Lung clinic recall", list: "BR2? except BR21.2" },
+  ],
+}

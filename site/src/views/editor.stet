@@ -14,6 +14,15 @@ pub view Editor(input: Input, children: view()) {
       <h3>{input.title}</h3>
       <Status input={input} problems={@problems}/>
     </header>
+    if input == :list {
+      <input
+        id="rule-name"
+        aria-label="Rule’s name"
+        placeholder="Name this rule"
+        value={workspace.rule.name}
+        on.input={workspace.rename_rule(value)}
+      />
+    }
     <Field input={input} marks={@shown.map(to_mark)}/>
     if not @shown.is_empty() {
       <ul class="problems">
@@ -67,5 +76,10 @@ view Field(input: Input, marks: [Mark]) {
     if @draft != @saved { workspace.set_text(input, @draft) }
   }
 
-  <CodeField aria-label={input.title} value={edit @draft} marks={marks}/>
+  <CodeField
+    aria-label={input.title}
+    language={if input == :list { "sh" } else { "" }}
+    value={edit @draft}
+    marks={marks}
+  />
 }

@@ -1,0 +1,54 @@
+import test_tabs { css, open_tab }
+import ./helpers { open_stage, statuses }
+
+with test_tabs
+
+test "each rule keeps its own list, and a reload keeps the choice" {
+  tab = open_tab("/")
+  tab.click("Rule: Isolation alert")
+  tab.click("Lung clinic recall")
+  expect tab.value("Code list") == "BR2? except BR21.2"
+  expect statuses(tab)[1..] == ["5 old codes", "3 new codes", "None waiting", "3 codes approved"]
+
+  tab.type("Code list", "BR21")
+  tab.reload()
+  expect tab.value("Code list") == "BR21"
+  tab.click("Rule: Lung clinic recall")
+  tab.click("Isolation alert")
+  expect statuses(tab)[1] == "12 old codes"
+}
+
+test "a decision for one rule doesn't settle the same blend in another" {
+  tab = open_tab("/")
+  open_stage(tab, "decide")
+  tab.click("Include 4F1.A")
+  tab.click("Rule: Isolation alert")
+  tab.click("New rule")
+  expect tab.is_focused("Rule’s name") and tab.value("Code list") == ""
+  tab.type("Rule’s name", "Early cases")
+  tab.type("Code list", "FV10.0")
+  expect tab.is_visible("Rule: Early cases") and statuses(tab)[3] == "1 blend waiting"
+}
+
+test "a rule is deleted only when that's confirmed, and the last leaves a blank one" {
+  tab = open_tab("/")
+  for (title, answer) in [
+    ("Isolation alert", "Cancel"), ("Isolation alert", "Delete"), ("Lung clinic recall", "Delete"),
+  ] {
+    tab.click("Rule: {title}")
+    tab.click("Delete this rule")
+    tab.click(answer)
+  }
+
+  expect tab.is_visible("Rule: Untitled rule") and tab.value("Code list") == ""
+  expect tab.texts(css("#input-old_tree .badge")) == ["22 codes"]
+}
+
+test "a tab whose rule is deleted elsewhere moves on, and leaves the other rule alone" {
+  (first, second) = (open_tab("/"), open_tab("/"))
+  second.click("Rule: Isolation alert")
+  second.click("Delete this rule")
+  second.click("Delete")
+  expect first.is_visible("Rule: Lung clinic recall")
+  expect first.value("Code list") == "BR2? except BR21.2"
+}
