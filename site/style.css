@@ -21,6 +21,7 @@ html, body { background: var(--paper) }
 .masthead { display: flex; flex-wrap: wrap; gap: 1rem; align-items: center; justify-content: space-between; margin-bottom: 1.25rem }
 .masthead h1 { display: flex; gap: 0.6rem; align-items: center; font-size: clamp(1.25rem, 5vw, 1.75rem) }
 .masthead h1 svg { flex: none; width: 1.1em; height: 1.1em; color: var(--primary-text); rotate: 90deg }
+.masthead .row { --gap: 0.25rem }
 .masthead p { color: var(--muted-foreground) }
 
 /* Parts that several stages share */

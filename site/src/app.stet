@@ -10,6 +10,7 @@ import ./views/result_stage { ResultStage }
 import ./views/rule_picker { RulePicker }
 import ./views/stage_bar { NotReady, StageBar }
 import ./views/translate_stage { TranslateStage }
+import ./views/work_buttons { WorkButtons }
 import ./workspace
 
 view Page() {
@@ -21,7 +22,7 @@ view Page() {
           "Carry a rule’s codes into a revised classification, and see where its meaning would change."
         </p>
       </hgroup>
-      <div class="row"><RulePicker/></div>
+      <div class="row"><RulePicker/><WorkButtons/></div>
     </header>
     <StageBar/>
     <main id="stage" tabindex="-1">

@@ -1,5 +1,6 @@
 // The ways that a result leaves the page.
 import browser
+import json
 import widgets/toasts
 import ./workspace
 
@@ -15,4 +16,8 @@ pub action copy_list(text: Text) {
   } else {
     toasts.show("This browser wouldn’t copy the list. Download it instead.", kind: :error)
   }
+}
+
+pub fn save_work() {
+  Files.download(File([json.encode(workspace.all_work())], "code-lists.json"))
 }

@@ -10,6 +10,7 @@ import ./core/rule { Rule }
 import ./core/shorthand
 import ./core/source { Problem }
 import ./core/translation { Crosswalk }
+import ./core/work { Work }
 
 pub table Input | title: Str {
   list          | "Code list"
@@ -104,6 +105,23 @@ pub fn count(input: Input) -> Int {
 
 pub fn is_ready(input: Input) -> Bool {
   waits_for(input) is none and count(input) > 0 and not source.has_errors(problems(input))
+}
+
+pub fn all_work() -> Work {
+  Work {
+    old_tree: text(:old_tree),
+    new_tree: text(:new_tree),
+    link_table: text(:link_table),
+    book: @saved_rules.value,
+  }
+}
+
+pub fn replace_all(next: Work) {
+  set_text(:old_tree, next.old_tree)
+  set_text(:new_tree, next.new_tree)
+  set_text(:link_table, next.link_table)
+  @saved_rules.set(next.book)
+  switch_to(next.book.rules[0].id)
 }
 
 pub fn switch_to(id: Int) { @chosen_id.set(id) }

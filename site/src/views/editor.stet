@@ -1,6 +1,9 @@
 // One of the four things to paste, with what's wrong with it.
+import icons { Icon }
+import uploads
 import extra/code_view { CodeField, Mark }
 import ../core/source { Problem }
+import ../opening
 import ../workspace { Input }
 
 const most_problems_shown = 8
@@ -9,10 +12,22 @@ pub view Editor(input: Input, children: view()) {
   live problems = workspace.problems(input)
   live shown = @problems[..min(@problems.size, most_problems_shown)].map(problem => problem)
 
-  <section class="panel editor" id="input-{input.name}">
+  fn open(files: [File]) {
+    if files.first() is some(file) { opening.open_input(input, file) }
+  }
+
+  <uploads.DropZone class="panel editor" id="input-{input.name}" on.files={open(value)}>
     <header>
       <h3>{input.title}</h3>
       <Status input={input} problems={@problems}/>
+      <uploads.FileButton
+        class="ghost small end"
+        aria-label="Open a file for {input.title}"
+        multiple={false}
+        on.files={open(value)}
+      >
+        <Icon name={icons.file_up}/>"File"
+      </uploads.FileButton>
     </header>
     if input == :list {
       <input
@@ -37,7 +52,7 @@ pub view Editor(input: Input, children: view()) {
       </ul>
     }
     <div class="hint">children()</div>
-  </section>
+  </uploads.DropZone>
 }
 
 fn to_mark(problem: Problem) -> Mark {
