@@ -24,6 +24,8 @@ html, body { background: var(--paper) }
 .masthead .row { --gap: 0.25rem }
 .masthead p { color: var(--muted-foreground) }
 
+.app > .alert { margin-bottom: 1rem }
+
 /* Parts that several stages share */
 
 .panel { display: flex; flex-direction: column; gap: 0.75rem; min-width: 0; padding: 1rem; background: var(--card); border: 1px solid var(--border); border-radius: calc(var(--radius) * 1.4) }

@@ -22,15 +22,30 @@ view Page() {
           "Carry a rule’s codes into a revised classification, and see where its meaning would change."
         </p>
       </hgroup>
-      <div class="row"><RulePicker/><WorkButtons/></div>
+      if not workspace.is_loading { <div class="row"><RulePicker/><WorkButtons/></div> }
     </header>
-    <StageBar/>
-    <main id="stage" tabindex="-1">
-      <tabs.Panel id="stages"><CurrentStage key={workspace.rule.id}/></tabs.Panel>
-    </main>
+    if not workspace.is_loading {
+      <StorageTrouble/>
+      <StageBar/>
+      <main id="stage" tabindex="-1">
+        <tabs.Panel id="stages"><CurrentStage key={workspace.rule.id}/></tabs.Panel>
+      </main>
+    }
     <dialog.ConfirmDialog/>
     <toasts.ToastList/>
   </div>
+}
+
+view StorageTrouble() {
+  if workspace.has_save_failed {
+    <p class="alert danger" role="alert">
+      "This browser couldn’t keep your latest change. Use “Save work” before you leave."
+    </p>
+  } else if workspace.has_load_failed {
+    <p class="alert warning" role="alert">
+      "Some of your earlier work couldn’t be read, so the example is in its place."
+    </p>
+  }
 }
 
 view CurrentStage() {

@@ -19,10 +19,17 @@ pub table Input | title: Str {
   link_table    | "Links from old to new"
 }
 
-live saved_old_tree = storage.slot<Text>("old-tree", example.old_tree)
-live saved_new_tree = storage.slot<Text>("new-tree", example.new_tree)
-live saved_link_table = storage.slot<Text>("link-table", example.link_table)
-live saved_rules = storage.slot("rules", example.book)
+// A real classification is too large for a slot, so these three texts are records.
+live saved_texts = storage.records<Text>("inputs", shows_notice: false)
+live old_tree = @saved_texts.all.get(Input.old_tree.name) else example.old_tree
+live new_tree = @saved_texts.all.get(Input.new_tree.name) else example.new_tree
+live link_table = @saved_texts.all.get(Input.link_table.name) else example.link_table
+
+live saved_rules = storage.slot("rules", example.book, shows_notice: false)
+
+pub live is_loading = @saved_texts.is_loading
+pub live has_save_failed = @saved_texts.has_failed or @saved_rules.has_failed
+pub live has_load_failed = @saved_texts.is_unavailable or @saved_rules.is_unreadable
 
 // Each tab can be on a rule of its own.
 live chosen_id = storage.slot("chosen-rule", 1, area: :session)
@@ -30,8 +37,8 @@ live chosen_id = storage.slot("chosen-rule", 1, area: :session)
 pub live rules = @saved_rules.value.rules
 pub live rule: Rule = @saved_rules.value.find_or_first(@chosen_id.value)
 
-live old_outline = outline.read(@saved_old_tree.value)
-live new_outline = outline.read(@saved_new_tree.value)
+live old_outline = outline.read(@old_tree)
+live new_outline = outline.read(@new_tree)
 pub live old_edition = @old_outline.edition
 pub live new_edition = @new_outline.edition
 
@@ -40,7 +47,7 @@ live made_decisions = @rule.decisions
 pub live reading = shorthand.read(@old_edition, @list)
 pub live listed_count = @reading.is_listed.count(is_listed => is_listed)
 
-live table = links.read(@old_edition, @new_edition, @saved_link_table.value)
+live table = links.read(@old_edition, @new_edition, @link_table)
 
 pub live crosswalk = Crosswalk {
   old_edition: @old_edition,
@@ -60,18 +67,16 @@ pub live outcome: Conversion? = if @unready_inputs.is_empty() {
 pub fn text(input: Input) -> Text {
   match input {
     :list => @list
-    :old_tree => @saved_old_tree.value
-    :new_tree => @saved_new_tree.value
-    :link_table => @saved_link_table.value
+    :old_tree => @old_tree
+    :new_tree => @new_tree
+    :link_table => @link_table
   }
 }
 
 pub fn set_text(input: Input, text: Str) {
   match input {
     :list => change_rule(rule => rule.list = text)
-    :old_tree => @saved_old_tree.set(text)
-    :new_tree => @saved_new_tree.set(text)
-    :link_table => @saved_link_table.set(text)
+    :old_tree | :new_tree | :link_table => @saved_texts.set(input.name, text)
   }
 }
 
@@ -109,9 +114,9 @@ pub fn is_ready(input: Input) -> Bool {
 
 pub fn all_work() -> Work {
   Work {
-    old_tree: text(:old_tree),
-    new_tree: text(:new_tree),
-    link_table: text(:link_table),
+    old_tree: @old_tree,
+    new_tree: @new_tree,
+    link_table: @link_table,
     book: @saved_rules.value,
   }
 }

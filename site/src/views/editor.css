@@ -5,3 +5,6 @@
 .problems li { margin: 0; padding: 0.35rem 0.6rem; border-radius: 0.4rem; color: var(--foreground) }
 .problems .error { background: var(--destructive-soft) }
 .problems .warning { background: var(--warning-soft) }
+
+.preview { overflow: hidden; border: 1px solid var(--border); border-radius: var(--radius) }
+.preview footer { padding: 0.4rem 0.75rem; background: var(--muted) }

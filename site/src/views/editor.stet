@@ -8,7 +8,13 @@ import ../workspace { Input }
 
 const most_problems_shown = 8
 
+// A browser takes seconds to lay out a field with a whole classification in it.
+const largest_opened = 200_000
+const preview_lines = 10
+
 pub view Editor(input: Input, children: view()) {
+  var wants_to_edit = false
+  live is_large = workspace.text(input).size > largest_opened
   live problems = workspace.problems(input)
   live shown = @problems[..min(@problems.size, most_problems_shown)].map(problem => problem)
 
@@ -38,7 +44,11 @@ pub view Editor(input: Input, children: view()) {
         on.input={workspace.rename_rule(value)}
       />
     }
-    <Field input={input} marks={@shown.map(to_mark)}/>
+    if @is_large and not @wants_to_edit {
+      <Preview input={input} on.open={@wants_to_edit = true}/>
+    } else {
+      <Field input={input} marks={@shown.map(to_mark)}/>
+    }
     if not @shown.is_empty() {
       <ul class="problems">
         for index, problem in @shown key index {
@@ -72,6 +82,19 @@ view Status(input: Input, problems: [Problem]) {
   } else {
     <span class="badge primary">{workspace.count(input).with_noun(@noun, "{@noun}s")}</span>
   }
+}
+
+view Preview(input: Input, on.open) {
+  live start = workspace.text(input).first_bytes(2000).lines().map(line => "{line}")
+  live line_count = workspace.text(input).trim_end().count("\n") + 1
+
+  <div class="preview">
+    <code_view.Lines text={@start[..min(@start.size, preview_lines)].join("\n")}/>
+    <footer class="row">
+      <small>{@line_count.with_noun("line", "lines")}" in all"</small>
+      <button class="small end" aria-label="Edit {input.title}" on.click={on.open()}>"Edit"</button>
+    </footer>
+  </div>
 }
 
 // A CodeField edits a var, so this keeps one in step with the saved text, in both directions.

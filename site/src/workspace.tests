@@ -1,0 +1,51 @@
+import test_tabs { css, open_blank_tab, open_tab }
+import ./views/helpers { statuses }
+
+with test_tabs
+
+fn numbered(count: Size, line: fn(Text) -> Text) -> Text {
+  List.filled_by(count, number => line(number.zero_pad(5))).join("\n")
+}
+
+// Together these are more than the 5 MB that a browser's plain storage holds.
+test "editions of 30,000 codes are converted, and outlast a reload" {
+  set_time_limit(3m)
+  label = "An illness with a long name, ".repeat(3)
+  tab = open_tab("/")
+  for (input, text) in [
+    (Input.old_tree, numbered(30_000, number => "A{number} {label}")),
+    (Input.new_tree, numbered(30_000, number => "B{number} {label}")),
+    (Input.link_table, numbered(29_990, number => "A{number},B{number}") + "\nA00100,B29000"),
+  ] {
+    tab.add_file("{input.name}.txt", "text/plain", text.bytes)
+    tab.drop_files(css("#input-{input.name}"), ["{input.name}.txt"])
+  }
+
+  tab.type("Code list", "A29*")
+  expected: List<Text> = [
+    "4 inputs read", "1,000 old codes", "990 new codes", "1 blend waiting", "Held back",
+  ]
+  expect statuses(tab) == expected
+  tab.reload()
+  expect statuses(tab) == expected
+  expect tab.texts(css(".preview small"))
+    == ["30,000 lines in all", "29,991 lines in all", "30,000 lines in all"]
+
+  tab.click("Edit Links from old to new")
+  expect tab.value("Links from old to new").ends_with("A00100,B29000")
+}
+
+test "if the browser can't save, the page says so and goes on working" {
+  tab = open_tab("/")
+  tab.set_storage_full(true)
+  tab.type("Code list", "FV13")
+  expect tab.has_text(css(".app > .alert"), "couldn’t keep your latest change")
+  expect statuses(tab)[1] == "2 old codes"
+}
+
+test "saved rules that can't be read aren't passed off as the author's" {
+  tab = open_blank_tab()
+  tab.store(:local, "rules", "not JSON")
+  tab.visit("/")
+  expect tab.has_text(css(".app > .alert"), "the example is in its place")
+}
