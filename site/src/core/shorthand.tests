@@ -39,6 +39,10 @@ test "a range follows the tree, through the whole of its last code" {
   expect expansion(text) == "K10.3 K9 K11.1 K11.2"
 }
 
+test "a range's ends can be written as whole branches" {
+  expect expansion(each("K10.x-K11.x", "K10.* to K11.*")) == "K10.1 K10.2 K10.3 K9 K11.1 K11.2"
+}
+
 test "a wildcard takes each code that it matches, with what's under it" {
   expect expansion("K11*") == "K11.1 K11.2"
   expect expansion("K1?.2") == "K10.2 K11.2"
@@ -48,6 +52,7 @@ test "a wildcard takes each code that it matches, with what's under it" {
 
 test "a real code isn't mistaken for shorthand" {
   expect expansion("K2-A K2.x") == "K2-A K2.x"
+  expect expansion("K2-*") == "K2-A"
   expect expansion("K20-K2-A") == "K20 K2-A"
   edition = outline.read("A\nA-B\nB-C\nC").edition
   expect read(edition, "A-B-C").problems.map(problem => problem.message)

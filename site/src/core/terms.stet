@@ -11,16 +11,22 @@ pub const range_signs: List<Text> = ["-", "–", "..", " to "]
 pub fn look_up(edition: Edition, term: Str) -> List<Span> fails BadTerm {
   if edition.find(term) is some(at) { return [branch_span(edition, at)] }
 
-  ranges = range_readings(term)
-  known = ranges.filter(((from, to)) => edition.has(from) and edition.has(to))
-  if known.size > 1 {
-    fail BadTerm { message: "“{term}” could be more than one range." }
-  }
-
-  if (known.first() else ranges.first()) is some((from, to)) { return [range(edition, from, to)] }
+  readings = range_readings(term)
+  known = readings.filter_map(((from, to)) => (try find_end(edition, from), try find_end(edition, to)))
+  if known.size > 1 { fail BadTerm { message: "“{term}” could be more than one range." } }
+  if known.first() is some((first, last)) { return [range(edition, first, last)] }
 
   if wildcard_pattern(term) is some(pattern) { return matches(edition, term, pattern) }
-  fail BadTerm { message: edition.explain_unknown(term, "old") }
+  (from, to) = readings.first() else (term, term)
+  fail unknown(edition, if find_end(edition, from) is none { from } else { to })
+}
+
+fn unknown(edition: Edition, code: Str) -> BadTerm {
+  if code.is_empty() {
+    return BadTerm { message: "A range needs a code at each end. To leave a code out, write “except”." }
+  }
+
+  BadTerm { message: edition.explain_unknown(code, "old") }
 }
 
 // Returns each way to read the term as two ends with a range's sign between them.
@@ -36,25 +42,20 @@ fn range_readings(term: Str) -> List<(Text, Text)> {
   readings
 }
 
-// A range runs in the order of the tree, to the end of what's under its last code.
-fn range(edition: Edition, from: Str, to: Str) -> Span fails BadTerm {
-  start = range_end(edition, from)
-  last = range_end(edition, to)
-  if last < start {
-    fail BadTerm { message: "This range runs backward: {to} comes before {from} in the tree." }
-  }
-
-  Span { start, end: edition.end(last) }
+// Published lists often write a range of branches as K10.x-K12.x.
+fn find_end(edition: Edition, end: Str) -> Int? {
+  if edition.find(end) is some(at) { return at }
+  edition.find(end.trim_suffix(".x").trim_suffix(".*"))
 }
 
-fn range_end(edition: Edition, code: Str) -> Int fails BadTerm {
-  if code.is_empty() {
-    fail BadTerm {
-      message: "A range needs a code at each end. To leave a code out, write “except”.",
-    }
+// A range runs in the order of the tree, to the end of what's under its last code.
+fn range(edition: Edition, first: Int, last: Int) -> Span fails BadTerm {
+  if last < first {
+    order = "{edition.code(last)} comes before {edition.code(first)}"
+    fail BadTerm { message: "This range runs backward: {order} in the tree." }
   }
 
-  edition.find(code) else fail BadTerm { message: edition.explain_unknown(code, "old") }
+  Span { start: first, end: edition.end(last) }
 }
 
 // Authors write K10.x for K10.*, and those who think in SQL write K10%.
