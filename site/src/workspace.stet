@@ -16,7 +16,7 @@ pub table Input | title: Str {
   list          | "Code list"
   old_tree      | "Old edition"
   new_tree      | "New edition"
-  link_table    | "Links from old to new"
+  link_table    | "Link table"
 }
 
 // A real classification is too large for a slot, so these three texts are records.

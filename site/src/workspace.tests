@@ -31,8 +31,8 @@ test "editions of 30,000 codes are converted, and outlast a reload" {
   expect tab.texts(css(".preview small"))
     == ["30,000 lines in all", "29,991 lines in all", "30,000 lines in all"]
 
-  tab.click("Edit Links from old to new")
-  expect tab.value("Links from old to new").ends_with("A00100,B29000")
+  tab.click("Edit Link table")
+  expect tab.value("Link table").ends_with("A00100,B29000")
 }
 
 test "if the browser can't save, the page says so and goes on working" {

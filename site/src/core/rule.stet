@@ -18,6 +18,11 @@ pub fn Rule.file_stem(self) -> Text {
   if words.is_empty() { "rule" } else { words.join("-") }
 }
 
+// This counts decisions that have lapsed too.
+pub fn Rule.has_decided_on(self, code: Str) -> Bool {
+  @decisions.any(made => made.question.about.code == code)
+}
+
 // A change of mind clears the reason, which was given for the other choice.
 pub fn Rule.decide(edit self, question: Question, choice: Choice) {
   if @decisions.any(made => made.question == question and made.choice == choice) { return }
@@ -25,8 +30,9 @@ pub fn Rule.decide(edit self, question: Question, choice: Choice) {
   @decisions.push(Decision { question, choice })
 }
 
+// A lapsed decision on the same code goes too, since the author has thought again since.
 pub fn Rule.withdraw(edit self, question: Question) {
-  @decisions.retain(made => made.question != question)
+  @decisions.retain(made => made.question.about.code != question.about.code)
 }
 
 pub fn Rule.give_reason(edit self, question: Question, reason: Str) {

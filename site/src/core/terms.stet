@@ -12,8 +12,12 @@ pub fn look_up(edition: Edition, term: Str) -> List<Span> fails BadTerm {
   if edition.find(term) is some(at) { return [branch_span(edition, at)] }
 
   readings = range_readings(term)
-  known = readings.filter_map(((from, to)) => (try find_end(edition, from), try find_end(edition, to)))
-  if known.size > 1 { fail BadTerm { message: "“{term}” could be more than one range." } }
+  known =
+    readings.filter_map(((from, to)) => (try find_end(edition, from), try find_end(edition, to)))
+  if known.size > 1 {
+    fail BadTerm { message: "“{term}” could be more than one range." }
+  }
+
   if known.first() is some((first, last)) { return [range(edition, first, last)] }
 
   if wildcard_pattern(term) is some(pattern) { return matches(edition, term, pattern) }
@@ -23,7 +27,9 @@ pub fn look_up(edition: Edition, term: Str) -> List<Span> fails BadTerm {
 
 fn unknown(edition: Edition, code: Str) -> BadTerm {
   if code.is_empty() {
-    return BadTerm { message: "A range needs a code at each end. To leave a code out, write “except”." }
+    return BadTerm {
+      message: "A range needs a code at each end. To leave a code out, write “except”.",
+    }
   }
 
   BadTerm { message: edition.explain_unknown(code, "old") }

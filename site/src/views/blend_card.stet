@@ -11,11 +11,7 @@ pub view BlendCard(at: Int, outcome: Conversion) {
 
   <li class="panel blend" class.waiting={@is_waiting} aria-label={@code}>
     <Crossing group={groups.around_blend(outcome, at)} outcome={outcome}/>
-    if @is_waiting and workspace.rule.decisions.any(made => made.question.about.code == @code) {
-      <p class="alert warning">
-        "You decided on {@code} before, but what it stands for has changed since."
-      </p>
-    }
+    <LapsedNote at={at} outcome={outcome}/>
     <fieldset class="options" aria-label="What to do with {@code}">
       <Option at={at} outcome={outcome} choice={:include} title="Include {@code}">
         "The rule widens, and also catches {names(outcome, outcome.sources[at].unlisted)}."
@@ -62,6 +58,16 @@ view Option(at: Int, outcome: Conversion, choice: Choice, title: Str, children: 
     />
     <span><b>{title}</b><small id="effect-{at}-{choice.name}">children()</small></span>
   </label>
+}
+
+pub view LapsedNote(at: Int, outcome: Conversion) {
+  live code = "{workspace.new_edition.code(at)}"
+
+  if not outcome.decisions.has(at) and workspace.rule.has_decided_on(@code) {
+    <p class="alert warning">
+      "You decided on {@code} before, but what it stands for has changed since."
+    </p>
+  }
 }
 
 pub view Reason(at: Int, outcome: Conversion) {

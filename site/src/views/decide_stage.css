@@ -3,6 +3,9 @@
 .blends, .short-list { margin: 0; padding: 0; list-style: none }
 .no-blends { margin-bottom: 1rem }
 
+.progress { position: sticky; bottom: 0.75rem; display: flex; flex-wrap: wrap; gap: 0.4rem 0.75rem; align-items: center; margin-bottom: 1rem; padding: 0.5rem 0.5rem 0.5rem 1rem; font-size: 0.9rem; background: var(--card); border: 1px solid var(--border); border-radius: var(--radius); box-shadow: 0 2px 12px #0002 }
+.progress progress { flex: 1; width: 2rem }
+
 .panel:is(.orphans, .optional) { gap: 0.4rem }
 .orphans { border-color: var(--tone-mark) }
 .orphans :is(h3, .code) { color: var(--tone) }

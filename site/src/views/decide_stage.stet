@@ -1,8 +1,9 @@
 // The fourth stage, where the author settles each blend and looks over what else has changed.
 import ../core/agenda
 import ../core/conversion { Conversion }
+import ../stages
 import ../workspace
-import ./blend_card { BlendCard, Reason }
+import ./blend_card { BlendCard, LapsedNote, Reason }
 import ./stage_bar { StageHeader }
 
 pub view DecideStage(outcome: Conversion) {
@@ -19,9 +20,7 @@ pub view DecideStage(outcome: Conversion) {
         <p>"No new code blends this list’s codes with excluded ones."</p>
       </div>
     } else {
-      <ul class="blends">
-        for at in @items.blends row_height 260 { <BlendCard at={at} outcome={outcome}/> }
-      </ul>
+      <Blends blends={@items.blends} outcome={outcome}/>
     }
     <aside>
       <NoSuccessor outcome={outcome}/>
@@ -32,6 +31,33 @@ pub view DecideStage(outcome: Conversion) {
         "These come only from listed codes, so they stay in unless you untick them."
       </Optional>
     </aside>
+  </div>
+}
+
+view Blends(blends: [Int], outcome: Conversion) {
+  live waiting = blends.filter(at => outcome.verdicts[at] == :waiting)
+
+  <div>
+    <ul id="blends" class="blends">
+      for at in blends row_height 260 { <BlendCard at={at} outcome={outcome}/> }
+    </ul>
+    <footer class="progress">
+      <progress
+        aria-label="Blends decided"
+        max={blends.size}
+        value={blends.size - @waiting.size}
+      ></progress>
+      <span role="status">
+        "{(blends.size - @waiting.size).with_commas()} of {blends.size.with_commas()} decided"
+      </span>
+      if @waiting.first() is some(at) {
+        <button class="small" on.click={Window.scroll_to_row("blends", "{at}", -16.0)}>
+          "Go to the first undecided"
+        </button>
+      } else {
+        <button class="small" on.click={stages.go_to(:result)}>"See the result"</button>
+      }
+    </footer>
   </div>
 }
 
@@ -89,5 +115,6 @@ view OptionalCode(at: Int, outcome: Conversion) {
       <span><b class="code">{@concept.code}</b>" {@concept.label}"</span>
     </label>
     if outcome.decisions.has(at) { <Reason at={at} outcome={outcome}/> }
+    <LapsedNote at={at} outcome={outcome}/>
   </li>
 }

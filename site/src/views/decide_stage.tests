@@ -1,5 +1,5 @@
 import test_tabs { css, open_tab }
-import ./helpers { open_stage, statuses }
+import ./helpers { open_stage, paste_over, statuses }
 
 with test_tabs
 
@@ -81,4 +81,37 @@ test "a list with no blends has nothing to decide" {
   tab.type("Code list", "FV11")
   open_stage(tab, "decide")
   expect tab.is_visible("Nothing to decide") and statuses(tab)[3] == "None waiting"
+}
+
+test "a lapsed decision on an optional code is pointed out too" {
+  tab = open_tab("/")
+  open_stage(tab, "decide")
+  tab.click("4F1.D Lantern fever with blisters")
+  open_stage(tab, "paste")
+  paste_over(tab, "New edition", tab.value("New edition").replace("blisters", "boils"))
+  open_stage(tab, "decide")
+  expect tab.is_checked("4F1.D Lantern fever with boils")
+  expect tab.is_visible("You decided on 4F1.D before, but what it stands for has changed since.")
+}
+
+test "in a long run of blends, the first undecided one can be found again" {
+  numbers = List.filled_by(40, number => number + 10)
+  tab = open_tab("/")
+  paste_over(tab, "Old edition", numbers.map(number => "A{number}\nX{number}").join("\n"))
+  paste_over(tab, "New edition", numbers.map(number => "B{number}").join("\n"))
+  paste_over(
+    tab,
+    "Link table",
+    numbers.map(number => "A{number}, X{number} -> B{number}").join("\n"),
+  )
+  tab.type("Code list", "A*")
+  open_stage(tab, "decide")
+  for number in numbers[..12] {
+    tab.click("Go to the first undecided")
+    tab.click("Include B{number}")
+  }
+
+  expect tab.texts(css(".progress span")) == ["12 of 40 decided"]
+  tab.click("Go to the first undecided")
+  expect 0.0 <= tab.bounding_box(css(".blend[aria-label=B22]")).y <= 40.0
 }

@@ -30,10 +30,10 @@ test "the tree ticks the listed codes, and counts them in each branch" {
 
 test "an error stops the later stages, and points back" {
   tab = open_tab("/")
-  tab.type("Links from old to new", "FV10.0 4F1.A\nFV10.8 4F1.a")
+  tab.type("Link table", "FV10.0 4F1.A\nFV10.8 4F1.a")
   expect statuses(tab)[..2] == ["1 input to mend", "Not ready"]
   open_stage(tab, "expand")
-  expect tab.is_visible("Still empty or in error: links from old to new.")
+  expect tab.is_visible("Still empty or in error: link table.")
   tab.click("Back to Paste")
   expect tab.count(css(".problems li")) == 1
 }

@@ -13,3 +13,9 @@ pub fn finish_example(tab: BrowserTab) {
   tab.click("Leave out 6L1.A")
   tab.click("Next: Result")
 }
+
+// A test types a key at a time, which is slow for a whole tree.
+pub fn paste_over(tab: BrowserTab, field: Str, text: Str) {
+  tab.type(field, "")
+  tab.paste(field, text)
+}

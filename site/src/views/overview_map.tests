@@ -22,7 +22,7 @@ test "a ribbon runs from its old code to its new one" {
   tab = open_tab("/")
   tab.type("Old edition", "A\nB")
   tab.type("New edition", "P\nQ\nR\nS")
-  tab.type("Links from old to new", "A S")
+  tab.type("Link table", "A S")
   tab.type("Code list", "A")
   expect tab.attribute(css(".old_side .tone-carried"), "transform") == "translate(200)"
   expect tab.attribute(css(".new_side .tone-carried"), "transform") == "translate(700)"

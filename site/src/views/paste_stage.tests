@@ -39,8 +39,8 @@ test "what's pasted outlasts a reload, and shows in another tab" {
   tab = open_tab("/")
   other = open_tab("/")
   tab.type("Code list", "FV13")
-  other.type("Links from old to new", "FV13.0 5T1")
-  expect other.value("Code list") == "FV13" and tab.value("Links from old to new") == "FV13.0 5T1"
+  other.type("Link table", "FV13.0 5T1")
+  expect other.value("Code list") == "FV13" and tab.value("Link table") == "FV13.0 5T1"
   tab.reload()
-  expect tab.value("Code list") == "FV13" and tab.value("Links from old to new") == "FV13.0 5T1"
+  expect tab.value("Code list") == "FV13" and tab.value("Link table") == "FV13.0 5T1"
 }
