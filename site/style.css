@@ -35,6 +35,9 @@ html, body { background: var(--paper) }
 .code { font-family: var(--mono); font-size: 0.85rem; font-weight: 600 }
 .panel.empty { align-items: center; margin-top: 1.5rem; padding-block: 3rem }
 
+/* Lists are colored as shell scripts are, for the sake of their comments. A code keeps one color. */
+.app { --code-number: var(--foreground); --code-type: var(--foreground); --code-constant: var(--foreground); --code-function: var(--foreground); --code-keyword: var(--foreground) }
+
 .pair { display: grid; gap: 1rem; grid-template-columns: repeat(auto-fit, minmax(min(28rem, 100%), 1fr)); align-items: start }
 
 /* The tones of src/core/tones.stet, each with a color for text, for lines and for a background */

@@ -33,12 +33,14 @@ pub view ReportTable(outcome: Conversion, new_list: Text?) {
         if new_list is none { "Change report so far" } else { "Change report" }
       </h3>
       if new_list is some(list) {
-        <button class="end" on.click={download_document(list)}>
-          <Icon name={icons.file_text}/>"Download report"
-        </button>
-        <button on.click={exporting.download(report.to_csv(@rows), "-report.csv")}>
-          <Icon name={icons.sheet}/>"Download CSV"
-        </button>
+        <div class="row end">
+          <button on.click={download_document(list)}>
+            <Icon name={icons.file_text}/>"Download report"
+          </button>
+          <button on.click={exporting.download(report.to_csv(@rows), "-report.csv")}>
+            <Icon name={icons.sheet}/>"Download CSV"
+          </button>
+        </div>
       }
     </header>
     <DataTable table={@table} label="Changes">

@@ -53,12 +53,14 @@ view CompactList(text: Str, approved: Int) {
   <section class="panel compact-list">
     <header>
       <h3>"Compact list"</h3>
-      <button class="end" on.click={exporting.download("{text}\n", "-list.txt")}>
-        <Icon name={icons.download}/>"Download list"
-      </button>
-      <button class="primary" on.click={exporting.copy_list(text)}>
-        <Icon name={icons.clipboard}/>"Copy list"
-      </button>
+      <div class="row end">
+        <button on.click={exporting.download("{text}\n", "-list.txt")}>
+          <Icon name={icons.download}/>"Download list"
+        </button>
+        <button class="primary" on.click={exporting.copy_list(text)}>
+          <Icon name={icons.clipboard}/>"Copy list"
+        </button>
+      </div>
     </header>
     <div class="list-text"><code_view.Lines text={text} language="sh" wrap={true}/></div>
     if approved == 0 {

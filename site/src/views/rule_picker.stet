@@ -6,7 +6,7 @@ import ../stages
 import ../workspace
 
 pub view RulePicker() {
-  <menus.Menu aria-label="Rule: {workspace.rule.title()}" class="rule-picker">
+  <menus.Menu aria-label="Rule: {workspace.rule.title()}">
     view label() {
       <small>"Rule"</small>
       <span class="rule-title">{workspace.rule.title()}</span>
