@@ -48,7 +48,7 @@ test "saved work opens in another browser, with its decisions" {
 
   colleague = open_tab("/", browser: "colleague")
   start_over(colleague, "With a blank page")
-  expect statuses(colleague)[0] == "4 inputs to mend"
+  expect statuses(colleague)[0] == "4 inputs not ready"
   choose_work(colleague, author.downloads()[0].text())
   expect statuses(colleague)[3..] == ["None waiting", "10 codes approved"]
 }

@@ -28,7 +28,7 @@ pub fn status(stage: Stage) -> Status {
   outcome = workspace.outcome else {
     unready = workspace.unready_inputs.size
     if stage != :paste { return Status { text: "Not ready" } }
-    return Status { text: "{unready.with_noun("input", "inputs")} to mend", needs_author: true }
+    return Status { text: "{unready.with_noun("input", "inputs")} not ready", needs_author: true }
   }
 
   match stage {

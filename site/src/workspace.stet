@@ -55,14 +55,16 @@ pub live crosswalk = Crosswalk {
   links: @table.links,
 }
 
-// One mistyped link could hide a blend, so nothing is converted until all four inputs are sound.
-pub live unready_inputs = Input.all.filter(input => not is_ready(input))
-
-pub live outcome: Conversion? = if @unready_inputs.is_empty() {
+// The conversion of as much of the list as can be read, so that its picture stays during typing.
+pub live sketch: Conversion? = if is_ready(:link_table) {
   conversion.convert(@crosswalk, @reading.is_listed, @made_decisions)
 } else {
   none
 }
+
+// One mistyped code could hide a blend, so there's no outcome until all four inputs are sound.
+pub live unready_inputs = Input.all.filter(input => not is_ready(input))
+pub live outcome: Conversion? = if @unready_inputs.is_empty() { @sketch } else { none }
 
 pub fn text(input: Input) -> Text {
   match input {

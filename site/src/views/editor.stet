@@ -117,6 +117,7 @@ view Field(input: Input, marks: [Mark]) {
   <CodeField
     aria-label={input.title}
     language={if input == :list { "sh" } else { "" }}
+    placeholder="Paste here, or drop a file"
     value={edit @draft}
     marks={marks}
   />

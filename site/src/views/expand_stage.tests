@@ -28,10 +28,17 @@ test "the tree ticks the listed codes, and counts them in each branch" {
     == ["3 of 16", "0 of 7", "3 of 4", "0 of 3", "0 of 2", "1 of 6", "0 of 3", "1 of 3"]
 }
 
+test "a list that's only partly readable is never converted" {
+  tab = open_tab("/")
+  tab.type("Code list", "FV11, FV99")
+  open_stage(tab, "result")
+  expect tab.is_visible("Still empty or in error: code list.") and statuses(tab)[4] == "Not ready"
+}
+
 test "an error stops the later stages, and points back" {
   tab = open_tab("/")
   tab.type("Link table", "FV10.0 4F1.A\nFV10.8 4F1.a")
-  expect statuses(tab)[..2] == ["1 input to mend", "Not ready"]
+  expect statuses(tab)[..2] == ["1 input not ready", "Not ready"]
   open_stage(tab, "expand")
   expect tab.is_visible("Still empty or in error: link table.")
   tab.click("Back to Paste")

@@ -1,5 +1,6 @@
 .overview { gap: 0.25rem }
 .scroller { display: grid; flex: 1; align-items: center; overflow-x: auto }
+.scroller.partial { opacity: 0.55 }
 svg { width: 100%; min-width: 34rem; height: auto }
 .placeholder { display: grid; flex: 1; place-items: center; min-height: 10rem; margin: 0; color: var(--muted-foreground); text-align: center }
 .caption { margin: 0; text-align: center }

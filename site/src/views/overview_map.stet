@@ -25,20 +25,22 @@ data Spot { side: Side, at: Int }
 pub view OverviewMap() {
   <section class="panel overview">
     <header><h3>"Old edition to new"</h3><div class="end"><Legend/></div></header>
-    if workspace.outcome is some(outcome) {
-      <Picture outcome={outcome}/>
+    if workspace.sketch is some(sketch) {
+      <Picture outcome={sketch} is_partial={workspace.outcome is none}/>
     } else {
-      <p class="placeholder">"The picture appears once all four inputs have been read."</p>
+      <p class="placeholder">
+        "The picture appears once both editions and the links have been read."
+      </p>
     }
   </section>
 }
 
-view Picture(outcome: Conversion) {
+view Picture(outcome: Conversion, is_partial: Bool) {
   var pointed: Spot? = none
   live layout = overview.lay_out(workspace.crosswalk, outcome)
 
   if @layout is some(drawn) {
-    <div class="scroller">
+    <div class="scroller" class.partial={is_partial}>
       <svg
         viewBox="0 0 {overview.width} {height}"
         role="img"
@@ -65,6 +67,8 @@ view Picture(outcome: Conversion) {
   <p class="caption">
     if @pointed is some(spot) and concept_at(spot) is some(concept) {
       <b class="code">{concept.code}</b>" {concept.label}"
+    } else if is_partial {
+      "This is only as much of the list as can be read so far."
     } else {
       {summary(outcome)}
     }

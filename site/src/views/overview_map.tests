@@ -14,8 +14,12 @@ test "the picture follows the list as it's typed" {
   expect tab.texts(css(".new_side .tone-carried")) == ["6L2"]
   expect tab.count(css(".ribbon")) == 23 and tab.count(css(".ribbon.tone-carried")) == 2
 
-  tab.type("Code list", "BR22")
-  expect tab.is_visible("The picture appears once all four inputs have been read.")
+  tab.type("Code list", "BR21.0, BR22")
+  expect tab.texts(css(".old_side .tone-carried")) == ["BR21.0"]
+  expect tab.texts(css(".caption")) == ["This is only as much of the list as can be read so far."]
+
+  tab.type("Link table", "")
+  expect tab.is_visible("The picture appears once both editions and the links have been read.")
 }
 
 test "a ribbon runs from its old code to its new one" {

@@ -7,5 +7,5 @@
 
 @media (min-width: 60rem) {
   .list-and-map { grid-template-columns: 25rem minmax(0, 1fr) }
-  .editions { grid-template-columns: minmax(0, 4fr) minmax(0, 3fr) minmax(0, 4fr) }
+  .editions { grid-template-columns: repeat(3, minmax(0, 1fr)) }
 }

@@ -5,7 +5,7 @@ import ./stage_bar { StageHeader }
 
 pub view PasteStage() {
   <StageHeader title="Paste a list, both editions and the links" next={:expand}>
-    "Or try editing the invented example. Nothing that you paste leaves this browser."
+    "The page starts with an invented example, to edit or replace. Nothing that you paste leaves this browser."
   </StageHeader>
   <div class="list-and-map">
     <Editor input={:list}>

@@ -10,3 +10,7 @@
 .figure dt { flex: 1; margin: 0; font-size: 0.85rem; font-weight: 400; color: var(--muted-foreground) }
 .figure dd { margin: 0; font: 700 2rem / 1 var(--font-heading); color: var(--tone) }
 .figure.zero dd { color: var(--muted-foreground) }
+
+@media (min-width: 62rem) {
+  .pair { grid-template-columns: minmax(0, 3fr) minmax(0, 2fr) }
+}

@@ -1,3 +1,4 @@
+nav { scroll-margin-top: 1rem }
 nav :global([role=tablist]) { display: grid; grid-auto-flow: column; grid-auto-columns: minmax(0, 1fr); gap: 0; padding: 0; overflow: hidden; background: var(--card); border: 1px solid var(--border); border-radius: calc(var(--radius) * 1.4); box-shadow: none }
 nav :global([role=tab]) { justify-content: start; height: auto; margin: 0; padding: 0.7rem 1rem; border: 0; border-radius: 0; outline-offset: -3px }
 nav :global([role=tab] + [role=tab]) { border-inline-start: 1px solid var(--border) }
