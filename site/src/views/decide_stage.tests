@@ -115,3 +115,19 @@ test "in a long run of blends, the first undecided one can be found again" {
   tab.click("Go to the first undecided")
   expect 0.0 <= tab.bounding_box(css(".blend[aria-label=B22]")).y <= 40.0
 }
+
+test "each blend has its own reason, and its wires show its own choice" {
+  tab = open_tab("/")
+  open_stage(tab, "decide")
+  tab.click("Include 4F1.A")
+  tab.click("Leave out 5T3")
+  tab.type("Reason for 5T3", "Too broad")
+  expect tab.value("Reason for 4F1.A") == ""
+  expect tab.count(css("[aria-label='4F1.A'] .wire.from-excluded.tone-gained")) == 1
+  expect tab.count(css("[aria-label='4F1.A'] .wire.tone-carried")) == 1
+  expect tab.count(css("[aria-label='5T3'] .wire.from-excluded.tone-outside")) == 1
+  expect tab.count(css("[aria-label='5T3'] .wire.tone-lost")) == 1
+
+  // FV12.1 still has its other successor, so it isn't drawn as lost.
+  expect tab.texts(css("[aria-label='5T3'] .code-card.tone-carried b")) == ["FV12.1"]
+}

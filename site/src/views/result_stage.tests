@@ -47,3 +47,11 @@ test "a list that has lost every code says so" {
   expect tab.is_visible("No code is approved, so this rule would catch nobody.")
   expect tab.texts(css(".figure dd")) == ["0", "0", "0", "1"]
 }
+
+test "a code that's only partly caught counts as widening the rule" {
+  tab = open_tab("/")
+  open_stage(tab, "decide")
+  for code in ["4F1.A", "5T3", "6L1.A"] { tab.click("Include {code}") }
+  tab.click("See the result")
+  expect tab.texts(css(".figure dd")) == ["11", "3", "0", "1"]
+}
