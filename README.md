@@ -77,8 +77,8 @@ the page in Chromium.
   change. The Decide stage says so.
 - An exception in the compact list is never put back by another line.
 - The page isn't meant for editing a whole classification. It shows only the first lines of one until
-  you press Edit, which can take a few seconds. With two trees of 70,000 codes, loading took about
-  1.5 seconds on the author's machine, and moving between stages or typing in the list 0.3 or less.
+  you press Edit, which can take a few seconds. With two trees of 70,000 codes, loading took under
+  2 seconds on the author's machine, and moving between stages or typing in the list 0.3 or less.
 
 ## The code
 
