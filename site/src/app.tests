@@ -1,4 +1,5 @@
 import test_tabs { css, open_tab }
+import ./core/helpers as samples
 import ./views/helpers { finish_example, open_stage, paste_over, statuses }
 
 with test_tabs
@@ -28,6 +29,28 @@ test "an author converts a list of their own, from a blank page" {
     == "# Sprains\nT1  # Arm\nT3  # Cut\n# No successor, so not covered: S1.4 Tail"
   expect tab.texts(css(".effect"))
     == ["No successor", "No longer caught", "Added new code", "Carried over"]
+}
+
+test "a wildcard under a heading such as D10-D14 converts only the codes that it spells" {
+  tab = open_tab("/")
+  paste_over(tab, "Old edition", samples.old_blood_tree)
+  paste_over(tab, "New edition", samples.new_blood_tree)
+  paste_over(tab, "Link table", samples.blood_links)
+  tab.type("Code list", "D0*")
+  expect tab.texts(css(".problems li")) == ["Line 1: No code in the old edition matches “D0*”."]
+
+  tab.type("Code list", "D10*")
+  expect statuses(tab)
+    == ["4 inputs read", "2 old codes", "2 new codes", "1 blend waiting", "Held back"]
+  open_stage(tab, "expand")
+  expect tab.texts(css(".chip")) == ["D10.0", "D10.9"]
+
+  open_stage(tab, "decide")
+  tab.click("Leave out 5A0")
+  tab.click("Next: Result")
+  tab.click("Copy list")
+  expect tab.copied() == "# Isolation alert\n5A1"
+  expect tab.texts(css(".effect")) == ["No longer caught", "Carried over"]
 }
 
 test "a finished list is taken away when another tab adds a blend" {

@@ -54,3 +54,15 @@ test "including a clean code doesn't settle the blend that it becomes" {
   made = [decision(walk, "K3, K4", "N4", :include)]
   expect codes(walk, converted(walk, "K3", made), :waiting) == "N4"
 }
+
+test "a heading's name doesn't hide a blend from a wildcard" {
+  walk = crosswalk(helpers.old_blood_tree, helpers.new_blood_tree, helpers.blood_links)
+  for list in ["D10*", "D10%", "D1* except D10%"] {
+    outcome = converted(walk, list)
+    expect codes(walk, outcome, :waiting) == "5A0" and outcome.compact_list is none
+  }
+
+  left_out = converted(walk, "D10*", [decision(walk, "D10*", "5A0", :leave_out)])
+  expect codes(walk, left_out, :approved) == "5A1" and left_out.compact_list is not none
+  expect codes(walk, converted(walk, "D20*"), :approved) == "5A4"
+}

@@ -4,6 +4,7 @@ import ./decisions { Choice, Decision }
 import ./links
 import ./outline
 import ./shorthand
+import ./source
 import ./translation { Crosswalk }
 
 pub const old_tree = """
@@ -54,3 +55,30 @@ pub fn decision(walk: Crosswalk, list: Str, code: Str, choice: Choice) -> Decisi
   at = walk.new_edition.find(code) else panic("a test names a code that isn't there")
   Decision { question: decisions.question(walk, at, converted(walk, list).sources[at]), choice }
 }
+
+// Returns the old codes that a list with no errors takes in.
+pub fn listed_codes(tree: Str, list: Str) -> Text {
+  edition = outline.read(tree).edition
+  reading = shorthand.read(edition, list)
+  expect not source.has_errors(reading.problems)
+  edition.leaves().filter(at => reading.is_listed[at]).map(at => "{edition.code(at)}").join(" ")
+}
+
+// Another pair, whose old edition names its headings by ranges, as published ones do.
+pub const old_blood_tree = """
+  D00-D49 Blood
+    D10-D14 Honey blood
+      D10 Young
+        D10.0 Young, with sleep
+        D10.9 Young, plain
+      D11 Old
+        D11.0 Old, with sleep
+        D11.9 Old, plain
+      D14 Unspecified
+    D20-D21 Vinegar blood
+      D20 Sharp
+      D21 Dull
+  """
+
+pub const new_blood_tree = "5A\n  5A0\n  5A1\n  5A2\n  5A3\n  5A4\n  5A5"
+pub const blood_links = "D10.0 5A0\nD10.9 5A1\nD11.0 5A0\nD11.9 5A2\nD14 5A3\nD20 5A4\nD21 5A5"

@@ -1,3 +1,4 @@
+import ./helpers
 import ./outline
 
 // K9 is out of order, to show that a range follows the tree and not the spelling.
@@ -17,12 +18,7 @@ const tree = """
     K2.x
   """
 
-fn expansion(text: Str) -> Text {
-  edition = outline.read(tree).edition
-  reading = read(edition, text)
-  expect not source.has_errors(reading.problems)
-  edition.leaves().filter(at => reading.is_listed[at]).map(at => "{edition.code(at)}").join(" ")
-}
+fn expansion(text: Str) -> Text { helpers.listed_codes(tree, text) }
 
 fn problems(text: Str) -> List<Text> {
   read(outline.read(tree).edition, text).problems
