@@ -71,7 +71,35 @@ fn wildcard_pattern(term: Str) -> Text? {
   if pattern.has('*') or pattern.has('?') { pattern } else { none }
 }
 
+// Whether the pattern matches the leaf, or a branch above it whose code begins the leaf's.
+spec fn spells(edition: Edition, pattern: Str, leaf: Int) -> Bool {
+  any at in 0..=leaf {
+    leaf < edition.end(at)
+      and glob.matches_wildcard(pattern, edition.code(at))
+      and edition.code(leaf).starts_with(edition.code(at))
+  }
+}
+
 fn matches(edition: Edition, term: Str, pattern: Str) -> List<Span> fails BadTerm {
+  // A wildcard takes in just the leaves that it spells, and is an error if there are none.
+  claim every at in 0..edition.size() {
+    if succeeds and edition.is_leaf(at) {
+      result.any(span => span.has(at)) == spells(edition, pattern, at)
+    }
+  }
+
+  claim succeeds
+    == any at in 0..edition.size() { edition.is_leaf(at) and spells(edition, pattern, at) }
+
+  // However the headings are named, it matches a beginning of each code that it takes in.
+  claim every at, node in edition.nodes {
+    if succeeds and edition.is_leaf(at) and result.any(span => span.has(at)) {
+      any beginning: Text {
+        node.code.starts_with(beginning) and glob.matches_wildcard(pattern, beginning)
+      }
+    }
+  }
+
   var spans = List<Span>(), at = 0
   while at < edition.size() {
     if glob.matches_wildcard(pattern, edition.code(at)) {

@@ -1,5 +1,7 @@
 import ./helpers { listed_codes, old_blood_tree }
 import ./outline
+import ./shorthand
+import ./source
 
 test "a wildcard doesn't take in a heading's codes by the heading's name" {
   expect listed_codes(old_blood_tree, each("D10*", "D10%", "D10.x", "D?0.?")) == "D10.0 D10.9"
@@ -33,4 +35,58 @@ test "a chapter's numeral isn't taken for the beginning of its codes" {
   tree = "I\n  A00\nIX\n  I10\n  I11"
   expect listed_codes(tree, "I*") == "I10 I11"
   expect listed_codes(tree, "I") == "A00"
+}
+
+// Some of these begin others, and the rest are the kinds of name that headings have.
+const codes: List<Text> = ["I", "IX", "I1", "I10", "I1.0", "I1.1", "I1-I2", "I2", "I2.0", "A1"]
+
+// Each form of wildcard, with the codes above that it matches, worked out by hand.
+const wildcards: List<(Text, List<Text>)> = [
+  ("I1*", ["I1", "I10", "I1.0", "I1.1", "I1-I2"]),
+  ("I2%", ["I2", "I2.0"]),
+  ("*2", ["I1-I2", "I2"]),
+  ("?", ["I"]),
+  ("I?", ["IX", "I1", "I2"]),
+  ("?1", ["I1", "A1"]),
+  ("I?.0", ["I1.0", "I2.0"]),
+  ("I1.x", ["I1.0", "I1.1"]),
+]
+
+// Makes a tree of all the codes, in the order of their ranks, with each at most one level below the
+// one before. Returns its text, and the path from the top to each leaf.
+fn grow_tree(places: [(u8, u8)]) -> (Text, List<List<Text>>) {
+  var text = "root", path: List<Text> = ["root"], paths = List<List<Text>>()
+  for at in List.filled_by(codes.size, at => at).sorted_by(at => places[at].0) {
+    depth = path.size - Int(places[at].1) % path.size
+    if depth < path.size { paths.push(path) }
+    path.truncate(depth)
+    path.push(codes[at])
+    text.add("\n{" ".repeat(depth)}{codes[at]}")
+  }
+
+  (text, paths + [path])
+}
+
+test "in any tree, a wildcard takes in or out just what a plain model says" (
+  places: [(u8, u8); 10],
+) {
+  (tree, paths) = grow_tree(places)
+  for (term, matched) in wildcards {
+    var taken = List<Text>(), others = List<Text>()
+    for path in paths {
+      leaf = path[path.size - 1]
+      is_spelled = path.any(code => matched.has(code) and leaf.starts_with(code))
+      if is_spelled { taken.push(leaf) } else { others.push(leaf) }
+    }
+
+    if taken.is_empty() {
+      for list in [term, "root except {term}"] {
+        expect source.has_errors(shorthand.read(outline.read(tree).edition, list).problems)
+      }
+    } else {
+      expect listed_codes(tree, term) == taken.join(" ")
+      expect listed_codes(tree, "root except {term}") == others.join(" ")
+      expect listed_codes(tree, "root\nexcept {term}") == others.join(" ")
+    }
+  }
 }
