@@ -33,6 +33,11 @@ puts everything in one file.
 | `except FV10.8` | Exceptions to all the lines above |
 | `# Side rooms` | A comment |
 
+A **wildcard** takes in a leaf only if it matches the leaf's own code, or a branch above it whose code
+begins the leaf's. So `D10*` doesn't take in D11.0 through a heading named D10-D14, and `K1*` doesn't
+take in a K9 that's under K1. The same goes after `except`. To take a whole branch however its codes
+are spelled, name it plainly.
+
 A **tree** has a code and its label on each line, and indentation puts one code under another. If
 nothing is indented, a code goes under the longest other code that begins it. A **link** is an old
 code and then its successors, with commas, tabs, spaces or an arrow between them. The table can have
@@ -55,22 +60,27 @@ is among the changes, as is every code on the list, and that no code is called c
 has lost a successor. Turning the changes into the report, and into the comments that name such
 codes in the list itself, is only tested.
 
+**A wildcard never takes a code in, or out, just because of how a heading above it is named.** It's
+proved that a pattern takes in exactly the leaves described above, that it matches a beginning of
+each one's code, and that it's an error just when there are none. Telling a wildcard from a code or a
+range, reading `%` and `.x` as patterns, and attaching each `except` to its lines are only tested.
+
 Two more things are proved. A new code with an excluded source, or with no source, is approved only
 if the author included it. And a successor of a listed code is left out only if they chose that.
 
 These proofs start from trees, links and terms that have already been read, and are about calls that
-return. They're the claims on `convert` in site/src/core/conversion.stet, and on `expand` in
-clauses.stet. Reading the pasted text, saving, and everything that's drawn are only tested: by
-examples, by comparing the whole conversion with a plain model on generated input, and by driving
-the page in Chromium.
+return. They're the claims on `convert` in site/src/core/conversion.stet, on `expand` in
+clauses.stet, and on `matches` in terms.stet. Reading the pasted text, saving, and everything that's
+drawn are only tested: by examples, by comparing wildcards and the whole conversion with plain models
+on generated input, and by driving the page in Chromium.
 
 ## Where the brief was silent
 
 - Every old code that isn't on the list counts as excluded, whether or not an `except` names it.
 - Only the leaves of a tree are codes that a patient can have. A branch stands for its leaves, and a
   link to or from one is an error.
-- Nothing is guessed. An unknown code, a wildcard that matches nothing, or a line that could be read
-  in two ways stops the conversion. Capitals and dots matter.
+- Nothing is guessed. An unknown code, a wildcard that takes in no leaf, or a line that could be
+  read in two ways stops the conversion. Capitals and dots matter.
 - An old code that the table doesn't mention has no successor. That's reported, but doesn't hold the
   list back.
 - A decision lapses if its new code's sources, their being on the list, or any of their labels

@@ -49,3 +49,41 @@ pub fn leaves_in(edition: Edition, spans: [Span]) -> List<Int> {
 
   leaves.into_list().sorted()
 }
+
+// Returns a span for each run of taken leaves, whatever branches come between them. A span for each
+// leaf would mean the same, but every leaf of a line is compared with every span that it excepts.
+pub fn leaf_runs(edition: Edition, is_taken: [Bool]) -> List<Span> {
+  require is_taken.size == edition.size()
+  claim every at in 0..edition.size() {
+    if edition.is_leaf(at) { result.any(span => span.has(at)) == is_taken[at] }
+  }
+
+  claim result.is_empty()
+    == every at in 0..edition.size() { not (edition.is_leaf(at) and is_taken[at]) }
+
+  var runs = List<Span>(), is_in_run = false
+  for at, is_wanted in is_taken {
+    invariant every leaf in 0..edition.size() {
+      if edition.is_leaf(leaf) {
+        runs.any(run => run.has(leaf)) == (leaf < at and is_taken[leaf])
+      }
+    }
+
+    invariant if is_in_run {
+      runs.last() is some(run)
+        and 0 <= run.start < run.end <= at
+        and every between in run.end..at { not edition.is_leaf(between) }
+    }
+
+    if not edition.is_leaf(at) { continue }
+    if is_wanted and is_in_run {
+      runs[runs.size - 1].end = at + 1
+    } else if is_wanted {
+      runs.push(Span { start: at, end: at + 1 })
+    }
+
+    is_in_run = is_wanted
+  }
+
+  runs
+}

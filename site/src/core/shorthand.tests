@@ -39,10 +39,10 @@ test "a range's ends can be written as whole branches" {
   expect expansion(each("K10.x-K11.x", "K10.* to K11.*")) == "K10.1 K10.2 K10.3 K9 K11.1 K11.2"
 }
 
-test "a wildcard takes each code that it matches, with what's under it" {
+test "a wildcard takes each code that it matches, with those under it that it begins" {
   expect expansion("K11*") == "K11.1 K11.2"
   expect expansion("K1?.2") == "K10.2 K11.2"
-  expect expansion("K1%") == "K10.1 K10.2 K10.3 K9 K11.1 K11.2"
+  expect expansion("K1%") == "K10.1 K10.2 K10.3 K11.1 K11.2"
   expect expansion("K10.x") == "K10.1 K10.2 K10.3"
 }
 

@@ -71,13 +71,16 @@ fn wildcard_pattern(term: Str) -> Text? {
   if pattern.has('*') or pattern.has('?') { pattern } else { none }
 }
 
-// Whether the pattern matches the leaf, or a branch above it whose code begins the leaf's.
+// Whether the pattern matches the node at `above`, which is the leaf or a branch above it, and
+// whose code begins the leaf's.
+spec fn spells_by(edition: Edition, pattern: Str, leaf: Int, above: Int) -> Bool {
+  above <= leaf < edition.end(above)
+    and glob.matches_wildcard(pattern, edition.code(above))
+    and edition.code(leaf).starts_with(edition.code(above))
+}
+
 spec fn spells(edition: Edition, pattern: Str, leaf: Int) -> Bool {
-  any at in 0..=leaf {
-    leaf < edition.end(at)
-      and glob.matches_wildcard(pattern, edition.code(at))
-      and edition.code(leaf).starts_with(edition.code(at))
-  }
+  any above in 0..edition.size() { spells_by(edition, pattern, leaf, above) }
 }
 
 fn matches(edition: Edition, term: Str, pattern: Str) -> List<Span> fails BadTerm {
@@ -100,16 +103,21 @@ fn matches(edition: Edition, term: Str, pattern: Str) -> List<Span> fails BadTer
     }
   }
 
-  var spans = List<Span>(), at = 0
-  while at < edition.size() {
-    if glob.matches_wildcard(pattern, edition.code(at)) {
-      spans.push(branch_span(edition, at))
-      at = edition.end(at)
-    } else {
-      at += 1
+  var is_taken = List.filled(edition.size(), false)
+  for at, node in edition.nodes {
+    invariant every leaf in 0..edition.size() {
+      is_taken[leaf] == any above in 0..at { spells_by(edition, pattern, leaf, above) }
+    }
+
+    if not glob.matches_wildcard(pattern, node.code) { continue }
+
+    // A heading such as K10-K14 or IX needn't begin the codes under it.
+    for under in at..node.end {
+      if edition.code(under).starts_with(node.code) { is_taken[under] = true }
     }
   }
 
+  spans = clauses.leaf_runs(edition, is_taken)
   if spans.is_empty() {
     fail BadTerm { message: "No code in the old edition matches “{term}”." }
   }
