@@ -53,6 +53,31 @@ test "a wildcard under a heading such as D10-D14 converts only the codes that it
   expect tab.texts(css(".effect")) == ["No longer caught", "Carried over"]
 }
 
+test "a heading in a tree with no indentation stops the conversion until it's removed" {
+  flat_tree = "D10\nD10.0\nD10.9\nD11\nD11.0\nD11.9"
+  tab = open_tab("/")
+  paste_over(tab, "Old edition", "D10-D11\n{flat_tree}")
+  paste_over(tab, "New edition", samples.new_blood_tree)
+  paste_over(tab, "Link table", samples.blood_links.lines()[..4].join("\n"))
+  tab.type("Code list", "D10-D11")
+  expect statuses(tab)[4] == "Not ready"
+  expect tab.texts(css("#input-old_tree .problems li"))
+    == ["Line 1: D10-D11 looks like a heading. Either indent the tree or remove the line."]
+
+  paste_over(tab, "Old edition", flat_tree)
+  expect statuses(tab)
+    == ["4 inputs read", "4 old codes", "3 new codes", "None waiting", "3 codes approved"]
+  open_stage(tab, "result")
+  tab.click("Copy list")
+  expect tab.copied() == "# Isolation alert\n5A0\n5A1\n5A2"
+
+  open_stage(tab, "paste")
+  paste_over(tab, "New edition", "5A0\n5A0-5A2\n5A1\n5A2")
+  expect statuses(tab)[4] == "Not ready"
+  expect tab.texts(css("#input-new_tree .problems li"))
+    == ["Line 2: 5A0-5A2 looks like a heading. Either indent the tree or remove the line."]
+}
+
 test "a finished list is taken away when another tab adds a blend" {
   (reader, editor) = (open_tab("/"), open_tab("/"))
   finish_example(reader)

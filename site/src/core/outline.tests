@@ -1,3 +1,5 @@
+import ./helpers
+
 // Writes each node as its code, followed by its parent's.
 fn shape(text: Str) -> List<Text> {
   edition = read(text).edition
@@ -33,6 +35,18 @@ test "rows from a spreadsheet are read, without their heading" {
 test "a repeated code and a stray indent are errors" {
   expect problems("A\n    B\n  C\nB")
     == ["3: C doesn’t line up with any code above it.", "4: B is already on line 2."]
+}
+
+test "with no indentation, two of the tree's codes joined by a hyphen are an error" {
+  advice = "looks like a heading. Either indent the tree or remove the line."
+  expect problems("D10-D11\nD10\nD10.0\nD10.9\nD11\nD11.0\nD11.9") == ["1: D10-D11 {advice}"]
+  expect problems("Code,Label\nD10,Young\n\nD10-D10,Blood") == ["4: D10-D10 {advice}"]
+  expect problems("  5-820\n  5-820-5-821\n  5-821") == ["2: 5-820-5-821 {advice}"]
+}
+
+test "any other code with a hyphen is an ordinary one" {
+  expect problems(each("5\n5-820\n5-821", "D10-D14\nD10\nD11", "D10-D11\n  D10\n  D11")) == []
+  expect helpers.listed_codes("5\n5-820\n5-821", "5-82*") == "5-820 5-821"
 }
 
 test "a code can't look like shorthand" {
