@@ -1,4 +1,5 @@
 import ./helpers
+import ./shorthand
 
 // Writes each node as its code, followed by its parent's.
 fn shape(text: Str) -> List<Text> {
@@ -64,4 +65,40 @@ test "an unknown code is met with a near one" {
 test "any text gives a tree in which each code can be found" (text: Text) {
   edition = read(text).edition
   for at, node in edition.nodes { expect edition.find(node.code) == at }
+}
+
+// With so few parts, a drawn code is often two others joined, at any of its hyphens.
+type Part = a | b
+type Parts = List<Part> where 1 <= it.size <= 4
+type Drawn = List<Parts> where it.size <= 12
+
+fn distinct_codes(drawn: Drawn) -> List<Text> {
+  Set.of(drawn.map(parts => parts.map(part => "{part.name}").join("-"))).into_list()
+}
+
+test "a flat tree's errors are on just the lines that join two of its codes" (drawn: Drawn) {
+  codes = distinct_codes(drawn)
+  joined = codes.flat_map(from => codes.map(to => "{from}-{to}"))
+  var expected = List<(Int, source.Severity)>()
+  for index, code in codes {
+    if joined.has(code) { expected.push((index + 1, :error)) }
+  }
+
+  found = read(codes.join("\n")).problems
+  expect found.map(problem => (Int(problem.word.line), problem.severity)) == expected
+  expect problems("top\n {codes.join("\n ")}") == []
+}
+
+test "no line of an accepted flat tree changes what a range of its codes means" (drawn: Drawn) {
+  codes = distinct_codes(drawn)
+  outline = read(codes.join("\n"))
+  if source.has_errors(outline.problems) { return }
+
+  for from in codes {
+    for to in codes {
+      hyphenated = shorthand.read(outline.edition, "{from}-{to}")
+      if source.has_errors(hyphenated.problems) { continue }
+      expect hyphenated.is_listed == shorthand.read(outline.edition, "{from} to {to}").is_listed
+    }
+  }
 }
