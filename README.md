@@ -39,9 +39,14 @@ take in a K9 that's under K1. The same goes after `except`. To take a whole bran
 are spelled, name it plainly.
 
 A **tree** has a code and its label on each line, and indentation puts one code under another. If
-nothing is indented, a code goes under the longest other code that begins it. A **link** is an old
-code and then its successors, with commas, tabs, spaces or an arrow between them. The table can have
-a heading, but no other columns.
+nothing is indented, a code goes under the longest other code that begins it. In such a tree, old or
+new, two of its own codes joined by a hyphen, as in D10-D14, look like a heading. That's an error:
+indent the tree, or remove the line. Any other code with a hyphen, such as 5-820, is an ordinary code.
+So a heading isn't noticed if either of its ends is missing from the tree, or if it's a numeral such
+as IX, and a tree with those has to be indented.
+
+A **link** is an old code and then its successors, with commas, tabs, spaces or an arrow between them.
+The table can have a heading, but no other columns.
 
 ## The rules that it keeps
 
@@ -70,9 +75,10 @@ if the author included it. And a successor of a listed code is left out only if 
 
 These proofs start from trees, links and terms that have already been read, and are about calls that
 return. They're the claims on `convert` in site/src/core/conversion.stet, on `expand` in
-clauses.stet, and on `matches` in terms.stet. Reading the pasted text, saving, and everything that's
-drawn are only tested: by examples, by comparing wildcards and the whole conversion with plain models
-on generated input, and by driving the page in Chromium.
+clauses.stet, and on `matches` in terms.stet. Reading the pasted text, which includes noticing a
+heading in a tree with no indentation, saving, and everything that's drawn are only tested: by
+examples, by comparing wildcards, such headings and the whole conversion with plain models on
+generated input, and by driving the page in Chromium.
 
 ## Where the brief was silent
 

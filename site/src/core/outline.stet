@@ -20,14 +20,13 @@ data Entry { word: Word, label: Text, indent: Int }
 pub fn read(text: Str) -> Outline {
   var problems = List<Problem>()
   entries = usable_entries(text, edit problems)
-  rows = if entries.all(entry => entry.indent == entries[0].indent) {
-    nest_by_prefix(entries)
-  } else {
-    nest_by_indent(entries, edit problems)
-  }
+  is_flat = entries.all(entry => entry.indent == entries[0].indent)
+  rows = if is_flat { nest_by_prefix(entries) } else { nest_by_indent(entries, edit problems) }
+  edition = Edition(rows)
+  if is_flat { problems.append(stray_headings(edition, entries)) }
 
   problems.sort_by(problem => problem.word.line)
-  Outline { edition: Edition(rows), problems }
+  Outline { edition, problems }
 }
 
 fn usable_entries(text: Str, edit problems: List<Problem>) -> List<Entry> {
@@ -97,4 +96,21 @@ fn nest_by_prefix(entries: [Entry]) -> List<Row> {
   }
 
   rows
+}
+
+// Without indentation, nothing says what's under a heading such as K10-K14. It would pass for a
+// patient's code, and hide the range of the same name.
+fn stray_headings(edition: Edition, entries: [Entry]) -> List<Problem> {
+  advice = "Either indent the tree or remove the line."
+  entries
+    .filter(entry => joins_two_codes(edition, entry.word.text))
+    .map(entry => entry.word.error("{entry.word.text} looks like a heading. {advice}"))
+}
+
+fn joins_two_codes(edition: Edition, code: Str) -> Bool {
+  for at, byte in code.bytes {
+    if byte == '-' and edition.has(code[..at]) and edition.has(code[at + 1..]) { return true }
+  }
+
+  false
 }
