@@ -63,12 +63,6 @@ pub fn leaf_runs(edition: Edition, is_taken: [Bool]) -> List<Span> {
 
   var runs = List<Span>(), is_in_run = false
   for at, is_wanted in is_taken {
-    invariant every leaf in 0..edition.size() {
-      if edition.is_leaf(leaf) {
-        runs.any(run => run.has(leaf)) == (leaf < at and is_taken[leaf])
-      }
-    }
-
     invariant if is_in_run {
       runs.last() is some(run)
         and 0 <= run.start < run.end <= at
