@@ -75,8 +75,8 @@ if the author included it. And a successor of a listed code is left out only if 
 
 These proofs start from trees, links and terms that have already been read, and are about calls that
 return. They're the claims on `convert` in site/src/core/conversion.stet, on `expand` in
-clauses.stet, and on `matches` in terms.stet. Reading the pasted text, which includes noticing a
-heading in a tree with no indentation, saving, and everything that's drawn are only tested: by
+clauses.stet, and on `matches` in terms.stet. Reading the pasted text (which includes noticing a
+heading in a tree with no indentation), saving, and everything that's drawn are only tested: by
 examples, by comparing wildcards, such headings and the whole conversion with plain models on
 generated input, and by driving the page in Chromium.
 
@@ -95,6 +95,7 @@ generated input, and by driving the page in Chromium.
 - The page isn't meant for editing a whole classification. It shows only the first lines of one until
   you press Edit, which can take a few seconds. With two trees of 70,000 codes, loading took under
   2 seconds on the author's machine, and moving between stages or typing in the list 0.3 or less.
+  Typing took about 0.5 in a list of 100 wildcards, or one that excepts 7,000 scattered codes.
 
 ## The code
 
