@@ -61,6 +61,14 @@ pub fn convert(crosswalk: Crosswalk, is_listed: [Bool], made: [Decision]) -> Con
     }
   }
 
+  // It's made of whole branches, so each part of it can be written as one code.
+  claim if result.compact_list is some(list) {
+    every clause in list {
+      compact.are_branches(new_edition, clause.included)
+        and compact.are_branches(new_edition, clause.excepted)
+    }
+  }
+
   // A code waits just when it's a blend with no decision, and there's a list just when none waits.
   claim every at, verdict in result.verdicts {
     (verdict == :waiting)
@@ -119,6 +127,15 @@ pub fn convert(crosswalk: Crosswalk, is_listed: [Bool], made: [Decision]) -> Con
     if change.effect == :kept {
       every link in links {
         if link.from == change.from { result.verdicts[link.to] == :approved }
+      }
+    }
+  }
+
+  // No patient of a code that's called kept is missed by the list that the author takes away.
+  claim if result.compact_list is some(list) {
+    every link in links {
+      if result.changes.has(Change { from: link.from, effect: :kept }) {
+        new_edition.is_leaf(link.to) and list.any(clause => clause.has(link.to))
       }
     }
   }

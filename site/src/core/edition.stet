@@ -60,6 +60,7 @@ pub fn Edition.size(self) -> Size { @nodes.size }
 pub fn Edition.code(self, at: Int) -> Str { @nodes[at].code }
 pub fn Edition.end(self, at: Int) -> Int { @nodes[at].end }
 pub fn Edition.is_leaf(self, at: Int) -> Bool { @nodes[at].end == at + 1 }
+pub fn Edition.has_leaf_at(self, at: Int) -> Bool { 0 <= at < @size() and @is_leaf(at) }
 pub fn Edition.find(self, code: Str) -> Int? { @positions.get(code) }
 pub fn Edition.has(self, code: Str) -> Bool { @positions.has(code) }
 

@@ -6,8 +6,12 @@ import ./source { Problem, Word }
 const separators = ascii_set(" \t,;|\"")
 const arrows: List<Text> = ["->", "=>", "→"]
 
-// `from` is a leaf of the old edition, and `to` is a leaf of the new one.
+// `from` is a position in the old edition, and `to` is one in the new.
 pub data Link { from: Int, to: Int }
+
+pub fn Link.joins_leaves(self, old_edition: Edition, new_edition: Edition) -> Bool {
+  old_edition.has_leaf_at(@from) and new_edition.has_leaf_at(@to)
+}
 
 // The links are sorted and all different, so the order of the rows never shows.
 pub data Table { links: List<Link>, problems: List<Problem> }
@@ -15,8 +19,12 @@ pub data Table { links: List<Link>, problems: List<Problem> }
 data Row { old_codes: List<Word>, new_codes: List<Word> }
 
 pub fn read(old_edition: Edition, new_edition: Edition, text: Str) -> Table {
+  claim every link in result.links { link.joins_leaves(old_edition, new_edition) }
+
   var links = Set<Link>(), problems = List<Problem>(), is_first = true
   for index, line in source.lines(text) {
+    invariant every link in links { link.joins_leaves(old_edition, new_edition) }
+
     row = read_row(line, index + 1) else continue
     if replace(edit is_first, false) and row.is_heading(old_edition, new_edition) { continue }
     if row.old_codes.is_empty() {
@@ -27,7 +35,13 @@ pub fn read(old_edition: Edition, new_edition: Edition, text: Str) -> Table {
 
     old_leaves = find_leaves(old_edition, "old", row.old_codes, edit problems)
     for to in find_leaves(new_edition, "new", row.new_codes, edit problems) {
-      for from in old_leaves { links.add(Link { from, to }) }
+      invariant every link in links { link.joins_leaves(old_edition, new_edition) }
+
+      for from in old_leaves {
+        invariant every link in links { link.joins_leaves(old_edition, new_edition) }
+
+        links.add(Link { from, to })
+      }
     }
   }
 
@@ -68,6 +82,8 @@ fn find_leaves(
   words: [Word],
   edit problems: List<Problem>,
 ) -> List<Int> {
+  claim every at in result { edition.has_leaf_at(at) }
+
   var leaves = List<Int>()
   for word in words {
     if word.text.lower_ascii() is "none" | "-" { continue }

@@ -43,6 +43,10 @@ test "a code that can't be linked is an error, on the first row too" {
   ]
 }
 
+test "a link to a branch is an error too, and the row's other links don't hide it" {
+  expect outcome("A1 -> N1, N") == ["1: N is a branch. Link the codes under it."]
+}
+
 test "only the first row can be a heading" {
   expect outcome("A1,N1\nold,N2") == ["2: “old” isn’t a code in the old edition."]
 }

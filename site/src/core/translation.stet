@@ -3,7 +3,7 @@ import ./edition { Edition }
 import ./links { Link }
 
 pub data Crosswalk { old_edition: Edition, new_edition: Edition, links: List<Link> }
-  where links.all(link => 0 <= link.from < old_edition.size() and 0 <= link.to < new_edition.size())
+  where links.all(link => link.joins_leaves(old_edition, new_edition))
 
 // The old codes that lead to one new code, split by whether they're on the list.
 pub data Sources { listed: List<Int> = [], unlisted: List<Int> = [] }
