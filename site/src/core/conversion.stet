@@ -61,7 +61,13 @@ pub fn convert(crosswalk: Crosswalk, is_listed: [Bool], made: [Decision]) -> Con
     }
   }
 
-  // It's made of whole branches, so each part of it can be written as one code.
+  // Only a leaf is ever approved or waited for, so the page counts nothing that the list can't
+  // hold.
+  claim every at, verdict in result.verdicts {
+    if verdict != :left_out { new_edition.is_leaf(at) }
+  }
+
+  // The list is made of whole branches, so each part of it can be written as one code.
   claim if result.compact_list is some(list) {
     every clause in list {
       compact.are_branches(new_edition, clause.included)
@@ -84,6 +90,12 @@ pub fn convert(crosswalk: Crosswalk, is_listed: [Bool], made: [Decision]) -> Con
     if decisions.question(crosswalk, at, result.sources[at]) returns asked {
       made.has(decision) and decision.question == asked
     }
+  }
+
+  // Each decision that counts is carried out, so the report names none that wasn't.
+  claim every at, decision in result.decisions {
+    new_edition.has_leaf_at(at)
+      and result.verdicts[at] == if decision.choice == :include { :approved } else { :left_out }
   }
 
   // The rule never catches what the author didn't list, unless they chose that.

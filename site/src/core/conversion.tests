@@ -1,4 +1,5 @@
 import ./helpers { converted, crosswalk, decision }
+import ./report
 
 fn codes(walk: Crosswalk, outcome: Conversion, wanted: Verdict) -> Text {
   leaves = walk.new_edition.leaves().filter(at => outcome.verdicts[at] == wanted)
@@ -65,4 +66,18 @@ test "a heading's name doesn't hide a blend from a wildcard" {
   left_out = converted(walk, "D10*", [decision(walk, "D10*", "5A0", :leave_out)])
   expect codes(walk, left_out, :approved) == "5A1" and left_out.compact_list is not none
   expect codes(walk, converted(walk, "D20*"), :approved) == "5A4"
+}
+
+test "a newcomer's decision lapses when codes are put under it" {
+  made = [decision(crosswalk(), "K1", "N6", :include)]
+  walk = crosswalk(new_text: helpers.new_tree.replace("N6 Novel fever", "N6 Novel fever\n    N61"))
+  outcome = converted(walk, "K1", made)
+  expect outcome.decisions.is_empty() and outcome.count(:approved) == 1
+  expect report.rows(walk, outcome).all(row => row.effect != :added)
+}
+
+// The page never asks about such a code, but a file of saved work can hold anything.
+test "a decision on a code that comes only from excluded ones doesn't count" {
+  walk = crosswalk()
+  expect converted(walk, "K1", [decision(walk, "K1", "P1", :include)]).decisions.is_empty()
 }

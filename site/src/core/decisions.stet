@@ -20,6 +20,11 @@ pub fn question(crosswalk: Crosswalk, at: Int, sources: Sources) -> Question {
   }
 }
 
+// A newcomer that has since become a branch has the same question as before, but no patients.
+fn is_open_to_decision(crosswalk: Crosswalk, at: Int, sources: Sources) -> Bool {
+  crosswalk.new_edition.is_leaf(at) and sources.origin() != :outside
+}
+
 // Returns the decisions that still count, by the position of their new code.
 pub fn in_force(
   crosswalk: Crosswalk,
@@ -27,12 +32,16 @@ pub fn in_force(
   decisions: [Decision],
 ) -> Map<Int, Decision> {
   claim every at, decision in result {
-    decisions.has(decision) and decision.question == question(crosswalk, at, sources[at])
+    decisions.has(decision)
+      and 0 <= at < sources.size
+      and is_open_to_decision(crosswalk, at, sources[at])
+      and decision.question == question(crosswalk, at, sources[at])
   }
 
   var found = Map<Int, Decision>()
   for decision in decisions {
     at = crosswalk.new_edition.find(decision.question.about.code) else continue
+    if not is_open_to_decision(crosswalk, at, sources[at]) { continue }
     if decision.question == question(crosswalk, at, sources[at]) { found[at] = decision }
   }
 
