@@ -23,12 +23,19 @@ pub type Edition {
   spellings: Map<Text, Text>,
 }
   claim every at, node in @nodes { at < node.end <= @nodes.size }
+  // Looking a code up finds its own node, and never another.
+  claim every at, node in @nodes { @positions.get(node.code) == at }
+  claim every code, at in @positions { 0 <= at < @nodes.size and @nodes[at].code == code }
 
-// The rows are in outline order, and their codes are all different.
+// The rows are in outline order.
 pub fn Edition.new(rows: [Row]) -> Edition {
+  proved require rows.all_distinct(row => row.code)
+
   var nodes = List<Node>(), positions = Map<Text, Int>()
   for at, row in rows {
     invariant nodes.size == at and every i, node in nodes { i < node.end <= rows.size }
+    invariant every i, node in nodes { node.code == rows[i].code and positions.get(node.code) == i }
+    invariant every code, i in positions { 0 <= i < at and nodes[i].code == code }
 
     parent = find_parent(nodes, at)
     nodes.push(Node { code: row.code, label: row.label, parent, end: find_end(rows, at) })

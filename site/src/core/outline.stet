@@ -30,8 +30,13 @@ pub fn read(text: Str) -> Outline {
 }
 
 fn usable_entries(text: Str, edit problems: List<Problem>) -> List<Entry> {
+  claim result.all_distinct(entry => entry.word.text)
+
   var entries = List<Entry>(), first_lines = Map<Text, Int>()
   for index, line in source.lines(text) {
+    invariant entries.all_distinct(entry => entry.word.text)
+    invariant every entry in entries { first_lines.has(entry.word.text) }
+
     entry = read_entry(line, index + 1) else continue
     word = entry.word
     is_heading = entries.is_empty() and word.text.lower_ascii() == "code"
@@ -70,6 +75,8 @@ fn is_code(text: Str) -> Bool {
 }
 
 fn nest_by_indent(entries: [Entry], edit problems: List<Problem>) -> List<Row> {
+  claim result.map(row => row.code) == entries.map(entry => entry.word.text)
+
   var rows = List<Row>(), open_indents = List<Int>()
   for entry in entries {
     is_outdented = open_indents.any(indent => indent > entry.indent)
@@ -87,8 +94,14 @@ fn nest_by_indent(entries: [Entry], edit problems: List<Problem>) -> List<Row> {
 
 // Sorting puts each code just before those that it begins.
 fn nest_by_prefix(entries: [Entry]) -> List<Row> {
+  claim if entries.all_distinct(entry => entry.word.text) { result.all_distinct(row => row.code) }
+
   var rows = List<Row>(), open_codes = List<Text>()
-  for entry in entries.sorted_by(entry => entry.word.text[..]) {
+  sorted = entries.sorted_by(entry => entry.word.text[..])
+  proof permutation_distinct(sorted, entries, entry => entry.word.text)
+  for at, entry in sorted {
+    invariant rows.size == at and every i, row in rows { row.code == sorted[i].word.text }
+
     code = entry.word.text
     open_codes.retain(prefix => code.starts_with(prefix))
     rows.push(Row { code, label: entry.label, depth: open_codes.size })
