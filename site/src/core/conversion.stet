@@ -92,6 +92,24 @@ pub fn convert(crosswalk: Crosswalk, is_listed: [Bool], made: [Decision]) -> Con
     }
   }
 
+  claim every at, decision in result.decisions {
+    decisions.is_current(decision.question, crosswalk, is_listed, at)
+  }
+
+  // The author's last word on the question as it stands does count. Only a code that comes wholly
+  // from excluded ones has no question.
+  claim every index, decision in made {
+    every at in 0..new_edition.size() {
+      if new_edition.is_leaf(at)
+          and (has_listed_source(links, is_listed, at)
+            or not has_unlisted_source(links, is_listed, at))
+          and decisions.is_current(decision.question, crosswalk, is_listed, at)
+          and decisions.is_last_word(made, index) {
+        result.decisions.get(at) == decision
+      }
+    }
+  }
+
   // Each decision that counts is carried out, so the report names none that wasn't.
   claim every at, decision in result.decisions {
     new_edition.has_leaf_at(at)

@@ -39,6 +39,12 @@ test "a decision outlasts an edit that leaves its blend alone" {
   expect codes(walk, converted(walk, "K1, K5", made), :approved) == "N2 N5"
 }
 
+test "a decision outlasts codes that are added above it, and a lapsed one beside it" {
+  made = [decision(crosswalk(), "K", "N5", :include), decision(crosswalk(), "L1", "N5", :leave_out)]
+  walk = crosswalk("J Aches\n{helpers.old_tree}", "M Aches\n{helpers.new_tree}")
+  expect codes(walk, converted(walk, "K5", made), :approved) == "N5"
+}
+
 test "a blend has to be decided again once it means something else" {
   made = [decision(crosswalk(), "K", "N5", :include)]
   expect converted(crosswalk(), "L1", made).compact_list is none
@@ -48,6 +54,11 @@ test "a blend has to be decided again once it means something else" {
 
   relabeled = crosswalk(new_text: helpers.new_tree.replace("Any fever", "Any illness"))
   expect converted(relabeled, "K", made).compact_list is none
+
+  for label in ["True fever", "False fever"] {
+    walk = crosswalk(old_text: helpers.old_tree.replace(label, "Odd fever"))
+    expect converted(walk, "K", made).compact_list is none
+  }
 }
 
 test "including a clean code doesn't settle the blend that it becomes" {
