@@ -20,8 +20,44 @@ pub Effect is fields.Fields
 
 pub data Change { from: Int, effect: Effect }
 
+// What each effect tells the reader, by whether the code is on the list, and whether any of its
+// successors is approved, is left out or is waiting.
+pub spec fn is_true_of(
+  effect: Effect,
+  is_listed: Bool,
+  caught: Bool,
+  missed: Bool,
+  waits: Bool,
+) -> Bool {
+  match effect {
+    :no_successor => is_listed and not (caught or missed or waits)
+    :retired => not is_listed and not (caught or missed or waits)
+    :waiting => waits
+    :kept => is_listed and caught and not missed and not waits
+    :partly_lost => is_listed and caught and missed and not waits
+    :lost => is_listed and not caught and missed and not waits
+    :gained => not is_listed and caught and not missed and not waits
+    :partly_gained => not is_listed and caught and missed and not waits
+    :added => false
+  }
+}
+
+spec fn fits(effect: Effect, is_listed: Bool, successors: [Int], verdicts: [Verdict]) -> Bool {
+  is_true_of(
+    effect,
+    is_listed,
+    successors.any(to => verdicts.get(to) == :approved),
+    successors.any(to => verdicts.get(to) == :left_out),
+    successors.any(to => verdicts.get(to) == :waiting),
+  )
+}
+
 // Returns none for a code that's outside the rule in both editions.
 fn effect_on(is_listed: Bool, successors: [Int], verdicts: [Verdict]) -> Effect? {
+  claim every effect: Effect {
+    (result == effect) == fits(effect, is_listed, successors, verdicts)
+  }
+
   if successors.is_empty() {
     return if is_listed { :no_successor } else { :retired }
   }
@@ -44,27 +80,26 @@ pub fn find(
   verdicts: [Verdict],
 ) -> List<Change> {
   require is_listed.size == successors.size == old_edition.size()
-  claim every from in 0..old_edition.size() {
-    if old_edition.is_leaf(from) and successors[from].is_empty() {
-      result.has(Change { from, effect: if is_listed[from] { :no_successor } else { :retired } })
-    }
-  }
-
-  claim every from in 0..old_edition.size() {
-    if old_edition.is_leaf(from) and is_listed[from] { result.any(change => change.from == from) }
-  }
-
+  claim every index in 1..result.size { result[index - 1].from < result[index].from }
   claim every change in result {
-    if change.effect == :kept { successors[change.from].all(to => verdicts[to] == :approved) }
+    old_edition.has_leaf_at(change.from)
+      and fits(change.effect, is_listed[change.from], successors[change.from], verdicts)
+  }
+
+  claim every from in 0..old_edition.size() {
+    every effect: Effect {
+      if old_edition.is_leaf(from) and fits(effect, is_listed[from], successors[from], verdicts) {
+        result.has(Change { from, effect })
+      }
+    }
   }
 
   var found = List<Change>()
   for from in 0..old_edition.size() {
     invariant every change in found {
       0 <= change.from < from
-        and if change.effect == :kept {
-          successors[change.from].all(to => verdicts[to] == :approved)
-        }
+        and old_edition.is_leaf(change.from)
+        and fits(change.effect, is_listed[change.from], successors[change.from], verdicts)
     }
 
     if not old_edition.is_leaf(from) { continue }

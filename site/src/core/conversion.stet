@@ -3,6 +3,7 @@ import ./changes { Change, Effect }
 import ./clauses { Clause }
 import ./compact
 import ./decisions { Choice, Decision }
+import ./links { Link }
 import ./translation { Crosswalk, Origin, Sources, has_listed_source, has_unlisted_source }
 
 pub type Verdict = approved | left_out | waiting
@@ -44,6 +45,10 @@ pub fn Conversion.is_reached(self, to: Int) -> Bool { not @sources[to].listed.is
 
 pub fn Conversion.reached_count(self) -> Int {
   @sources.count(sources => not sources.listed.is_empty())
+}
+
+spec fn leads_to(links: [Link], verdicts: [Verdict], from: Int, wanted: Verdict) -> Bool {
+  links.any(link => link.from == from and verdicts[link.to] == wanted)
 }
 
 pub fn convert(crosswalk: Crosswalk, is_listed: [Bool], made: [Decision]) -> Conversion {
@@ -133,6 +138,43 @@ pub fn convert(crosswalk: Crosswalk, is_listed: [Bool], made: [Decision]) -> Con
   claim every link in links {
     if is_listed[link.from] {
       (result.verdicts[link.to] == :left_out) == (result.choice(link.to) == some(:leave_out))
+    }
+  }
+
+  // The changes name each old code at most once, and give it just the effect that's true of it.
+  claim every index in 1..result.changes.size {
+    result.changes[index - 1].from < result.changes[index].from
+  }
+
+  claim every change in result.changes { crosswalk.old_edition.has_leaf_at(change.from) }
+  claim every from in 0..is_listed.size {
+    every effect: Effect {
+      if crosswalk.old_edition.is_leaf(from) {
+        result.changes.has(Change { from, effect }) == changes.is_true_of(
+          effect,
+          is_listed[from],
+          leads_to(links, result.verdicts, from, :approved),
+          leads_to(links, result.verdicts, from, :left_out),
+          leads_to(links, result.verdicts, from, :waiting),
+        )
+      }
+    }
+  }
+
+  // Wherever the finished list treats a patient differently from the old one, the changes say so.
+  claim if result.compact_list is some(list) {
+    every link in links {
+      is_caught = list.any(clause => clause.has(link.to))
+      if is_caught != is_listed[link.from] {
+        result.changes.any(change => {
+          change.from == link.from
+            and if is_caught {
+              change.effect is :gained | :partly_gained
+            } else {
+              change.effect is :lost | :partly_lost
+            }
+        })
+      }
     }
   }
 

@@ -65,6 +65,9 @@ pub fn find_successors(links: [Link], old_size: Size) -> List<List<Int>> {
   }
 
   claim every link in links { result[link.from].has(link.to) }
+  claim every from, successors in result {
+    every to in successors { links.has(Link { from, to }) }
+  }
 
   var found = List.filled(old_size, List<Int>())
   for link in links { found[link.from].push(link.to) }
