@@ -8,13 +8,35 @@ import ./expansion { Tally }
 pub data Agenda { blends: List<Int> = [], split_parts: List<Int> = [], newcomers: List<Int> = [] }
 
 pub fn find(new_edition: Edition, outcome: Conversion) -> Agenda {
+  // Every blend is put to the author, and every decision can be found again.
+  claim every at, sources in outcome.sources {
+    if new_edition.has_leaf_at(at) { result.blends.has(at) == (sources.origin() == :blend) }
+  }
+
+  claim every at, sources in outcome.sources {
+    if new_edition.has_leaf_at(at) and outcome.decisions.has(at) and sources.origin() != :outside {
+      result.blends.has(at) or result.split_parts.has(at) or result.newcomers.has(at)
+    }
+  }
+
   linked =
     expansion.tally(new_edition, outcome.sources.map(sources => sources.origin() != :newcomer))
   reached =
     expansion.tally(new_edition, outcome.sources.map(sources => not sources.listed.is_empty()))
 
   var agenda = Agenda {}
-  for at in new_edition.leaves() {
+  leaves = new_edition.leaves()
+  for done, at in leaves {
+    invariant every blend in agenda.blends { outcome.sources[blend].origin() == :blend }
+    invariant every leaf in leaves[..done] {
+      match outcome.sources[leaf].origin() {
+        :blend => agenda.blends.has(leaf)
+        :clean => if outcome.decisions.has(leaf) { agenda.split_parts.has(leaf) }
+        :newcomer => if outcome.decisions.has(leaf) { agenda.newcomers.has(leaf) }
+        :outside => true
+      }
+    }
+
     is_decided = outcome.decisions.has(at)
     match outcome.sources[at].origin() {
       :blend => agenda.blends.push(at)

@@ -76,6 +76,8 @@ pub fn Edition.concept(self, at: Int) -> Concept {
 }
 
 pub fn Edition.leaves(self) -> List<Int> {
+  claim every at: Int { result.has(at) == @has_leaf_at(at) }
+
   var leaves = List<Int>()
   for at in 0..@size() {
     if @is_leaf(at) { leaves.push(at) }

@@ -9,6 +9,8 @@ import ./translation { Crosswalk }
 // Returns none while a decision is waiting. The codes with no successor are named in comments, so
 // that the warning goes wherever the list is pasted.
 pub fn write(name: Str, crosswalk: Crosswalk, outcome: Conversion) -> Text? {
+  claim (result is none) == (outcome.compact_list is none)
+
   list = try outcome.compact_list
   var lines = [comment(name)] + clause_lines(crosswalk.new_edition, list)
   for change in outcome.changes {

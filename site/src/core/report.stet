@@ -12,8 +12,53 @@ import ./translation { Crosswalk }
 pub data Row { effect: Effect, code: Text, label: Text, successors: Text = "", reasons: Text = "" }
 pub Row is fields.Fields
 
+spec fn tells_of(row: Row, change: Change, crosswalk: Crosswalk) -> Bool {
+  row.effect == change.effect
+    and crosswalk.old_edition.nodes.get(change.from) is some(node)
+    and row.code == node.code
+    and row.label == node.label
+}
+
+spec fn tells_of_addition(row: Row, decision: Decision) -> Bool {
+  row.effect == :added and row.code == decision.question.about.code
+}
+
+spec fn adds_newcomer(decision: Decision) -> Bool {
+  decision.choice == :include
+    and decision.question.listed.is_empty()
+    and decision.question.unlisted.is_empty()
+}
+
 pub fn rows(crosswalk: Crosswalk, outcome: Conversion) -> List<Row> {
-  var found = outcome.changes.map(change => change_row(crosswalk, outcome, change))
+  // Each change and each added code has its row, and there's no row about anything else.
+  claim every change in outcome.changes { result.any(row => tells_of(row, change, crosswalk)) }
+  claim every _, decision in outcome.decisions {
+    if adds_newcomer(decision) { result.any(row => tells_of_addition(row, decision)) }
+  }
+
+  claim every row in result {
+    outcome.changes.any(change => tells_of(row, change, crosswalk))
+      or outcome.decisions.any(
+        (_, decision) => adds_newcomer(decision) and tells_of_addition(row, decision)
+      )
+  }
+
+  changed = outcome.changes.map(change => change_row(crosswalk, outcome, change))
+  (changed + added_rows(outcome)).sorted_by(row => Int(row.effect))
+}
+
+fn added_rows(outcome: Conversion) -> List<Row> {
+  claim every _, decision in outcome.decisions {
+    if adds_newcomer(decision) { result.any(row => tells_of_addition(row, decision)) }
+  }
+
+  claim every row in result {
+    outcome.decisions.any(
+      (_, decision) => adds_newcomer(decision) and tells_of_addition(row, decision)
+    )
+  }
+
+  var found = List<Row>()
   for decision in decisions_in_order(outcome) {
     Concept { code, label } = decision.question.about
     is_newcomer = decision.question.listed.is_empty() and decision.question.unlisted.is_empty()
@@ -22,14 +67,19 @@ pub fn rows(crosswalk: Crosswalk, outcome: Conversion) -> List<Row> {
     }
   }
 
-  found.sorted_by(row => Int(row.effect))
+  found
 }
 
 fn decisions_in_order(outcome: Conversion) -> List<Decision> {
+  claim every _, decision in outcome.decisions { result.has(decision) }
+  claim every decision in result { outcome.decisions.any((_, counted) => counted == decision) }
+
   outcome.decisions.keys().sorted().map(at => outcome.decisions[at])
 }
 
 fn change_row(crosswalk: Crosswalk, outcome: Conversion, change: Change) -> Row {
+  claim tells_of(result, change, crosswalk)
+
   var successors = List<Text>(), reasons = List<Text>()
   for to in outcome.successors[change.from] {
     code = crosswalk.new_edition.code(to)
