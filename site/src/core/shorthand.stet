@@ -13,7 +13,28 @@ pub data Line { number: Size, included: List<Term>, excepted: List<Term> }
 // `is_listed` has an entry for each position in the edition.
 pub data Reading { lines: List<Line>, is_listed: List<Bool>, problems: List<Problem> }
 
+spec fn names(terms: [Term], at: Int) -> Bool {
+  terms.any(term => term.spans.any(span => span.has(at)))
+}
+
+// Whether one of the first `count` lines names the code, and neither that line nor a line of
+// exceptions below it takes the code out.
+spec fn takes_in(lines: [Line], count: Int, at: Int) -> Bool {
+  any index in 0..count {
+    names(lines[index].included, at)
+      and not names(lines[index].excepted, at)
+      and every below in index + 1..count {
+        not (lines[below].included.is_empty() and names(lines[below].excepted, at))
+      }
+  }
+}
+
 pub fn read(edition: Edition, text: Str) -> Reading {
+  claim result.is_listed.size == edition.size()
+  claim every at, is_taken in result.is_listed {
+    is_taken == (edition.is_leaf(at) and takes_in(result.lines, result.lines.size, at))
+  }
+
   var lines = List<Line>(), problems = List<Problem>()
   for index, line_text in source.lines(text) {
     words = join_ranges(source.words(line_text, index + 1, separators), line_text)
@@ -27,11 +48,23 @@ pub fn read(edition: Edition, text: Str) -> Reading {
   Reading { lines, is_listed, problems }
 }
 
-pub fn spans_of(terms: [Term]) -> List<Span> { terms.flat_map(term => term.spans) }
+pub fn spans_of(terms: [Term]) -> List<Span> {
+  claim every at: Int { result.any(span => span.has(at)) == names(terms, at) }
+
+  terms.flat_map(term => term.spans)
+}
 
 fn to_clauses(lines: [Line]) -> List<Clause> {
+  claim every at: Int {
+    result.any(clause => clause.has(at)) == takes_in(lines, lines.size, at)
+  }
+
   var found = List<Clause>()
-  for line in lines {
+  for done, line in lines {
+    invariant every at: Int {
+      found.any(clause => clause.has(at)) == takes_in(lines, done, at)
+    }
+
     excepted = spans_of(line.excepted)
     if line.included.is_empty() {
       for edit clause in found { clause.excepted.extend(excepted) }
