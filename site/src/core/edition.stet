@@ -27,9 +27,22 @@ pub type Edition {
   claim every at, node in @nodes { @positions.get(node.code) == at }
   claim every code, at in @positions { 0 <= at < @nodes.size and @nodes[at].code == code }
 
+spec fn ends_at(rows: [Row], at: Int, end: Int) -> Bool {
+  0 <= at < end <= rows.size
+    and (end == rows.size or rows[end].depth <= rows[at].depth)
+    and every under in at + 1..end { rows[under].depth > rows[at].depth }
+}
+
 // The rows are in outline order.
 pub fn Edition.new(rows: [Row]) -> Edition {
   proved require rows.all_distinct(row => row.code)
+
+  // The other claims speak of leaves and branches, so this says what those are: the codes under a
+  // row are those that follow it and are deeper, up to the first that isn't.
+  claim result.size() == rows.size
+  claim every at, node in result.nodes {
+    node.code == rows[at].code and node.label == rows[at].label and ends_at(rows, at, node.end)
+  }
 
   var nodes = List<Node>(), positions = Map<Text, Int>()
   for at, row in rows {
@@ -48,7 +61,7 @@ pub fn Edition.new(rows: [Row]) -> Edition {
 
 fn find_end(rows: [Row], at: Int) -> Int {
   require 0 <= at < rows.size
-  claim at < result <= rows.size
+  claim ends_at(rows, at, result)
 
   var end = at + 1
   while end < rows.size and rows[end].depth > rows[at].depth { end += 1 }
