@@ -1,4 +1,5 @@
 import ./helpers
+import ./model { ListDraw, TreeDraw }
 import ./outline
 
 // K9 is out of order, to show that a range follows the tree and not the spelling.
@@ -99,4 +100,14 @@ test "any text can be read, and each problem points into its line" (text: Text) 
   for problem in read(outline.read(tree).edition, text).problems {
     expect problem.word.start < problem.word.end <= source.lines(text)[problem.word.line - 1].size
   }
+}
+
+test "in any tree, flat or indented, a list takes in just what a plain model says" (
+  shape: TreeDraw,
+  lines: ListDraw,
+) {
+  drawn = model.grow("A", shape)
+  list = model.write_list(drawn, lines)
+  expect outline.read(drawn.text).problems == []
+  expect helpers.listed_codes(drawn.text, list.text) == list.codes.join(" ")
 }
