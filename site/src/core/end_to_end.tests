@@ -1,6 +1,7 @@
 // From pasted text to everything that can be downloaded, against a model that works on the codes'
 // text and is written from README.md.
 import csv
+import random
 import ./decisions { Choice }
 import ./helpers
 import ./list_text
@@ -8,8 +9,6 @@ import ./model { Entry, ListDraw, Tree, TreeDraw }
 import ./report
 import ./rule { Rule }
 import ./translation { Crosswalk }
-
-type LinkDraw = List<(u8, u8)> where it.size <= 12
 
 data World {
   old_tree: Tree,
@@ -181,37 +180,44 @@ fn decide(edit world: World, edit rule: Rule, walk: Crosswalk, to: Str, choice: 
   world.choices[to] = choice
 }
 
+// The links and the choices come from a seed, since generated lists are too short to have many
+// splits that run into blends.
 test "the list, the report and its CSV agree with a plain model as decisions are made" (
   old_shape: TreeDraw,
   new_shape: TreeDraw,
-  pairs: LinkDraw,
   lines: ListDraw,
-  answers: [(Choice?, Choice); 10],
+  seed: u64,
 ) {
   (old_tree, new_tree) = (model.grow("A", old_shape), model.grow("B", new_shape))
-  (old_leaves, new_leaves) = (old_tree.leaves(), new_tree.leaves())
-  joined =
-    pairs.map(((from, to)) => (model.pick(old_leaves, from).code, model.pick(new_leaves, to).code))
-  list = model.write_list(old_tree, lines)
-  var world = World { old_tree, new_tree, links: joined, listed: list.codes }
+  new_codes = new_tree.leaves().map(leaf => leaf.code)
+  var rng = random.new(seed), links = List<(Text, Text)>()
+  for from in old_tree.leaves() {
+    for _ in 0..rng.below(4) {
+      links.push((from.code, new_codes[rng.below(new_codes.size)]))
+    }
+  }
 
-  table = joined.map(((from, to)) => "{from},{to}").join("\n")
+  rng.shuffle(edit links)
+  list = model.write_list(old_tree, lines)
+  var world = World { old_tree, new_tree, links, listed: list.codes }
+
+  table = links.map(((from, to)) => "{from},{to}").join("\n")
   walk = helpers.crosswalk(old_tree.text, new_tree.text, table)
   var rule = Rule { id: 1, name: "Fevers", list: list.text }
   check_downloads(world, walk, rule)
 
   // The author decides on some blends, parts of splits and newcomers, and then on the other blends.
-  for index, to in reverse new_leaves {
-    is_asked = world.has_listed(to.code) or not world.has_excluded(to.code)
-    if is_asked and answers[index].0 is some(choice) {
-      decide(edit world, edit rule, walk, to.code, choice)
+  for to in reverse new_codes {
+    is_asked = world.has_listed(to) or not world.has_excluded(to)
+    if is_asked and rng.below(2) == 0 {
+      decide(edit world, edit rule, walk, to, Choice.all[rng.below(2)])
     }
   }
 
   check_downloads(world, walk, rule)
-  for index, to in new_leaves {
-    if world.is_waiting(to.code) {
-      decide(edit world, edit rule, walk, to.code, answers[index].1)
+  for to in new_codes {
+    if world.is_waiting(to) {
+      decide(edit world, edit rule, walk, to, Choice.all[rng.below(2)])
     }
   }
 
