@@ -11,6 +11,9 @@ import ./translation { Crosswalk }
 pub fn write(name: Str, crosswalk: Crosswalk, outcome: Conversion) -> Text? {
   claim (result is none) == (outcome.compact_list is none)
 
+  // This holds because every call checks it.
+  claim if result is some(written) { reads_back(crosswalk.new_edition, written, outcome) }
+
   list = try outcome.compact_list
   var lines = [comment(name)] + clause_lines(crosswalk.new_edition, list)
   for change in outcome.changes {
@@ -24,18 +27,18 @@ pub fn write(name: Str, crosswalk: Crosswalk, outcome: Conversion) -> Text? {
   }
 
   text = lines.join("\n")
-  check_reads_back(crosswalk.new_edition, text, outcome)
+  if not reads_back(crosswalk.new_edition, text, outcome) {
+    panic("the compact list doesn't read back as the approved codes")
+  }
+
   text
 }
 
 // The clauses are proved exact, but their text isn't. So it's read again, as if it had been pasted.
-fn check_reads_back(edition: Edition, text: Str, outcome: Conversion) {
+fn reads_back(edition: Edition, text: Str, outcome: Conversion) -> Bool {
   reading = shorthand.read(edition, text)
-  is_exact =
-    edition.leaves().all(at => reading.is_listed[at] == (outcome.verdicts[at] == :approved))
-  if source.has_errors(reading.problems) or not is_exact {
-    panic("the compact list doesn't read back as the approved codes")
-  }
+  not source.has_errors(reading.problems)
+    and edition.leaves().all(at => reading.is_listed[at] == (outcome.verdicts[at] == :approved))
 }
 
 const widest_aligned = 32

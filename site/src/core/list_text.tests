@@ -20,6 +20,14 @@ test "a rule's name can't add a code to its list" {
   expect write("A\nP\rN5", walk, helpers.converted(walk, "K1")) == "# A P N5\nN1  # Plain fever"
 }
 
+test "a text with a code too many, a code too few or an error doesn't read back" {
+  walk = helpers.crosswalk()
+  outcome = helpers.converted(walk, "K1, K2")
+  expect reads_back(walk.new_edition, "N except N4, N5, N6", outcome)
+  text = each("N except N4, N5", "N1\nN2", "N1\nN2\nN4", "N1\nN2\nN3\nN7", "")
+  expect not reads_back(walk.new_edition, text, outcome)
+}
+
 type Leaf = Int where 0 <= it < 8
 
 // Eight leaves in three levels, with codes such as A3.

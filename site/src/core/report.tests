@@ -67,3 +67,9 @@ test "the spreadsheet has the same rows, and no formulas" {
     `"No successor, not on the list",L3,Forgotten chill,,`,
   ]
 }
+
+test "a code that a spreadsheet would turn into a number or a date is marked as text" {
+  walk = helpers.crosswalk("010.10\n5-12", "1E5\n007", "010.10 1E5\n5-12 007")
+  expect to_csv(rows(walk, helpers.converted(walk, "*"))).lines()[1..]
+    == [`"Carried over","'010.10","","'1E5",""`, `"Carried over","'5-12","","'007",""`]
+}

@@ -36,6 +36,10 @@ test "a range follows the tree, through the whole of its last code" {
   expect expansion(text) == "K10.3 K9 K11.1 K11.2"
 }
 
+test "a range from a branch to a code under it stops at that code" {
+  expect expansion("K1-K10.2") == "K10.1 K10.2"
+}
+
 test "a range's ends can be written as whole branches" {
   expect expansion(each("K10.x-K11.x", "K10.* to K11.*")) == "K10.1 K10.2 K10.3 K9 K11.1 K11.2"
 }
