@@ -86,6 +86,45 @@ test "a finished list is taken away when another tab adds a blend" {
   expect reader.is_visible("1 blend still needs a decision.") and not reader.is_visible("Copy list")
 }
 
+test "one bad line in any input takes the finished list away until it's mended" {
+  set_time_limit(2m)
+  tab = open_tab("/")
+  finish_example(tab)
+  for (field, bad_line) in [
+    ("Code list", "FV99"),
+    ("Old edition", "FV10 Twice"),
+    ("New edition", "4F1 Twice"),
+    ("Link table", "FV12.2 -> 4F3"),
+    ("Link table", "FV13 -> 4F1.B"),
+  ] {
+    open_stage(tab, "paste")
+    sound = tab.value(field)
+    paste_over(tab, field, "{sound}\n{bad_line}")
+    open_stage(tab, "result")
+    expect statuses(tab)[4] == "Not ready" and not tab.is_visible("Copy list")
+
+    open_stage(tab, "paste")
+    paste_over(tab, field, sound)
+    expect statuses(tab)[4] == "10 codes approved"
+  }
+}
+
+test "a ticked newcomer that becomes a branch is neither counted nor reported as added" {
+  tab = open_tab("/")
+  open_stage(tab, "decide")
+  tab.click("4F1.G Lantern fever, drug-resistant")
+  finish_example(tab)
+  expect statuses(tab)[4] == "11 codes approved"
+  expect tab.texts(css(".effect")).has("Added new code")
+
+  open_stage(tab, "paste")
+  tree = tab.value("New edition").replace("drug-resistant", "drug-resistant\n      4F1.G1 Mild")
+  paste_over(tab, "New edition", tree)
+  open_stage(tab, "result")
+  expect statuses(tab)[4] == "10 codes approved"
+  expect not tab.texts(css(".effect")).has("Added new code")
+}
+
 test "every stage fits a phone" {
   tab = open_tab("/")
   tab.resize(360, 740)
