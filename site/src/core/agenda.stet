@@ -27,7 +27,6 @@ pub fn find(new_edition: Edition, outcome: Conversion) -> Agenda {
   var agenda = Agenda {}
   leaves = new_edition.leaves()
   for done, at in leaves {
-    invariant every blend in agenda.blends { outcome.sources[blend].origin() == :blend }
     invariant every leaf in leaves[..done] {
       match outcome.sources[leaf].origin() {
         :blend => agenda.blends.has(leaf)

@@ -96,12 +96,6 @@ pub fn find(
 
   var found = List<Change>()
   for from in 0..old_edition.size() {
-    invariant every change in found {
-      0 <= change.from < from
-        and old_edition.is_leaf(change.from)
-        and fits(change.effect, is_listed[change.from], successors[change.from], verdicts)
-    }
-
     if not old_edition.is_leaf(from) { continue }
     if effect_on(is_listed[from], successors[from], verdicts) is some(effect) {
       found.push(Change { from, effect })

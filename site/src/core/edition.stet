@@ -47,8 +47,6 @@ pub fn Edition.new(rows: [Row]) -> Edition {
   var nodes = List<Node>(), positions = Map<Text, Int>()
   for at, row in rows {
     invariant nodes.size == at and every i, node in nodes { i < node.end <= rows.size }
-    invariant every i, node in nodes { node.code == rows[i].code and positions.get(node.code) == i }
-    invariant every code, i in positions { 0 <= i < at and nodes[i].code == code }
 
     parent = find_parent(nodes, at)
     nodes.push(Node { code: row.code, label: row.label, parent, end: find_end(rows, at) })

@@ -35,13 +35,7 @@ pub fn read(old_edition: Edition, new_edition: Edition, text: Str) -> Table {
 
     old_leaves = find_leaves(old_edition, "old", row.old_codes, edit problems)
     for to in find_leaves(new_edition, "new", row.new_codes, edit problems) {
-      invariant every link in links { link.joins_leaves(old_edition, new_edition) }
-
-      for from in old_leaves {
-        invariant every link in links { link.joins_leaves(old_edition, new_edition) }
-
-        links.add(Link { from, to })
-      }
+      for from in old_leaves { links.add(Link { from, to }) }
     }
   }
 

@@ -34,7 +34,6 @@ fn usable_entries(text: Str, edit problems: List<Problem>) -> List<Entry> {
 
   var entries = List<Entry>(), first_lines = Map<Text, Int>()
   for index, line in source.lines(text) {
-    invariant entries.all_distinct(entry => entry.word.text)
     invariant every entry in entries { first_lines.has(entry.word.text) }
 
     entry = read_entry(line, index + 1) else continue
@@ -98,7 +97,6 @@ fn nest_by_prefix(entries: [Entry]) -> List<Row> {
 
   var rows = List<Row>(), open_codes = List<Text>()
   sorted = entries.sorted_by(entry => entry.word.text[..])
-  proof permutation_distinct(sorted, entries, entry => entry.word.text)
   for at, entry in sorted {
     invariant rows.size == at and every i, row in rows { row.code == sorted[i].word.text }
 

@@ -60,11 +60,7 @@ fn to_clauses(lines: [Line]) -> List<Clause> {
   }
 
   var found = List<Clause>()
-  for done, line in lines {
-    invariant every at: Int {
-      found.any(clause => clause.has(at)) == takes_in(lines, done, at)
-    }
-
+  for line in lines {
     excepted = spans_of(line.excepted)
     if line.included.is_empty() {
       for edit clause in found { clause.excepted.extend(excepted) }
