@@ -51,34 +51,71 @@ The table can have a heading, but no other columns.
 ## The rules that it keeps
 
 **The compact list expands to exactly the approved codes.** That's proved for the list's branches and
-exceptions. Writing them as text isn't proved, so the text is read back and checked every time, and
-isn't shown if it differs. That no list of branches and exceptions is shorter is only tested, on
-small trees.
+exceptions, as is that only a leaf is ever approved. Writing them as text isn't proved, so the text
+is read back and checked on every call, and isn't shown if it differs. That no list of branches and
+exceptions is shorter is only tested, on small trees.
 
 **A new code that combines included and excluded old codes always requires a decision.** It's proved
-that a code waits just when it's an undecided blend, and that there's no compact list while one
-waits. It's also proved that a decision counts only for the very question that it answered. Putting
-that question together, from the codes and labels on both sides, is only tested.
+that a code waits just when it's an undecided blend, that there's no compact list while one waits,
+and that every blend is among the codes for the Decide stage to ask about.
+
+**A decision counts just when it answers the question as it stands.** The question is the new code
+and its listed and excluded sources, with all their labels. It's proved that the author's last answer
+to it counts, that no other decision does, and that each one that counts is carried out. A branch has
+no question, and nor does a code that comes only from excluded ones. It's also proved that deciding
+on one code, taking that back or giving a reason leaves the decisions on other codes alone. That the
+page's controls act on the right code of the right rule is only tested.
 
 **An old code with no successor is reported, and never silently dropped.** It's proved that each one
-is among the changes, as is every code on the list, and that no code is called carried over if it
-has lost a successor. Turning the changes into the report, and into the comments that name such
-codes in the list itself, is only tested.
+has a row in the report, as does every code on the list. The comments that name such codes in the
+list itself are only tested.
+
+**The report says what really becomes of each old code.** It's proved that an old code has at most
+one change, which is the one that this table gives, and that each change has a row with that code
+and its label. Each newcomer that the author added has a row too, and there's none about anything
+else.
+
+| Its successors | On the list | Excluded |
+|-|-|-|
+| There are none | No successor | No successor, not on the list |
+| One or more is waiting | Waiting for a decision | Waiting for a decision |
+| All are approved | Carried over | Now caught too |
+| Some are approved, and the rest left out | Partly lost | Now partly caught |
+| All are left out | No longer caught | (no row) |
+
+It's also proved of the finished list that it holds every successor of a code that's called carried
+over, and that wherever it catches an excluded code or misses a successor of a listed one, the
+changes say so. The wording of the headings, the rows' order, their successors and reasons, and
+writing the rows as a table, a document or a CSV are only tested.
 
 **A wildcard never takes a code in, or out, just because of how a heading above it is named.** It's
 proved that a pattern takes in exactly the leaves described above, that it matches a beginning of
 each one's code, and that it's an error just when there are none. Telling a wildcard from a code or a
-range, reading `%` and `.x` as patterns, and attaching each `except` to its lines are only tested.
+range, and reading `%` and `.x` as patterns, are only tested.
 
-Two more things are proved. A new code with an excluded source, or with no source, is approved only
-if the author included it. And a successor of a listed code is left out only if they chose that.
+These are proved too:
 
-These proofs start from trees, links and terms that have already been read, and are about calls that
-return. They're the claims on `convert` in site/src/core/conversion.stet, on `expand` in
-clauses.stet, and on `matches` in terms.stet. Reading the pasted text (which includes noticing a
-heading in a tree with no indentation), saving, and everything that's drawn are only tested: by
-examples, by comparing wildcards, such headings and the whole conversion with plain models on
-generated input, and by driving the page in Chromium.
+- A new code with an excluded source, or with no source, is approved only if the author included it.
+  And a successor of a listed code is left out only if they chose that.
+- Once a line has been split into terms and those have been looked up, its exceptions come out of
+  just the lines described above.
+- Whatever is pasted, no two codes of the tree that's read are the same, and every link that's read
+  joins two leaves. The links are checked again at run time, on their way to the conversion.
+
+### Where the proofs stop
+
+The proofs are about calls that return. Most are the claims on `convert` in
+site/src/core/conversion.stet, and the rest are beside the functions that feed it or use its answer.
+
+They don't say that the pasted text is read as its author meant it. So how deep each line of a tree
+is, noticing a heading in a tree with no indentation, what a range takes in, and which links a row
+gives are only tested. So are saving, holding the result back while an input has an error, and
+everything that's drawn.
+
+The tests are examples, runs of the page in Chromium, and comparisons with plain models on generated
+input. The widest, in end_to_end.tests, pastes drawn trees of ten codes, flat or indented, with lists
+of ranges, wildcards and exceptions. It then compares the compact list, the report and its CSV with a
+model, before and after decisions are made.
 
 ## Where the brief was silent
 
@@ -90,7 +127,9 @@ generated input, and by driving the page in Chromium.
 - An old code that the table doesn't mention has no successor. That's reported, but doesn't hold the
   list back.
 - A decision lapses if its new code's sources, their being on the list, or any of their labels
-  change. The Decide stage says so.
+  change, or if the code becomes a branch. It also lapses if two listed sources, or two excluded ones,
+  change places in the old tree. The Decide stage says so beside each code that it still shows.
+- If a file of saved work holds two answers to one question, the later one counts.
 - An exception in the compact list is never put back by another line.
 - The page isn't meant for editing a whole classification. It shows only the first lines of one until
   you press Edit, which can take a few seconds. With two trees of 70,000 codes, loading took under
