@@ -57,6 +57,17 @@ pub fn convert(crosswalk: Crosswalk, is_listed: [Bool], made: [Decision]) -> Con
   spec links = crosswalk.links
   claim result.is_listed == is_listed and result.verdicts.size == new_edition.size()
 
+  // The Decide stage and the report read these in place of the links.
+  claim result.sources.size == new_edition.size() and result.successors.size == is_listed.size
+  claim every to, sources in result.sources {
+    sources.listed.is_empty() != has_listed_source(links, is_listed, to)
+      and sources.unlisted.is_empty() != has_unlisted_source(links, is_listed, to)
+  }
+
+  claim every from, successors in result.successors {
+    every to: Int { successors.has(to) == links.has(Link { from, to }) }
+  }
+
   // The compact list expands to exactly the approved codes.
   claim if result.compact_list is some(list) {
     every at in 0..new_edition.size() {
