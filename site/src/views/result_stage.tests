@@ -1,5 +1,5 @@
 import test_tabs { css, open_tab }
-import ./helpers { finish_example, open_stage, statuses }
+import ./helpers { finish_example, open_stage, paste_over, statuses }
 
 with test_tabs
 
@@ -54,4 +54,35 @@ test "a code that's only partly caught counts as widening the rule" {
   for code in ["4F1.A", "5T3", "6L1.A"] { tab.click("Include {code}") }
   tab.click("See the result")
   expect tab.texts(css(".figure dd")) == ["11", "3", "0", "1"]
+}
+
+test "a code that was unticked doesn't come back into the finished list unannounced" {
+  tab = open_tab("/")
+  open_stage(tab, "decide")
+  tab.click("4F1.D Lantern fever with blisters")
+  finish_example(tab)
+  expect statuses(tab)[4] == "9 codes approved" and tab.count(css(".overturned")) == 0
+
+  open_stage(tab, "paste")
+  paste_over(tab, "New edition", tab.value("New edition").replace("blisters", "boils"))
+  open_stage(tab, "result")
+  expect statuses(tab)[4] == "10 codes approved"
+  expect tab.texts(css(".overturned li span")) == ["Left out 4F1.D Lantern fever with blisters"]
+}
+
+test "a ticked newcomer that becomes a branch is pointed out until it's forgotten" {
+  tab = open_tab("/")
+  open_stage(tab, "decide")
+  tab.click("4F1.G Lantern fever, drug-resistant")
+  finish_example(tab)
+  open_stage(tab, "paste")
+  tree = tab.value("New edition").replace("drug-resistant", "drug-resistant\n      4F1.G1 Mild")
+  paste_over(tab, "New edition", tree)
+  for stage in ["decide", "result"] {
+    open_stage(tab, stage)
+    expect tab.texts(css(".overturned li span")) == ["Included 4F1.G Lantern fever, drug-resistant"]
+  }
+
+  tab.click("Forget the decision on 4F1.G")
+  expect tab.count(css(".overturned")) == 0 and statuses(tab)[4] == "10 codes approved"
 }
