@@ -3,6 +3,7 @@ import ./changes { Change, Effect }
 import ./clauses { Clause }
 import ./compact
 import ./decisions { Choice, Decision }
+import ./edition { Edition }
 import ./links { Link }
 import ./translation { Crosswalk, Origin, Sources, has_listed_source, has_unlisted_source }
 
@@ -29,6 +30,8 @@ pub type Conversion {
   pub readonly changes: List<Change>,
   // There's no list while a decision is waiting.
   pub readonly compact_list: List<Clause>?,
+  // The decisions that have lapsed, where the list now goes against them without asking again.
+  pub readonly overturned: List<Decision>,
 }
 
 pub fn Conversion.choice(self, at: Int) -> Choice? { @decisions.get(at)?.choice }
@@ -49,6 +52,22 @@ pub fn Conversion.reached_count(self) -> Int {
 
 spec fn leads_to(links: [Link], verdicts: [Verdict], from: Int, wanted: Verdict) -> Bool {
   links.any(link => link.from == from and verdicts[link.to] == wanted)
+}
+
+// Whether the list does what the author chose, or else they've been asked about that code again.
+spec fn is_respected(
+  decision: Decision,
+  edition: Edition,
+  verdicts: [Verdict],
+  counted: Map<Int, Decision>,
+) -> Bool {
+  any at in 0..edition.size() {
+    edition.is_leaf(at)
+      and edition.nodes[at].code == decision.question.about.code
+      and ((verdicts[at] == :approved) == (decision.choice == :include)
+        or verdicts[at] == :waiting
+        or counted.has(at))
+  }
 }
 
 pub fn convert(crosswalk: Crosswalk, is_listed: [Bool], made: [Decision]) -> Conversion {
@@ -130,6 +149,13 @@ pub fn convert(crosswalk: Crosswalk, is_listed: [Bool], made: [Decision]) -> Con
   claim every at, decision in result.decisions {
     new_edition.has_leaf_at(at)
       and result.verdicts[at] == if decision.choice == :include { :approved } else { :left_out }
+  }
+
+  // The list never goes against anything that the author decided without their being told.
+  claim every decision: Decision {
+    result.overturned.has(decision)
+      == (made.has(decision)
+        and not is_respected(decision, new_edition, result.verdicts, result.decisions))
   }
 
   // The rule never catches what the author didn't list, unless they chose that.
@@ -242,5 +268,6 @@ pub fn convert(crosswalk: Crosswalk, is_listed: [Bool], made: [Decision]) -> Con
     successors,
     changes: changes.find(crosswalk.old_edition, is_listed, successors, verdicts),
     compact_list,
+    overturned: [],
   }
 }
