@@ -66,6 +66,11 @@ no question, and nor does a code that comes only from excluded ones. It's also p
 on one code, taking that back or giving a reason leaves the decisions on other codes alone. That the
 page's controls act on the right code of the right rule is only tested.
 
+**The list never goes against a decision unannounced.** A blend whose decision has lapsed waits
+again, but a part of a split goes back in, and a newcomer drops out. It's proved that each decision
+is either respected by the list, asked about again, or among those that are overturned. That Decide
+and Result show those, until the author decides again or forgets them, is only tested.
+
 **An old code with no successor is reported, and never silently dropped.** It's proved that each one
 has a row in the report, as does every code on the list. The comments that name such codes in the
 list itself are only tested.
@@ -128,7 +133,7 @@ model, before and after decisions are made.
   list back.
 - A decision lapses if its new code's sources, their being on the list, or any of their labels
   change, or if the code becomes a branch. It also lapses if two listed sources, or two excluded ones,
-  change places in the old tree. The Decide stage says so beside each code that it still shows.
+  change places in the old tree. Only a blend then holds the list back.
 - If a file of saved work holds two answers to one question, the later one counts.
 - An exception in the compact list is never put back by another line.
 - The page isn't meant for editing a whole classification. It shows only the first lines of one until

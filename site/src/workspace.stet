@@ -141,6 +141,9 @@ fn change_rule(make_change: pure fn(edit Rule)) {
   @saved_rules.change(book => book.change(id, make_change))
 }
 
+// A lapsed decision goes by its own question, since its code may no longer be in the edition.
+pub fn forget(question: Question) { change_rule(rule => rule.withdraw(question)) }
+
 // These three take the position of a code in the new edition.
 pub fn decide(at: Int, choice: Choice) {
   question = question_about(at) else return
@@ -148,8 +151,7 @@ pub fn decide(at: Int, choice: Choice) {
 }
 
 pub fn withdraw(at: Int) {
-  question = question_about(at) else return
-  change_rule(rule => rule.withdraw(question))
+  if question_about(at) is some(question) { forget(question) }
 }
 
 pub fn give_reason(at: Int, reason: Str) {

@@ -260,6 +260,8 @@ pub fn convert(crosswalk: Crosswalk, is_listed: [Bool], made: [Decision]) -> Con
     compact.compact(crosswalk.new_edition, verdicts.map(each => each == :approved))
   }
 
+  overturned =
+    made.filter(decision => is_overturned(decision, crosswalk.new_edition, verdicts, counted))
   Conversion {
     sources,
     decisions: counted,
@@ -268,6 +270,21 @@ pub fn convert(crosswalk: Crosswalk, is_listed: [Bool], made: [Decision]) -> Con
     successors,
     changes: changes.find(crosswalk.old_edition, is_listed, successors, verdicts),
     compact_list,
-    overturned: [],
+    overturned,
   }
+}
+
+fn is_overturned(
+  decision: Decision,
+  edition: Edition,
+  verdicts: [Verdict],
+  counted: Map<Int, Decision>,
+) -> Bool {
+  require verdicts.size == edition.size()
+  claim result != is_respected(decision, edition, verdicts, counted)
+
+  at = edition.find(decision.question.about.code) else return true
+  if not edition.is_leaf(at) { return true }
+  opposite: Verdict = if decision.choice == :include { :left_out } else { :approved }
+  verdicts[at] == opposite and not counted.has(at)
 }

@@ -92,3 +92,22 @@ test "a decision on a code that comes only from excluded ones doesn't count" {
   walk = crosswalk()
   expect converted(walk, "K1", [decision(walk, "K1", "P1", :include)]).decisions.is_empty()
 }
+
+test "a lapsed decision is overturned only if the list goes against it without asking" {
+  made = [
+    decision(crosswalk(), "K", "N1", :include),
+    decision(crosswalk(), "K", "N3", :leave_out),
+    decision(crosswalk(), "K", "N5", :include),
+    decision(crosswalk(), "K", "N6", :include),
+  ]
+  expect converted(crosswalk(), "K", made).overturned == []
+
+  relabeled = crosswalk(new_text: helpers.new_tree.replace("fever", "ague"))
+  expect converted(relabeled, "K", made).overturned == [made[1], made[3]]
+
+  renamed = crosswalk(
+    new_text: helpers.new_tree.replace("N3", "N7"),
+    table: helpers.link_table.replace("N3", "N7"),
+  )
+  expect converted(renamed, "K", made).overturned == [made[1]]
+}

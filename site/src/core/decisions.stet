@@ -12,6 +12,11 @@ pub Question is Json
 pub Choice is Json
 pub Decision is Json
 
+pub fn Decision.title(self) -> Text {
+  verb = if @choice == :include { "Included" } else { "Left out" }
+  "{verb} {@question.about.title()}"
+}
+
 // Whether this is the question about a new code as things stand. It goes by the nodes and the links
 // themselves, so that it shares nothing with the code that puts a question together.
 pub spec fn is_current(asked: Question, crosswalk: Crosswalk, is_listed: [Bool], at: Int) -> Bool {

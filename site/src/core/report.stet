@@ -138,8 +138,7 @@ fn section(heading: Str, lines: [Text]) -> Text {
 
 fn decision_lines(decision: Decision) -> List<Text> {
   question = decision.question
-  verb = if decision.choice == :include { "Included" } else { "Left out" }
-  var lines: List<Text> = ["{verb} {question.about.title()}"]
+  var lines: List<Text> = [decision.title()]
   lines.append(question.listed.map(concept => "  from listed {concept.title()}"))
   lines.append(question.unlisted.map(concept => "  from excluded {concept.title()}"))
   if not decision.reason.is_blank() { lines.push("  Reason: {decision.reason.trim()}") }

@@ -4,6 +4,7 @@ import ../core/conversion { Conversion }
 import ../stages
 import ../workspace
 import ./blend_card { BlendCard, LapsedNote, Reason }
+import ./overturned { Overturned }
 import ./stage_bar { StageHeader }
 
 pub view DecideStage(outcome: Conversion) {
@@ -13,6 +14,7 @@ pub view DecideStage(outcome: Conversion) {
     "Each blend has to be included or left out whole, so the rule either widens or narrows. "
     "There’s no default."
   </StageHeader>
+  <Overturned outcome={outcome}/>
   <div class="decide">
     if @items.blends.is_empty() {
       <div class="panel no-blends">

@@ -9,6 +9,7 @@ import ../exporting
 import ../stages
 import ../workspace
 import ./code_tree { CodeTree }
+import ./overturned { Overturned }
 import ./report_table { ReportTable }
 import ./stage_bar { StageHeader }
 
@@ -20,6 +21,7 @@ pub view ResultStage(outcome: Conversion) {
       "{workspace.listed_count.with_noun("old code", "old codes")} became "
       "{outcome.count(:approved).with_noun("approved code", "approved codes")}."
     </StageHeader>
+    <Overturned outcome={outcome}/>
     <div class="pair">
       <div class="stack">
         <CompactList text={text} approved={outcome.count(:approved)}/>
