@@ -71,3 +71,13 @@ test "starting over asks first if there's work to lose" {
   tab.click("Replace")
   expect tab.value("Code list").contains("FV11.0-FV11.2")
 }
+
+test "Undo doesn't put one rule's old list in another rule" {
+  tab = open_tab("/")
+  drop_on_list(tab, "FV11".bytes)
+  tab.click("Rule: Isolation alert")
+  tab.click("Lung clinic recall")
+  tab.type("Code list", "FV11")
+  tab.click("Undo")
+  expect tab.value("Code list") == "FV11"
+}

@@ -52,3 +52,18 @@ test "a tab whose rule is deleted elsewhere moves on, and leaves the other rule 
   expect first.is_visible("Rule: Lung clinic recall")
   expect first.value("Code list") == "BR2? except BR21.2"
 }
+
+test "confirming a deletion doesn't delete a rule that another tab has made since" {
+  (first, second) = (open_tab("/"), open_tab("/"))
+  for tab in [first, second] {
+    tab.click("Rule: Isolation alert")
+    tab.click("Delete this rule")
+  }
+
+  second.click("Delete")
+  second.click("Rule: Lung clinic recall")
+  second.click("New rule")
+  second.type("Rule’s name", "Early cases")
+  first.click("Delete")
+  expect second.value("Rule’s name") == "Early cases"
+}
