@@ -1,4 +1,6 @@
-import test_tabs { css, open_blank_tab, open_tab }
+import json
+import test_tabs { BrowserTab, css, open_blank_tab, open_tab }
+import ./core/rulebook { Rulebook }
 import ./views/helpers { statuses }
 
 with test_tabs
@@ -48,4 +50,53 @@ test "saved rules that can't be read aren't passed off as the author's" {
   tab.store(:local, "rules", "not JSON")
   tab.visit("/")
   expect tab.has_text(css(".app > .alert"), "the example is in its place")
+}
+
+fn stored_rules(tab: BrowserTab) -> List<Rule> {
+  (json.try_decode<Rulebook>(tab.stored(:local, "rules") else "") else panic("none saved")).rules
+}
+
+fn choose_from_menu(tab: BrowserTab, item: Str) {
+  tab.click(css("[aria-label^='Rule: ']"))
+  tab.click(item)
+}
+
+// What another tab does to the first rule, while an Undo or a Delete for it waits to be pressed.
+type Meanwhile = nothing | edit_it | delete_it | replace_it | start_over
+
+fn interfere(tab: BrowserTab, meanwhile: Meanwhile) {
+  choose_from_menu(tab, "Isolation alert")
+  if meanwhile is :delete_it | :replace_it {
+    choose_from_menu(tab, "Delete this rule")
+    tab.click("Delete")
+  }
+
+  if meanwhile == :replace_it { choose_from_menu(tab, "New rule") }
+  if meanwhile is :edit_it | :replace_it { tab.type("Code list", "FV13") }
+  if meanwhile == :start_over {
+    for step in ["Start over", "With the example", "Replace"] { tab.click(step) }
+  }
+}
+
+test "a press that was waited for changes its own rule as it was left, or else nothing" {
+  set_time_limit(3m)
+  (button, meanwhile) = (each("Undo", "Delete"), each(Meanwhile.all))
+  (tab, other) = (open_tab("/"), open_tab("/"))
+
+  // Both rules get the same list, so that only their ids tell them apart.
+  choose_from_menu(other, "Lung clinic recall")
+  other.type("Code list", "FV11")
+  original = stored_rules(tab)
+  tab.add_file("list.txt", "text/plain", "FV11".bytes)
+  tab.drop_files(css("#input-list"), ["list.txt"])
+  if button == "Delete" { choose_from_menu(tab, "Delete this rule") }
+
+  interfere(other, meanwhile)
+  left = stored_rules(tab)
+  tab.click(button)
+  expect stored_rules(tab) == match (meanwhile, button) {
+    (:nothing, "Undo") => original
+    (:nothing, _) => [original[1]]
+    else => left
+  }
 }
