@@ -9,17 +9,19 @@ import ./workspace { Input }
 pub action open_input(input: Input, file: File) {
   overlap if running
 
-  name = Files.name(file)
+  (name, rule_id) = (Files.name(file), workspace.rule.id)
   text = await Files.read_text(file)
     else return toasts.show("{name} isn’t plain UTF-8 text, so it wasn’t opened.", kind: :error)
 
-  before = workspace.text(input)
-  workspace.set_text(input, text)
+  before = workspace.text_for(rule_id, input)
+    else return toasts.show("That rule has been deleted, so {name} wasn’t opened.", kind: :error)
+
+  workspace.set_text_for(rule_id, input, text)
   if not await toasts.show_with_button("Opened {name}.", "Undo") { return }
 
-  // By now the author may have typed over the file, or gone to another rule.
-  if workspace.text(input) == text {
-    workspace.set_text(input, before)
+  // By now the author may have typed over the file.
+  if workspace.text_for(rule_id, input) == text {
+    workspace.set_text_for(rule_id, input, before)
   } else {
     toasts.show("That text has changed since, so it was left as it is.", kind: :warning)
   }

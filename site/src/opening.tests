@@ -80,4 +80,8 @@ test "Undo doesn't put one rule's old list in another rule" {
   tab.type("Code list", "FV11")
   tab.click("Undo")
   expect tab.value("Code list") == "FV11"
+
+  tab.click("Rule: Lung clinic recall")
+  tab.click("Isolation alert")
+  expect statuses(tab)[1] == "12 old codes"
 }

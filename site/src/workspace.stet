@@ -75,9 +75,17 @@ pub fn text(input: Input) -> Text {
   }
 }
 
-pub fn set_text(input: Input, text: Str) {
+pub fn set_text(input: Input, text: Str) { set_text_for(@rule.id, input, text) }
+
+// These two are for code that waits, since another rule may be showing afterward. Only the list
+// differs from rule to rule, and it's none once its rule has been deleted.
+pub fn text_for(rule_id: Int, input: Input) -> Text? {
+  if input == :list { @rules.first_where(rule => rule.id == rule_id)?.list } else { text(input) }
+}
+
+pub fn set_text_for(rule_id: Int, input: Input, text: Str) {
   match input {
-    :list => change_rule(rule => rule.list = text)
+    :list => @saved_rules.change(book => book.change(rule_id, rule => rule.list = text))
     :old_tree | :new_tree | :link_table => @saved_texts.set(input.name, text)
   }
 }
@@ -133,7 +141,7 @@ pub fn replace_all(next: Work) {
 
 pub fn switch_to(id: Int) { @chosen_id.set(id) }
 pub fn add_rule() { switch_to(@saved_rules.change(book => book.add())) }
-pub fn delete_rule(id: Int) { @saved_rules.change(book => book.remove(id)) }
+pub fn delete_rule(seen: Rule) -> Bool { @saved_rules.change(book => book.remove(seen)) }
 pub fn rename_rule(name: Str) { change_rule(rule => rule.name = name) }
 
 fn change_rule(make_change: pure fn(edit Rule)) {

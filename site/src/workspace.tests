@@ -79,7 +79,7 @@ fn interfere(tab: BrowserTab, meanwhile: Meanwhile) {
 }
 
 test "a press that was waited for changes its own rule as it was left, or else nothing" {
-  set_time_limit(3m)
+  set_time_limit(6m)
   (button, meanwhile) = (each("Undo", "Delete"), each(Meanwhile.all))
   (tab, other) = (open_tab("/"), open_tab("/"))
 

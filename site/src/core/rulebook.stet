@@ -22,9 +22,15 @@ pub fn Rulebook.add(edit self) -> Int {
   id
 }
 
-pub fn Rulebook.remove(edit self, id: Int) {
-  rules = @rules.filter(rule => rule.id != id)
+// It takes the whole rule, since another tab may have changed it or given its id to a new one.
+pub fn Rulebook.remove(edit self, seen: Rule) -> Bool {
+  claim result == old @rules.has(seen)
+  claim every rule in old @rules { rule == seen or @rules.has(rule) }
+
+  if not @rules.has(seen) { return false }
+  rules = @rules.filter(rule => rule != seen)
   self = if rules.is_empty() { blank() } else { Rulebook { rules } }
+  true
 }
 
 pub fn Rulebook.change(edit self, id: Int, make_change: fn(edit Rule)) {

@@ -2,6 +2,7 @@
 import icons { Icon }
 import widgets/dialog
 import widgets/menus
+import widgets/toasts
 import ../stages
 import ../workspace
 
@@ -37,14 +38,15 @@ fn add_rule() {
 action ask_to_delete() {
   skip if running
 
-  (id, title) = (workspace.rule.id, "{workspace.rule.title()}")
-  detail = "Its list and its decisions go with it. The editions and the links stay."
-  if await dialog.confirm(
-    "Delete “{title}”?",
-    detail: detail,
+  seen = copy workspace.rule
+  is_sure = await dialog.confirm(
+    "Delete “{seen.title()}”?",
+    detail: "Its list and its decisions go with it. The editions and the links stay.",
     accept: "Delete",
     is_destructive: true,
-  ) {
-    workspace.delete_rule(id)
+  )
+
+  if is_sure and not workspace.delete_rule(seen) {
+    toasts.show("That rule has changed in another tab, so nothing was deleted.", kind: :warning)
   }
 }
