@@ -52,6 +52,15 @@ test "saved rules that can't be read aren't passed off as the author's" {
   expect tab.has_text(css(".app > .alert"), "the example is in its place")
 }
 
+test "a saved tree or link table that can't be read isn't passed off as the author's" {
+  input = each(Input.all.filter(input => input != :list))
+  tab = open_tab("/")
+  tab.store_file("inputs/{input.name}", "not JSON".bytes)
+  tab.reload()
+  expect tab.texts(css(".app > .alert"))
+    == ["Some of your earlier work couldn’t be read, so the example is in its place."]
+}
+
 fn stored_rules(tab: BrowserTab) -> List<Rule> {
   (json.try_decode<Rulebook>(tab.stored(:local, "rules") else "") else panic("none saved")).rules
 }
