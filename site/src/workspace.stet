@@ -29,7 +29,10 @@ live saved_rules = storage.slot("rules", example.book, shows_notice: false)
 
 pub live is_loading = @saved_texts.is_loading
 pub live has_save_failed = @saved_texts.has_failed or @saved_rules.has_failed
-pub live has_load_failed = @saved_texts.is_unavailable or @saved_rules.is_unreadable
+
+pub live has_load_failed = @saved_texts.is_unavailable
+  or not @saved_texts.unreadable.is_empty()
+  or @saved_rules.is_unreadable
 
 // Each tab can be on a rule of its own.
 live chosen_id = storage.slot("chosen-rule", 1, area: :session)
