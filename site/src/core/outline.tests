@@ -102,3 +102,13 @@ test "no line of an accepted flat tree changes what a range of its codes means" 
     }
   }
 }
+
+test "codes that line up on the screen are at the same level, whatever indents them" {
+  text = each("K\n  K1\n\u{a0}\u{a0}K2", "K\n\tK1\n \tK2", "K\n \u{a0}K1\n\u{a0}\u{a0}K2")
+  expect shape(text) == ["K", "K1<K", "K2<K"]
+}
+
+test "a spreadsheet's indentation outlasts being saved as CSV" {
+  expect shape(each("K,Top\n,X1,One\n,X2,Two", "\"K\",Top\n\"  X1\",One\n  X2,Two"))
+    == ["K", "X1<K", "X2<K"]
+}
