@@ -1,4 +1,5 @@
 import ./helpers
+import ./model { TreeDraw }
 import ./shorthand
 
 // Writes each node as its code, followed by its parent's.
@@ -111,4 +112,37 @@ test "codes that line up on the screen are at the same level, whatever indents t
 test "a spreadsheet's indentation outlasts being saved as CSV" {
   expect shape(each("K,Top\n,X1,One\n,X2,Two", "\"K\",Top\n\"  X1\",One\n  X2,Two"))
     == ["K", "X1<K", "X2<K"]
+}
+
+// Each of these is four columns wide.
+const steps: List<Text> = [
+  "    ",
+  "\t",
+  " \t",
+  "   \t",
+  "\u{a0}\t",
+  "\u{a0}\u{a0}\u{a0}\u{a0}",
+  "\u{a0} \u{a0} ",
+  ",,,,",
+  ";;;;",
+]
+
+test "a tree has the same shape however each line's margin is made up" (
+  draw: TreeDraw,
+  margins: [(u8, u8, Bool); 10],
+) {
+  tree = model.grow("A", draw)
+  lines = List.filled_by(tree.entries.size, at => {
+    (first, stride, is_quoted) = margins[at]
+    entry = tree.entries[at]
+    levels = List.filled_by(entry.path.size - 1, level => first +% stride *% u8(level))
+    line = levels.map(number => model.pick(steps, number)).join("") + entry.code
+    if is_quoted { "\"{line}\"" } else { line }
+  })
+
+  expect problems(lines.join("\n")) == []
+  expect shape(lines.join("\n")) == tree.entries.map(entry => match entry.path {
+    [.., parent, code] => "{code}<{parent}"
+    else => entry.code
+  })
 }
