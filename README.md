@@ -38,7 +38,8 @@ begins the leaf's. So `D10*` doesn't take in D11.0 through a heading named D10-D
 take in a K9 that's under K1. The same goes after `except`. To take a whole branch however its codes
 are spelled, name it plainly.
 
-A **tree** has a code and its label on each line, and indentation puts one code under another. If
+A **tree** has a code and its label on each line, and indentation puts one code under another. Tabs
+stop at every fourth column, as the page shows them, and empty cells in a CSV indent a code too. If
 nothing is indented, a code goes under the longest other code that begins it. In such a tree, old or
 new, two of its own codes joined by a hyphen, as in D10-D14, look like a heading. That's an error:
 indent the tree, or remove the line. Any other code with a hyphen, such as 5-820, is an ordinary code.

@@ -4,7 +4,6 @@ import ./edition { Edition, Row }
 import ./source { Problem, Word }
 
 const tab_width = 4
-const blanks = ascii_set(" \t")
 const separators = ascii_set(" \t,;\"")
 
 const code_characters =
@@ -33,7 +32,7 @@ fn usable_entries(text: Str, edit problems: List<Problem>) -> List<Entry> {
   claim result.all_distinct(entry => entry.word.text)
 
   var entries = List<Entry>(), first_lines = Map<Text, Int>()
-  for index, line in source.lines(text) {
+  for index, line in source.pasted_lines(text) {
     invariant every entry in entries { first_lines.has(entry.word.text) }
 
     entry = read_entry(line, index + 1) else continue
@@ -56,14 +55,29 @@ fn usable_entries(text: Str, edit problems: List<Problem>) -> List<Entry> {
 
 const code_advice = "Use letters, digits, dots and hyphens, and not the words except, to or none."
 
-fn read_entry(line: Str, line_number: Size) -> Entry? {
+fn read_entry(pasted: Str, line_number: Size) -> Entry? {
+  line = source.with_plain_spaces(pasted)
   word = try source.words(line, line_number, separators).first()
-  margin = line[..line.skip(0, blanks)]
   Entry {
     word,
     label: line[word.end..].trim_chars(separators),
-    indent: margin.size + margin.count("\t") * (tab_width - 1),
+    indent: width(pasted[..word.start]),
   }
+}
+
+// How many columns a margin takes up. An empty cell of a CSV counts as one, and the quotation mark
+// that opens a cell as none.
+fn width(margin: Str) -> Int {
+  var columns = 0
+  for character in margin.chars {
+    if character == '\t' {
+      columns += tab_width - columns % tab_width
+    } else if character != '"' {
+      columns += 1
+    }
+  }
+
+  columns
 }
 
 fn is_code(text: Str) -> Bool {

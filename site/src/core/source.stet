@@ -19,12 +19,15 @@ pub fn has_errors(problems: [Problem]) -> Bool {
   problems.any(problem => problem.severity == :error)
 }
 
-// Word processors put no-break spaces in what they copy. One of those takes two bytes, so two
-// spaces in its place keep the offsets of the words after it.
-pub fn lines(text: Str) -> List<Text> {
-  plain = text.replace("\u{a0}", "  ")
-  plain.replace("\r\n", "\n").replace("\r", "\n").lines().map(line => "{line}")
+pub fn lines(text: Str) -> List<Text> { pasted_lines(text).map(with_plain_spaces) }
+
+pub fn pasted_lines(text: Str) -> List<Text> {
+  text.replace("\r\n", "\n").replace("\r", "\n").lines().map(line => "{line}")
 }
+
+// Word processors put no-break spaces in what they copy. One of those takes two bytes, so two
+// spaces in its place keep the offsets of the words after it, though not their columns.
+pub fn with_plain_spaces(line: Str) -> Text { line.replace("\u{a0}", "  ") }
 
 // Returns the words of a line up to its comment, if it has one.
 pub fn words(line: Str, line_number: Size, separators: AsciiSet) -> List<Word> {
