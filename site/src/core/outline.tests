@@ -146,3 +146,15 @@ test "a tree has the same shape however each line's margin is made up" (
     else => entry.code
   })
 }
+
+fn labels(text: Str) -> List<Text> { read(text).edition.nodes.map(node => node.label) }
+
+test "a label keeps the quotation marks that are its own" {
+  expect labels("K1 The \"grey\"\nK2 \"Grey\" chill\nK3,\"The \"\"grey\"\" chill\"")
+    == [`The "grey"`, `"Grey" chill`, `The "grey" chill`]
+}
+
+test "a quoted label that runs onto the next line is an error" {
+  expect problems("K\n  K1,\"Fever\nwith rash\"\n  K2,Chill")
+    == ["2: K1’s label has an open quotation mark. Keep each label on one line."]
+}
