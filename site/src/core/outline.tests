@@ -1,3 +1,4 @@
+import csv
 import ./helpers
 import ./model { TreeDraw }
 import ./shorthand
@@ -157,4 +158,24 @@ test "a label keeps the quotation marks that are its own" {
 test "a quoted label that runs onto the next line is an error" {
   expect problems("K\n  K1,\"Fever\nwith rash\"\n  K2,Chill")
     == ["2: K1’s label has an open quotation mark. Keep each label on one line."]
+}
+
+const pieces: List<Text> = ["a", "\"", ", b", " c", "; #d", "\ne"]
+
+type Pieces = List<u8> where it.size <= 5
+
+test "a label that's saved as CSV is read back as it was, or refused if it has two lines" (
+  opens_with_quote: Bool,
+  drawn: Pieces,
+  has_empty_column: Bool,
+) {
+  label = (if opens_with_quote { "\"" } else { "F" })
+    + drawn.map(piece => model.pick(pieces, piece)).join("")
+  for separator in ",;\t".bytes {
+    var out = csv.Writer.for_programs(separator)
+    out.write_row(if has_empty_column { ["K1", label, ""] } else { ["K1", label] })
+    text = out.take_text()
+    expect source.has_errors(read(text).problems) == label.has('\n')
+    if not label.has('\n') { expect labels(text) == [label] }
+  }
 }
