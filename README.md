@@ -46,6 +46,9 @@ indent the tree, or remove the line. Any other code with a hyphen, such as 5-820
 So a heading isn't noticed if either of its ends is missing from the tree, or if it's a numeral such
 as IX, and a tree with those has to be indented.
 
+A label can be quoted as in a CSV, but has to stay on one line. A first line that begins with the word
+"code" is skipped, and any other title is read as a code.
+
 A **link** is an old code and then its successors, with commas, tabs, spaces or an arrow between them.
 The table can have a heading, but no other columns.
 

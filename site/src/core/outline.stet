@@ -1,6 +1,7 @@
 // Reads a pasted code tree. Each line has a code and then its label. Indentation says what's under
 // what, and if nothing is indented, a code goes under the longest other code that begins it.
 import ./edition { Edition, Row }
+import ./labels
 import ./source { Problem, Word }
 
 const tab_width = 4
@@ -37,6 +38,13 @@ fn usable_entries(text: Str, edit problems: List<Problem>) -> List<Entry> {
 
     entry = read_entry(line, index + 1) else continue
     word = entry.word
+
+    // The rest of such a label would be read as a code.
+    if labels.runs_on(line) {
+      advice = "Keep each label on one line."
+      problems.push(word.error("{word.text}’s label has an open quotation mark. {advice}"))
+    }
+
     is_heading = entries.is_empty() and word.text.lower_ascii() == "code"
     if is_heading { continue }
 
@@ -60,7 +68,7 @@ fn read_entry(pasted: Str, line_number: Size) -> Entry? {
   word = try source.words(line, line_number, separators).first()
   Entry {
     word,
-    label: line[word.end..].trim_chars(separators),
+    label: labels.read(line[..word.start], line[word.end..]),
     indent: width(pasted[..word.start]),
   }
 }

@@ -148,11 +148,14 @@ test "a tree has the same shape however each line's margin is made up" (
   })
 }
 
-fn labels(text: Str) -> List<Text> { read(text).edition.nodes.map(node => node.label) }
+fn read_labels(text: Str) -> List<Text> { read(text).edition.nodes.map(node => node.label) }
 
 test "a label keeps the quotation marks that are its own" {
-  expect labels("K1 The \"grey\"\nK2 \"Grey\" chill\nK3,\"The \"\"grey\"\" chill\"")
+  expect read_labels("K1 The \"grey\"\nK2 \"Grey\" chill\nK3,\"The \"\"grey\"\" chill\"")
     == [`The "grey"`, `"Grey" chill`, `The "grey" chill`]
+
+  text = "\"K1 Fever, early\"\n\"K2\",\"Chill\",\"\"\n\"K3\"\nK4 6\" nail"
+  expect read_labels(text) == ["Fever, early", "Chill", "", `6" nail`] and problems(text) == []
 }
 
 test "a quoted label that runs onto the next line is an error" {
@@ -176,6 +179,6 @@ test "a label that's saved as CSV is read back as it was, or refused if it has t
     out.write_row(if has_empty_column { ["K1", label, ""] } else { ["K1", label] })
     text = out.take_text()
     expect source.has_errors(read(text).problems) == label.has('\n')
-    if not label.has('\n') { expect labels(text) == [label] }
+    if not label.has('\n') { expect read_labels(text) == [label] }
   }
 }
