@@ -4,8 +4,8 @@ import ./outline
 const old_tree = "A\n  A1\n  A2\nB2"
 const new_tree = "N\n  N1\n  N2\nB2"
 
-fn outcome(text: Str) -> List<Text> {
-  (old_edition, new_edition) = (outline.read(old_tree).edition, outline.read(new_tree).edition)
+fn outcome(text: Str, old_text: Str = old_tree, new_text: Str = new_tree) -> List<Text> {
+  (old_edition, new_edition) = (outline.read(old_text).edition, outline.read(new_text).edition)
   table = read(old_edition, new_edition, text)
   if table.problems.is_empty() {
     table.links.map(link => "{old_edition.code(link.from)}>{new_edition.code(link.to)}")
@@ -52,3 +52,18 @@ test "only the first row can be a heading" {
 }
 
 test "any text can be read" (text: Text) { _ = outcome(text) }
+
+test "a range isn't read as just its two ends" {
+  expect outcome(each("A1 - B2 -> N1", "A1 -> N1 - B2"))
+    == ["1: “-” means no code, so none can follow it. To link a range, write out its codes."]
+}
+
+test "an old code in the first cell isn't taken for a successor" {
+  expect outcome(each("A1, B2\tN1", "\"A1, B2\",N1"))
+    == ["1: The first cell has several codes. If they’re all old ones, put an arrow after them."]
+}
+
+test "where codes are plain words, a mistyped first row isn't skipped as a heading" {
+  expect outcome("ague,fever\nFLU,FEVER", "AGUE\nFLU", "FEVER")
+    == ["1: This row could be a heading or a mistyped link. If it’s a heading, put # before it."]
+}
