@@ -1,3 +1,4 @@
+import ./model
 import ./outline
 
 // B2 is in both editions, as a code that's kept would be.
@@ -66,4 +67,50 @@ test "an old code in the first cell isn't taken for a successor" {
 test "where codes are plain words, a mistyped first row isn't skipped as a heading" {
   expect outcome("ague,fever\nFLU,FEVER", "AGUE\nFLU", "FEVER")
     == ["1: This row could be a heading or a mistyped link. If it’s a heading, put # before it."]
+}
+
+// Both editions have all of these, so no code's spelling tells which side it's on.
+const kept_codes: List<Text> = ["AA", "AB", "AC", "AD"]
+
+type Codes = List<u8> where 1 <= it.size <= 3
+type Layout = arrow | tabs | quoted_cells
+type Slip = as_range | in_lower_case
+
+data RowDraw { old_codes: Codes, new_codes: Codes, layout: Layout, slip: Slip? }
+type Rows = List<RowDraw> where it.size <= 2
+
+fn codes_of(drawn: Codes) -> List<Text> { drawn.map(number => model.pick(kept_codes, number)) }
+
+fn write_row(row: RowDraw) -> Text {
+  between = if row.slip == :as_range { " - " } else { ", " }
+  (from, to) = (codes_of(row.old_codes).join(between), codes_of(row.new_codes).join(between))
+  text = match row.layout {
+    :arrow => "{from} -> {to}"
+    :tabs => "{from}\t{to}"
+    :quoted_cells => "\"{from}\",\"{to}\""
+  }
+
+  if row.slip == :in_lower_case { text.lower_ascii() } else { text }
+}
+
+fn is_sound(row: RowDraw) -> Bool {
+  has_range = row.slip == :as_range and max(row.old_codes.size, row.new_codes.size) > 1
+  (row.layout == :arrow or row.old_codes.size == 1) and not has_range and row.slip != :in_lower_case
+}
+
+test "a sound table gives just the links that were meant, and any other is refused" (rows: Rows) {
+  edition = outline.read(kept_codes.join("\n")).edition
+  table = read(edition, edition, rows.map(write_row).join("\n"))
+  expect source.has_errors(table.problems) != rows.all(is_sound)
+  if not rows.all(is_sound) { return }
+
+  var meant = Set<(Text, Text)>()
+  for row in rows {
+    for from in codes_of(row.old_codes) {
+      for to in codes_of(row.new_codes) { meant.add((from, to)) }
+    }
+  }
+
+  expect table.links.map(link => (kept_codes[link.from], kept_codes[link.to]))
+    == meant.into_list().sorted()
 }
