@@ -50,7 +50,9 @@ A label can be quoted as in a CSV, but has to stay on one line. A first line tha
 "code" is skipped, and any other title is read as a code.
 
 A **link** is an old code and then its successors, with commas, tabs, spaces or an arrow between them.
-The table can have a heading, but no other columns.
+Several old codes need an arrow after them, and there are no ranges. `none` or `-` means no code, and
+no code can follow it on its side. The table can have a heading, but no other columns. If any of the
+old edition's leaves is a plain word, a heading could be a mistyped link, so it needs a `#` before it.
 
 ## The rules that it keeps
 

@@ -16,7 +16,7 @@ pub fn Link.joins_leaves(self, old_edition: Edition, new_edition: Edition) -> Bo
 // The links are sorted and all different, so the order of the rows never shows.
 pub data Table { links: List<Link>, problems: List<Problem> }
 
-data Row { old_codes: List<Word>, new_codes: List<Word> }
+data Row { old_codes: List<Word>, new_codes: List<Word>, has_crowded_cell: Bool }
 
 pub fn read(old_edition: Edition, new_edition: Edition, text: Str) -> Table {
   claim every link in result.links { link.joins_leaves(old_edition, new_edition) }
@@ -26,11 +26,14 @@ pub fn read(old_edition: Edition, new_edition: Edition, text: Str) -> Table {
     invariant every link in links { link.joins_leaves(old_edition, new_edition) }
 
     row = read_row(line, index + 1) else continue
-    if replace(edit is_first, false) and row.is_heading(old_edition, new_edition) { continue }
-    if row.old_codes.is_empty() {
-      problems.push(
-        row.new_codes[0].error("This row has no old code. If it has none, write “none”.")
-      )
+    if replace(edit is_first, false) and row.is_heading(old_edition, new_edition) {
+      if has_plain_leaf(old_edition) { problems.push(row.first_word().error(doubtful_heading)) }
+      continue
+    }
+
+    if row.doubt() is some(problem) {
+      problems.push(problem)
+      continue
     }
 
     old_leaves = find_leaves(old_edition, "old", row.old_codes, edit problems)
@@ -57,7 +60,43 @@ fn read_row(line: Str, line_number: Size) -> Row? {
     1
   }
 
-  Row { old_codes: words[..old_count], new_codes: words[old_count..] }
+  Row {
+    old_codes: words[..old_count],
+    new_codes: words[old_count..],
+    has_crowded_cell: not content.contains(arrow) and has_crowded_first_cell(content, words),
+  }
+}
+
+// Whether quotation marks or a tab set several words apart from the rest of the row.
+fn has_crowded_first_cell(content: Str, words: [Word]) -> Bool {
+  start = words[0].start
+  (cell, _) = content[start..].cut(if content[..start].has('"') { '"' } else { '\t' })
+  1 < words.count(word => word.start < start + cell.size) < words.size
+}
+
+fn Row.first_word(self) -> Word { @old_codes.first() else @new_codes[0] }
+
+// A link that's misread can hide a blend, so any doubt about what a row links is refused.
+fn Row.doubt(self) -> Problem? {
+  if @old_codes.is_empty() {
+    return @first_word().error("This row has no old code. If it has none, write “none”.")
+  }
+
+  if @has_crowded_cell {
+    advice = "If they’re all old ones, put an arrow after them."
+    return @first_word().error("The first cell has several codes. {advice}")
+  }
+
+  word = try (none_before_code(@old_codes) else none_before_code(@new_codes))
+  word.error("No code can come after “{word.text}”. To link a range, write out its codes.")
+}
+
+fn means_none(word: Word) -> Bool { word.text.lower_ascii() is "none" | "-" }
+
+// A spreadsheet may fill out the end of a row with dashes, but one between codes is a range.
+fn none_before_code(words: [Word]) -> Word? {
+  at = try words.find_where(means_none)
+  if words[at..].all(means_none) { none } else { words[at] }
 }
 
 fn has_empty_first_cell(margin: Str) -> Bool { not margin.bytes.all(byte => byte is ' ' | '"') }
@@ -65,10 +104,19 @@ fn has_empty_first_cell(margin: Str) -> Bool { not margin.bytes.all(byte => byte
 // A heading has only plain words. Anything else may be a mistyped link, which mustn't be skipped.
 fn Row.is_heading(self, old_edition: Edition, new_edition: Edition) -> Bool {
   (@old_codes + @new_codes).all(word => {
-    is_plain = word.text.bytes.all(byte => byte is 'a'..='z' | 'A'..='Z' | '_')
-    is_plain and not old_edition.has(word.text) and not new_edition.has(word.text)
+    is_plain(word.text) and not old_edition.has(word.text) and not new_edition.has(word.text)
   })
 }
+
+fn is_plain(word: Str) -> Bool { word.bytes.all(byte => byte is 'a'..='z' | 'A'..='Z' | '_') }
+
+// Where a code can be a plain word, a mistyped link can look just like a heading.
+fn has_plain_leaf(edition: Edition) -> Bool {
+  edition.leaves().any(at => is_plain(edition.code(at)))
+}
+
+const doubtful_heading =
+  "This row could be a heading or a mistyped link. If it’s a heading, put # before it."
 
 fn find_leaves(
   edition: Edition,
@@ -80,7 +128,7 @@ fn find_leaves(
 
   var leaves = List<Int>()
   for word in words {
-    if word.text.lower_ascii() is "none" | "-" { continue }
+    if means_none(word) { continue }
     match edition.find(word.text) {
       some(at) if edition.is_leaf(at) => leaves.push(at)
       some(_) => problems.push(word.error("{word.text} is a branch. Link the codes under it."))

@@ -21,6 +21,7 @@ test "rows are read however they're separated, ordered or repeated" {
     "A2 → N1 # kept -> as it was\n\nA1 => N2 N1\nA1 N1",
     "old,new\n\"A1\",\"N1\"\nA1,N2\nA2,N1",
     "Old code\tNew code\nA1\tN1\nA1\tN2\nA2\tN1",
+    "A1,N1,\"N2\"\n\"A2 N1\"\nA2 N1\t",
   )
 
   expect outcome(text) == ["A1>N1", "A1>N2", "A2>N1"]
@@ -32,6 +33,7 @@ test "every code before an arrow is an old one" {
 
 test "a row may say that there's no link" {
   expect outcome("A1 -> none\nA2,\nB2,-\nnone -> N1") == []
+  expect outcome("A1,N1,-,-\nA2 --> N2") == ["A1>N1", "A2>N2"]
 }
 
 test "a code that can't be linked is an error, on the first row too" {
@@ -56,7 +58,7 @@ test "any text can be read" (text: Text) { _ = outcome(text) }
 
 test "a range isn't read as just its two ends" {
   expect outcome(each("A1 - B2 -> N1", "A1 -> N1 - B2"))
-    == ["1: “-” means no code, so none can follow it. To link a range, write out its codes."]
+    == ["1: No code can come after “-”. To link a range, write out its codes."]
 }
 
 test "an old code in the first cell isn't taken for a successor" {
