@@ -115,3 +115,9 @@ test "in any tree, flat or indented, a list takes in just what a plain model say
   expect outline.read(drawn.text).problems == []
   expect helpers.listed_codes(drawn.text, list.text) == list.codes.join(" ")
 }
+
+test "exceptions that are wrapped before their comma don't go back on the list" {
+  message = "It isn’t clear whether this comma carries on the exceptions above."
+  expect problems("K10 except K10.1\n  , K10.2")
+    == ["error at K10.2: {message} Remove it, or begin this line with “except” too."]
+}
