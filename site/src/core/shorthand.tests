@@ -121,3 +121,13 @@ test "exceptions that are wrapped before their comma don't go back on the list" 
   expect problems("K10 except K10.1\n  , K10.2")
     == ["error at K10.2: {message} Remove it, or begin this line with “except” too."]
 }
+
+test "wherever a line is wrapped at a comma, it's refused if that's among its exceptions" {
+  wrap = each(",\n", ", # and\n", ",;\n", "\n,", "\n\t, ", " # and\n\n# also\n\u{a0},", ",\n,")
+  for start in ["K10 except", "K10\nexcept"] {
+    expect problems("{start} K10.1{wrap}K10.2").any(problem => problem.starts_with("error"))
+  }
+
+  expect expansion("K10 except K10.1\nK9{wrap}K11 except K11.1") == "K10.2 K10.3 K9 K11.2"
+  expect expansion("K10 except K10.1\n, except K10.2") == "K10.3"
+}
