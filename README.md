@@ -33,6 +33,9 @@ puts everything in one file.
 | `except FV10.8` | Exceptions to all the lines above |
 | `# Side rooms` | A comment |
 
+Exceptions end with their line, so a comma after the last one, or at the start of the next line, is
+an error.
+
 A **wildcard** takes in a leaf only if it matches the leaf's own code, or a branch above it whose code
 begins the leaf's. So `D10*` doesn't take in D11.0 through a heading named D10-D14, and `K1*` doesn't
 take in a K9 that's under K1. The same goes after `except`. To take a whole branch however its codes

@@ -38,15 +38,22 @@ pub fn read(edition: Edition, text: Str) -> Reading {
   var lines = List<Line>(), problems = List<Problem>()
   for index, line_text in source.lines(text) {
     words = join_ranges(source.words(line_text, index + 1, separators), line_text)
-    if not words.is_empty() {
-      lines.push(read_line(edition, line_text, words, edit problems))
+    first = words.first() else continue
+    follows_exceptions = lines.last() is some(above) and not above.excepted.is_empty()
+    if follows_exceptions and line_text[..first.start].has(',') and not is_except(first) {
+      problems.push(first.error(doubtful_comma))
     }
+
+    lines.push(read_line(edition, line_text, words, edit problems))
   }
 
   is_listed = clauses.expand(edition, to_clauses(lines))
   if not source.has_errors(problems) { problems.append(idle_exceptions(edition, lines, is_listed)) }
   Reading { lines, is_listed, problems }
 }
+
+const doubtful_comma = "It isn’t clear whether this comma carries on the exceptions above. "
+  + "Remove it, or begin this line with “except” too."
 
 pub fn spans_of(terms: [Term]) -> List<Span> {
   claim every at: Int { result.any(span => span.has(at)) == names(terms, at) }
@@ -114,14 +121,15 @@ fn read_line(edition: Edition, text: Str, words: [Word], edit problems: List<Pro
 
 // Where the exceptions stop decides what's on the list, so any doubt about that is refused.
 fn doubt_about_exceptions(line: Str, keyword: Word, exceptions: [Word]) -> Str? {
-  (rest, _) = line[keyword.end..].cut('#')
-  if exceptions.is_empty() {
-    "Put the codes to leave out after “except”, on the same line."
-  } else if exceptions.any(is_except) {
+  last =
+    exceptions.last() else return "Put the codes to leave out after “except”, on the same line."
+
+  (content, _) = line.cut('#')
+  if exceptions.any(is_except) {
     "A line can have only one “except”."
-  } else if rest.trim().ends_with(",") {
+  } else if content[last.end..].has(',') {
     "These exceptions end in a comma, but can’t run on. Begin the next line with “except” too."
-  } else if rest.trim().trim_suffix(";").has(';') {
+  } else if content[keyword.end..].trim().trim_suffix(";").has(';') {
     "It isn’t clear whether the semicolon ends these exceptions. Use a comma or a new line."
   } else {
     none
