@@ -11,6 +11,31 @@ It's written in Stet, whose pages are experimental. It has only been tried in Ch
     stet test           # runs the tests, which need Node 22.15 or later and Chromium
     stet release        # writes the site to site/dist
 
+## Questions for the owner
+
+The brief is silent on these, or an earlier ticket chose what happens today. Each of the first four
+can give a finished list that isn't what its author meant, so settle them before a release.
+
+1. **Does a code that's in both editions, and that the table doesn't mention, carry on as itself?**
+   Today it has no successor. So with a table of changes only, such as `A1 -> A2`, a list of A1
+   becomes A2 with no decision, though the old A2 was excluded. The report only lists A2 as "No
+   successor, not on the list". The page could link such a code to itself, or refuse the table until
+   it has a row.
+2. **Should a heading with a missing end be refused in a tree with no indentation?** Today D10-D14 is
+   an ordinary code if there's no D14, so `D* except D10-D14` still takes in D10.0 and D11.0, with no
+   warning. Refusing a hyphenated code whose halves are spelled alike would catch it, and spare 5-820.
+3. **Should a tree with no indentation keep its pasted order, and can its codes all be leaves?** Today
+   it's sorted by spelling, so in A8, A9, A10, A11, B1 the range `A9-B1` misses A10 and A11. And K10
+   goes under K1, so a K1 with no successor is never reported, and listing it takes in K10. The page
+   could ask for indentation wherever sorting or nesting would be a guess.
+4. **Should these be refused as doubtful?** `K10 - K10.8` is a range that takes K10.8 in, though it
+   looks like a subtraction. An indented line after exceptions, with no comma, adds its codes. And the
+   link `A1 A2, N3` gives A1 two successors, if the new edition has an A2.
+5. **Should any lapsed decision hold the list back?** Today only a blend's does, and the others get a
+   warning on the page, which isn't in the downloads. Even reordering a code's sources is a lapse.
+6. **Should the CSV mark every code as text?** It marks those that look like numbers. Excel may turn
+   one such as MAR1 into a date, but marking them all would show a ' before each.
+
 ## Using it
 
 1. **Paste** the list, both code trees and the table that links them, or drop files on them.
@@ -22,7 +47,7 @@ It's written in Stet, whose pages are experimental. It has only been tried in Ch
 5. **Result** has the compact list and the change report, to copy or download.
 
 The Rule menu keeps several lists for one pair of editions, each with its own decisions. Save work
-puts everything in one file.
+puts everything in one file. A rule isn't deleted if another tab changes it while you're being asked.
 
 | In a list | Means |
 |-|-|
@@ -115,6 +140,7 @@ These are proved too:
   just the lines described above.
 - Whatever is pasted, no two codes of the tree that's read are the same, and every link that's read
   joins two leaves. The links are checked again at run time, on their way to the conversion.
+- Removing a rule leaves the others alone, and is refused just when that rule is no longer as it was.
 
 ### Where the proofs stop
 
@@ -122,8 +148,8 @@ The proofs are about calls that return. Most are the claims on `convert` in
 site/src/core/conversion.stet, and the rest are beside the functions that feed it or use its answer.
 
 They don't say that the pasted text is read as its author meant it. So how deep each line of a tree
-is, noticing a heading in a tree with no indentation, what a range takes in, and which links a row
-gives are only tested. So are saving, holding the result back while an input has an error, and
+is, its label, noticing a heading in a tree with no indentation, what a range takes in, and which
+links a row gives are only tested. So are saving, holding the result back while an input has an error, and
 everything that's drawn.
 
 The tests are examples, runs of the page in Chromium, and comparisons with plain models on generated
@@ -148,7 +174,9 @@ model, before and after decisions are made.
 - The page isn't meant for editing a whole classification. It shows only the first lines of one until
   you press Edit, which can take a few seconds. With two trees of 70,000 codes, loading took under
   2 seconds on the author's machine, and moving between stages or typing in the list 0.3 or less.
-  Typing took about 0.5 in a list of 100 wildcards, or one that excepts 7,000 scattered codes.
+  Typing took about 0.5 in a list of 100 wildcards, or one that excepts 7,000 scattered codes. A
+  line's time grows with its codes times its exceptions, so excepting 12,000 scattered codes from a
+  branch of 30,000 added over 10 seconds to a pass through the stages.
 
 ## The code
 
