@@ -4,7 +4,7 @@ import ./decisions { Choice, Decision }
 import ./links
 import ./outline
 import ./shorthand
-import ./source
+import ./source { Problem }
 import ./translation { Crosswalk }
 
 pub const old_tree = """
@@ -54,6 +54,10 @@ pub fn converted(walk: Crosswalk, list: Str, made: [Decision] = []) -> Conversio
 pub fn decision(walk: Crosswalk, list: Str, code: Str, choice: Choice) -> Decision {
   at = walk.new_edition.find(code) else panic("a test names a code that isn't there")
   Decision { question: decisions.question(walk, at, converted(walk, list).sources[at]), choice }
+}
+
+pub fn with_line(problem: Problem) -> Text {
+  if problem.word is some(word) { "{word.line}: {problem.message}" } else { problem.message }
 }
 
 // Returns the old codes that a list with no errors takes in.

@@ -1,3 +1,4 @@
+import ./helpers
 import ./model
 import ./outline
 
@@ -11,7 +12,7 @@ fn outcome(text: Str, old_text: Str = old_tree, new_text: Str = new_tree) -> Lis
   if table.problems.is_empty() {
     table.links.map(link => "{old_edition.code(link.from)}>{new_edition.code(link.to)}")
   } else {
-    table.problems.map(problem => "{problem.word.line}: {problem.message}")
+    table.problems.map(helpers.with_line)
   }
 }
 

@@ -25,7 +25,7 @@ pub fn read(text: Str) -> Outline {
   edition = Edition(rows)
   if is_flat { problems.append(stray_headings(edition, entries)) }
 
-  problems.sort_by(problem => problem.word.line)
+  problems.sort_by(problem => problem.word?.line else 0)
   Outline { edition, problems }
 }
 

@@ -13,9 +13,7 @@ fn shape(text: Str) -> List<Text> {
   })
 }
 
-fn problems(text: Str) -> List<Text> {
-  read(text).problems.map(problem => "{problem.word.line}: {problem.message}")
-}
+fn problems(text: Str) -> List<Text> { read(text).problems.map(helpers.with_line) }
 
 test "indentation nests codes, whatever they're called" {
   text = "Z top\n  B\n    Q\n    A\n\n  # A comment\n  C\nY"
@@ -81,13 +79,13 @@ fn distinct_codes(drawn: Drawn) -> List<Text> {
 test "a flat tree's errors are on just the lines that join two of its codes" (drawn: Drawn) {
   codes = distinct_codes(drawn)
   joined = codes.flat_map(from => codes.map(to => "{from}-{to}"))
-  var expected = List<(Int, source.Severity)>()
+  var expected = List<(Size?, source.Severity)>()
   for index, code in codes {
     if joined.has(code) { expected.push((index + 1, :error)) }
   }
 
   found = read(codes.join("\n")).problems
-  expect found.map(problem => (Int(problem.word.line), problem.severity)) == expected
+  expect found.map(problem => (problem.word?.line, problem.severity)) == expected
   expect problems("top\n {codes.join("\n ")}") == []
 }
 

@@ -23,7 +23,7 @@ fn expansion(text: Str) -> Text { helpers.listed_codes(tree, text) }
 
 fn problems(text: Str) -> List<Text> {
   read(outline.read(tree).edition, text).problems
-    .map(problem => "{problem.severity.name} at {problem.word.text}: {problem.message}")
+    .map(problem => "{problem.severity.name} at {problem.word?.text else ""}: {problem.message}")
 }
 
 test "a branch stands for its leaves, and a code counts once" {
@@ -102,7 +102,8 @@ test "an exception that changes nothing gets a warning" {
 
 test "any text can be read, and each problem points into its line" (text: Text) {
   for problem in read(outline.read(tree).edition, text).problems {
-    expect problem.word.start < problem.word.end <= source.lines(text)[problem.word.line - 1].size
+    expect problem.word is some(word)
+      and word.start < word.end <= source.lines(text)[word.line - 1].size
   }
 }
 

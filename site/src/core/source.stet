@@ -5,7 +5,9 @@ pub type Severity = error | warning
 
 // Lines count from 1, and `start` and `end` are offsets in the line's bytes.
 pub data Word { text: Text, line: Size, start: Size, end: Size }
-pub data Problem { severity: Severity, word: Word, message: Text }
+
+// A problem has no word if it's about something that's missing from the text.
+pub data Problem { severity: Severity, word: Word?, message: Text }
 
 pub fn Word.error(self, message: Str) -> Problem {
   Problem { severity: :error, word: self, message }

@@ -47,13 +47,14 @@ pub view Editor(input: Input, children: view()) {
     if @is_large and not @wants_to_edit {
       <Preview input={input} on.open={@wants_to_edit = true}/>
     } else {
-      <Field input={input} marks={@shown.map(to_mark)}/>
+      <Field input={input} marks={@shown.filter_map(to_mark)}/>
     }
     if not @shown.is_empty() {
       <ul class="problems">
         for index, problem in @shown key index {
           <li class="{problem.severity.name}">
-            <b>"Line {problem.word.line}: "</b>{problem.message}
+            if problem.word is some(word) { <b>"Line {word.line}: "</b> }
+            {problem.message}
           </li>
         }
         if @problems.size > @shown.size {
@@ -65,8 +66,9 @@ pub view Editor(input: Input, children: view()) {
   </uploads.DropZone>
 }
 
-fn to_mark(problem: Problem) -> Mark {
-  Mark { line: problem.word.line, start: problem.word.start, end: problem.word.end }
+fn to_mark(problem: Problem) -> Mark? {
+  word = try problem.word
+  Mark { line: word.line, start: word.start, end: word.end }
 }
 
 view Status(input: Input, problems: [Problem]) {
