@@ -21,15 +21,31 @@ data Row { old_codes: List<Word>, new_codes: List<Word>, has_crowded_cell: Bool 
 pub fn read(old_edition: Edition, new_edition: Edition, text: Str) -> Table {
   claim every link in result.links { link.joins_leaves(old_edition, new_edition) }
 
-  var links = Set<Link>(), problems = List<Problem>(), is_first = true
+  var rows = List<Row>(), problems = List<Problem>()
   for index, line in source.lines(text) {
-    invariant every link in links { link.joins_leaves(old_edition, new_edition) }
+    if read_row(line, index + 1) is some(row) { rows.push(row) }
+  }
 
-    row = read_row(line, index + 1) else continue
-    if replace(edit is_first, false) and row.is_heading(old_edition, new_edition) {
-      if has_plain_leaf(old_edition) { problems.push(row.first_word().error(doubtful_heading)) }
-      continue
-    }
+  if not rows.is_empty() and rows[0].is_heading(old_edition, new_edition) {
+    heading = rows.remove(0)
+    if has_plain_leaf(old_edition) { problems.push(heading.first_word().error(doubtful_heading)) }
+  }
+
+  links = link_up(old_edition, new_edition, rows, edit problems)
+  Table { links: links.into_list().sorted_by(link => (link.from, link.to)), problems }
+}
+
+fn link_up(
+  old_edition: Edition,
+  new_edition: Edition,
+  rows: [Row],
+  edit problems: List<Problem>,
+) -> Set<Link> {
+  claim every link in result { link.joins_leaves(old_edition, new_edition) }
+
+  var links = Set<Link>()
+  for row in rows {
+    invariant every link in links { link.joins_leaves(old_edition, new_edition) }
 
     if row.doubt() is some(problem) {
       problems.push(problem)
@@ -42,7 +58,7 @@ pub fn read(old_edition: Edition, new_edition: Edition, text: Str) -> Table {
     }
   }
 
-  Table { links: links.into_list().sorted_by(link => (link.from, link.to)), problems }
+  links
 }
 
 fn read_row(line: Str, line_number: Size) -> Row? {
