@@ -86,3 +86,7 @@ pub const old_blood_tree = """
 
 pub const new_blood_tree = "5A\n  5A0\n  5A1\n  5A2\n  5A3\n  5A4\n  5A5"
 pub const blood_links = "D10.0 5A0\nD10.9 5A1\nD11.0 5A0\nD11.9 5A2\nD14 5A3\nD20 5A4\nD21 5A5"
+
+// A yearly revision, in which most codes stay as they were.
+pub const last_year = "A\n  A1 Ague\n  A2 Fever\n  A3 Rash"
+pub const this_year = "A\n  A2 Fever\n  A3 Rash\n  A4 Chill"

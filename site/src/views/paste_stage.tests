@@ -1,4 +1,6 @@
 import test_tabs { css, open_tab }
+import ../core/helpers as samples
+import ./helpers { paste_over, statuses }
 
 with test_tabs
 
@@ -43,4 +45,41 @@ test "what's pasted outlasts a reload, and shows in another tab" {
   expect other.value("Code list") == "FV13" and tab.value("Link table") == "FV13.0 5T1"
   tab.reload()
   expect tab.value("Code list") == "FV13" and tab.value("Link table") == "FV13.0 5T1"
+}
+
+test "a table of changes only is enough, and is held back by an error but not by a warning" {
+  tab = open_tab("/")
+  paste_over(tab, "Old edition", samples.last_year)
+  paste_over(tab, "New edition", samples.this_year)
+  paste_over(tab, "Link table", "A1 -> A2")
+  tab.type("Code list", "A1")
+  expect statuses(tab)[3..] == ["1 blend waiting", "Held back"]
+  expect tab.texts(css("#input-link_table .badge")) == ["3 links"]
+
+  paste_over(tab, "Link table", "A1 -> A2\nA2 -> A4")
+  expect tab.has_text(css(".problems .warning"), "Line 2: The new edition still has A2")
+  expect statuses(tab)[4] == "1 code approved"
+
+  paste_over(tab, "New edition", samples.this_year.replace("Rash", "Pox"))
+  expect tab.texts(css("#input-link_table .problems .error"))[0].starts_with("A3 has no row")
+  expect statuses(tab)[4] == "Not ready"
+}
+
+test "a table is ready once it has a row, even one that links nothing" {
+  tab = open_tab("/")
+  paste_over(tab, "Old edition", samples.last_year)
+  paste_over(tab, "New edition", samples.this_year)
+  tab.type("Code list", "A1, A3")
+  for empty in ["", "old,new\n# Nothing yet"] {
+    paste_over(tab, "Link table", empty)
+    expect tab.texts(css("#input-link_table .badge")) == ["No links yet"]
+    expect statuses(tab)[4] == "Not ready"
+  }
+
+  paste_over(tab, "Link table", "A1 -> none")
+  expect statuses(tab)[4] == "1 code approved"
+
+  paste_over(tab, "New edition", "N1")
+  expect tab.texts(css("#input-link_table .badge")) == ["0 links"]
+  expect statuses(tab)[4] == "0 codes approved"
 }
