@@ -89,3 +89,52 @@ test "a warning never comes before an error" {
   found = problems("A2 -> A4\nA1 -> A9", this_year.replace("Rash", "Pox"))
   expect found.map(problem => "{problem.cut(' ').0}") == ["error", "error", "warning"]
 }
+
+// What the new edition does with an old leaf, and what the table says of it.
+type Fate = unchanged | relabeled | respelled | made_a_branch | gone
+type Told = no_row | to_none | to_other | to_itself
+
+test "whatever becomes of each code, the table gives just the links and problems that it should" (
+  drawn: [(Fate, Told); 4],
+) {
+  var old_tree = "top", new_tree = "top\n N", table = ""
+  var meant = List<Text>(), errors = List<Text>(), warnings = List<Text>()
+  for number, (fate, told) in drawn {
+    (code, label) = ("A{number}", if number == 0 { "" } else { "Fever" })
+    old_tree += "\n {code} {label}"
+    new_tree += match fate {
+      :unchanged => "\n {code} {label}"
+      :relabeled => "\n {code} fever"
+      :respelled => "\n a{number} {label}"
+      :made_a_branch => "\n {code} {label}\n  {code}.0 {label}"
+      :gone => ""
+    }
+
+    if told == :no_row {
+      if fate == :unchanged { meant.push("{code}>{code}") }
+      if fate is :relabeled | :made_a_branch { errors.push(code) }
+    } else if told == :to_itself and fate is :unchanged | :relabeled {
+      table += "{code} -> {code}\n"
+      meant.push("{code}>{code}")
+    } else {
+      table += "{code} -> {if told == :to_none { "none" } else { "N" }}\n"
+      if told != :to_none { meant.push("{code}>N") }
+      if fate == :unchanged { warnings.push(code) }
+    }
+  }
+
+  (old_edition, new_edition) = (outline.read(old_tree).edition, outline.read(new_tree).edition)
+  found = links.read(old_edition, new_edition, table)
+  if table.is_empty() {
+    expect found.links == [] and found.problems == []
+    return
+  }
+
+  expect found.links.map(link => "{old_edition.code(link.from)}>{new_edition.code(link.to)}")
+    == meant
+  expect found.problems.size == errors.size + warnings.size
+  for index, code in errors + warnings {
+    expect found.problems[index].message.contains("“{code} -> ")
+    expect (found.problems[index].severity == :error) == (index < errors.size)
+  }
+}

@@ -185,10 +185,12 @@ fn decide(edit world: World, edit rule: Rule, walk: Crosswalk, to: Str, choice: 
 test "the list, the report and its CSV agree with a plain model as decisions are made" (
   old_shape: TreeDraw,
   new_shape: TreeDraw,
+  keeps_codes: Bool,
   lines: ListDraw,
   seed: u64,
 ) {
-  (old_tree, new_tree) = (model.grow("A", old_shape), model.grow("B", new_shape))
+  old_tree = model.grow("A", old_shape)
+  new_tree = model.grow(if keeps_codes { "A" } else { "B" }, new_shape)
   new_codes = new_tree.leaves().map(leaf => leaf.code)
   var rng = random.new(seed), links = List<(Text, Text)>()
   for from in old_tree.leaves() {
@@ -198,10 +200,20 @@ test "the list, the report and its CSV agree with a plain model as decisions are
   }
 
   rng.shuffle(edit links)
+  var table = links.map(((from, to)) => "{from},{to}").join("\n")
+
+  // A code that's kept has its label too, and needs no row unless it has become a branch.
+  for leaf in old_tree.leaves() {
+    if links.any(((from, _)) => from == leaf.code) { continue }
+    if new_codes.has(leaf.code) and not table.is_empty() {
+      links.push((leaf.code, leaf.code))
+    } else if keeps_codes {
+      table += "\n{leaf.code},none"
+    }
+  }
+
   list = model.write_list(old_tree, lines)
   var world = World { old_tree, new_tree, links, listed: list.codes }
-
-  table = links.map(((from, to)) => "{from},{to}").join("\n")
   walk = helpers.crosswalk(old_tree.text, new_tree.text, table)
   var rule = Rule { id: 1, name: "Fevers", list: list.text }
   check_downloads(world, walk, rule)

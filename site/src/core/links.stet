@@ -1,6 +1,6 @@
 // Reads the table that links old codes to new ones. A row is an old code and then its successors,
 // as a spreadsheet would copy them, or any number of old codes, an arrow and their successors.
-import ./edition { Edition }
+import ./edition { Edition, Node }
 import ./source { Problem, Word }
 
 const separators = ascii_set(" \t,;|\"")
@@ -35,6 +35,23 @@ pub fn read(old_edition: Edition, new_edition: Edition, text: Str) -> Table {
   Table { links: links.into_list().sorted_by(link => (link.from, link.to)), problems }
 }
 
+spec fn names(words: [Word], code: Str) -> Bool {
+  words.any(word => word.text == code and not means_none(word))
+}
+
+spec fn has_row(rows: [Row], code: Str) -> Bool { rows.any(row => names(row.old_codes, code)) }
+
+spec fn is_written(rows: [Row], from: Node, to: Node) -> Bool {
+  rows.any(row => names(row.old_codes, from.code) and names(row.new_codes, to.code))
+}
+
+spec fn carries_on(rows: [Row], from: Node, to: Node) -> Bool {
+  not rows.is_empty()
+    and not has_row(rows, from.code)
+    and to.code == from.code
+    and to.label == from.label
+}
+
 fn link_up(
   old_edition: Edition,
   new_edition: Edition,
@@ -42,6 +59,32 @@ fn link_up(
   edit problems: List<Problem>,
 ) -> Set<Link> {
   claim every link in result { link.joins_leaves(old_edition, new_edition) }
+
+  // The page adds no link for a code that has a row, or between codes that differ at all.
+  claim every link in result {
+    (from, to) = (old_edition.nodes[link.from], new_edition.nodes[link.to])
+    is_written(rows, from, to) or carries_on(rows, from, to)
+  }
+
+  // A link that's missing could hide a blend, so none is, unless there's an error.
+  claim every from, old_node in old_edition.nodes {
+    every to, new_node in new_edition.nodes {
+      if old_edition.is_leaf(from)
+          and new_edition.is_leaf(to)
+          and (is_written(rows, old_node, new_node) or carries_on(rows, old_node, new_node)) {
+        result.has(Link { from, to }) or source.has_errors(problems)
+      }
+    }
+  }
+
+  // A code that the new edition still has, in any form, isn't dropped just for want of a row.
+  claim every from, node in old_edition.nodes {
+    if old_edition.is_leaf(from)
+        and new_edition.find(node.code) is some(to)
+        and not rows.is_empty() {
+      has_row(rows, node.code) or result.has(Link { from, to }) or source.has_errors(problems)
+    }
+  }
 
   var links = Set<Link>()
   for row in rows {
