@@ -16,11 +16,6 @@ It's written in Stet, whose pages are experimental. It has only been tried in Ch
 The brief is silent on these, or an earlier ticket chose what happens today. Each of the first four
 can give a finished list that isn't what its author meant, so settle them before a release.
 
-1. **Does a code that's in both editions, and that the table doesn't mention, carry on as itself?**
-   Today it has no successor. So with a table of changes only, such as `A1 -> A2`, a list of A1
-   becomes A2 with no decision, though the old A2 was excluded. The report only lists A2 as "No
-   successor, not on the list". The page could link such a code to itself, or refuse the table until
-   it has a row.
 2. **Should a heading with a missing end be refused in a tree with no indentation?** Today D10-D14 is
    an ordinary code if there's no D14, so `D* except D10-D14` still takes in D10.0 and D11.0, with no
    warning. Refusing a hyphenated code whose halves are spelled alike would catch it, and spare 5-820.
@@ -82,6 +77,12 @@ Several old codes need an arrow after them, and there are no ranges. `none` or `
 no code can follow it on its side. The table can have a heading, but no other columns. If any of the
 old edition's leaves is a plain word, a heading could be a mistyped link, so it needs a `#` before it.
 
+A table need only list **what has changed**, but has to have a row. An old leaf with no row carries on
+as itself if the new edition has a leaf with just the same code and label, and that counts as a link
+everywhere. If the code is there with another label, or as a branch, the table has an error until you
+add a row for it. If it isn't there, it has no successor. A code that has rows gets only what they
+give, with a warning if they leave out a new leaf with its own code and label.
+
 ## The rules that it keeps
 
 **The compact list expands to exactly the approved codes.** That's proved for the list's branches and
@@ -92,6 +93,13 @@ exceptions is shorter is only tested, on small trees.
 **A new code that combines included and excluded old codes always requires a decision.** It's proved
 that a code waits just when it's an undecided blend, that there's no compact list while one waits,
 and that every blend is among the codes for the Decide stage to ask about.
+
+**That holds even when one of them carries on without a row, and the page never adds a link for an old
+code that has a row, or between codes that differ in spelling or label.** Once the table has been
+split into rows and codes, it's proved that each link is either written or that of an unchanged leaf
+with no row. Unless the table has an error, it's proved that all such links are there, and that each
+old leaf whose code is still in the new edition has a row or a link to itself. The warning, the
+errors' wording, and that a sound table has no error are only tested.
 
 **A decision counts just when it answers the question as it stands.** The question is the new code
 and its listed and excluded sources, with all their labels. It's proved that the author's last answer
@@ -149,8 +157,8 @@ site/src/core/conversion.stet, and the rest are beside the functions that feed i
 
 They don't say that the pasted text is read as its author meant it. So how deep each line of a tree
 is, its label, noticing a heading in a tree with no indentation, what a range takes in, and which
-links a row gives are only tested. So are saving, holding the result back while an input has an error, and
-everything that's drawn.
+of a row's codes are old ones are only tested. So are saving, holding the result back while an input
+has an error, and everything that's drawn.
 
 The tests are examples, runs of the page in Chromium, and comparisons with plain models on generated
 input. The widest, in end_to_end.tests, pastes drawn trees of ten codes, flat or indented, with lists
@@ -164,8 +172,8 @@ model, before and after decisions are made.
   link to or from one is an error.
 - Nothing is guessed. An unknown code, a wildcard that takes in no leaf, or a line that could be
   read in two ways stops the conversion. Capitals and dots matter.
-- An old code that the table doesn't mention has no successor. That's reported, but doesn't hold the
-  list back.
+- An old code with no successor doesn't hold the list back.
+- A table with only a heading or comments is empty. One with a row is ready even if it links nothing.
 - A decision lapses if its new code's sources, their being on the list, or any of their labels
   change, or if the code becomes a branch. It also lapses if two listed sources, or two excluded ones,
   change places in the old tree. Only a blend then holds the list back.

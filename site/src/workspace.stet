@@ -121,8 +121,13 @@ pub fn count(input: Input) -> Int {
   }
 }
 
+// A row such as "A1 -> none" makes a table, though it links nothing.
+pub fn is_empty(input: Input) -> Bool {
+  if input == :link_table { not @table.has_rows } else { count(input) == 0 }
+}
+
 pub fn is_ready(input: Input) -> Bool {
-  waits_for(input) is none and count(input) > 0 and not source.has_errors(problems(input))
+  waits_for(input) is none and not is_empty(input) and not source.has_errors(problems(input))
 }
 
 pub fn all_work() -> Work {

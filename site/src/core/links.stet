@@ -1,5 +1,6 @@
 // Reads the table that links old codes to new ones. A row is an old code and then its successors,
 // as a spreadsheet would copy them, or any number of old codes, an arrow and their successors.
+// A code that hasn't changed needs no row.
 import ./edition { Edition, Node }
 import ./source { Problem, Word }
 
@@ -14,7 +15,7 @@ pub fn Link.joins_leaves(self, old_edition: Edition, new_edition: Edition) -> Bo
 }
 
 // The links are sorted and all different, so the order of the rows never shows.
-pub data Table { links: List<Link>, problems: List<Problem> }
+pub data Table { has_rows: Bool, links: List<Link>, problems: List<Problem> }
 
 data Row { old_codes: List<Word>, new_codes: List<Word>, has_crowded_cell: Bool }
 
@@ -32,7 +33,11 @@ pub fn read(old_edition: Edition, new_edition: Edition, text: Str) -> Table {
   }
 
   links = link_up(old_edition, new_edition, rows, edit problems)
-  Table { links: links.into_list().sorted_by(link => (link.from, link.to)), problems }
+  Table {
+    has_rows: not rows.is_empty(),
+    links: links.into_list().sorted_by(link => (link.from, link.to)),
+    problems,
+  }
 }
 
 spec fn names(words: [Word], code: Str) -> Bool {
@@ -86,9 +91,30 @@ fn link_up(
     }
   }
 
+  if rows.is_empty() { return Set<Link>() }
+  var links = written_links(old_edition, new_edition, rows, edit problems)
+  carry_on(old_edition, new_edition, rows, edit links, edit problems)
+
+  // The page shows only the first few problems, so the warnings come last.
+  problems.append(left_behind(old_edition, new_edition, rows, links))
+  links
+}
+
+fn written_links(
+  old_edition: Edition,
+  new_edition: Edition,
+  rows: [Row],
+  edit problems: List<Problem>,
+) -> Set<Link> {
   var links = Set<Link>()
-  for row in rows {
-    invariant every link in links { link.joins_leaves(old_edition, new_edition) }
+  for done, row in rows {
+    invariant every link in links {
+      link.joins_leaves(old_edition, new_edition)
+        and is_written(rows, old_edition.nodes[link.from], new_edition.nodes[link.to])
+    }
+
+    invariant source.has_errors(problems)
+      or every earlier in rows[..done] { is_followed(earlier, old_edition, new_edition, links) }
 
     if row.doubt() is some(problem) {
       problems.push(problem)
@@ -96,12 +122,132 @@ fn link_up(
     }
 
     old_leaves = find_leaves(old_edition, "old", row.old_codes, edit problems)
-    for to in find_leaves(new_edition, "new", row.new_codes, edit problems) {
-      for from in old_leaves { links.add(Link { from, to }) }
-    }
+    link_each(edit links, old_leaves, find_leaves(new_edition, "new", row.new_codes, edit problems))
   }
 
   links
+}
+
+spec fn is_followed(
+  row: Row,
+  old_edition: Edition,
+  new_edition: Edition,
+  links: Set<Link>,
+) -> Bool {
+  every from, old_node in old_edition.nodes {
+    every to, new_node in new_edition.nodes {
+      if names(row.old_codes, old_node.code) and names(row.new_codes, new_node.code) {
+        links.has(Link { from, to })
+      }
+    }
+  }
+}
+
+fn link_each(edit links: Set<Link>, old_leaves: [Int], new_leaves: [Int]) {
+  claim every link: Link {
+    links.has(link)
+      == ((old links).has(link) or (old_leaves.has(link.from) and new_leaves.has(link.to)))
+  }
+
+  for to in new_leaves {
+    for from in old_leaves { links.add(Link { from, to }) }
+  }
+}
+
+// Links each old leaf that has no row to itself, or asks for a row if the new edition has changed
+// it.
+fn carry_on(
+  old_edition: Edition,
+  new_edition: Edition,
+  rows: [Row],
+  edit links: Set<Link>,
+  edit problems: List<Problem>,
+) {
+  named = codes_with_rows(rows)
+  for from, node in old_edition.nodes {
+    invariant every link in old links { links.has(link) }
+    invariant if source.has_errors(old problems) { source.has_errors(problems) }
+    invariant every done in 0..from {
+      code = old_edition.code(done)
+      if old_edition.is_leaf(done) and not named.has(code) and new_edition.find(code) is some(to) {
+        links.has(Link { from: done, to }) or source.has_errors(problems)
+      }
+    }
+
+    if not old_edition.is_leaf(from) or named.has(node.code) { continue }
+    to = new_edition.find(node.code) else continue
+    if is_unchanged(old_edition, new_edition, Link { from, to }) {
+      links.add(Link { from, to })
+    } else {
+      problems.push(Problem {
+        severity: :error,
+        word: none,
+        message: ask_for_row(node, new_edition, to),
+      })
+    }
+  }
+}
+
+// A row counts even if it's refused.
+fn codes_with_rows(rows: [Row]) -> Set<Text> {
+  claim every code: Text { result.has(code) == has_row(rows, code) }
+
+  var codes = Set<Text>()
+  for row in rows {
+    for word in row.old_codes {
+      if not means_none(word) { codes.add(word.text) }
+    }
+  }
+
+  codes
+}
+
+// The link is between two nodes that have the same code.
+fn is_unchanged(old_edition: Edition, new_edition: Edition, link: Link) -> Bool {
+  link.joins_leaves(old_edition, new_edition)
+    and old_edition.nodes[link.from].label == new_edition.nodes[link.to].label
+}
+
+// Warns once of each unchanged code whose rows don't link it to itself.
+fn left_behind(
+  old_edition: Edition,
+  new_edition: Edition,
+  rows: [Row],
+  links: Set<Link>,
+) -> List<Problem> {
+  var warnings = List<Problem>(), warned = Set<Link>()
+  for row in rows {
+    for word in row.old_codes {
+      code = word.text
+      link = Link {
+        from: old_edition.find(code) else continue,
+        to: new_edition.find(code) else continue,
+      }
+
+      if links.has(link) or not is_unchanged(old_edition, new_edition, link) { continue }
+      if row.doubt() is none and warned.add(link) {
+        finding =
+          "The new edition still has {code}, with the same label, but {code} isn’t linked to it."
+        warnings.push(word.warning("{finding} If it carries on, add “{code} -> {code}”."))
+      }
+    }
+  }
+
+  warnings
+}
+
+// `to` is where the new edition has the old leaf's code.
+fn ask_for_row(leaf: Node, new_edition: Edition, to: Int) -> Text {
+  code = leaf.code
+  if new_edition.is_leaf(to) {
+    return "{code} has no row, and its label has changed from “{leaf.label}” to “{new_edition.nodes[to].label}”. "
+      + "Add “{code} -> {code}” if it means the same, or else a row with its successors, or “{code} -> none”."
+  }
+
+  var first_leaf = to
+  while not new_edition.is_leaf(first_leaf) { first_leaf += 1 }
+  "{code} has no row, and is a branch in the new edition. "
+    + "Add a row with its successors, such as “{code} -> {new_edition.code(first_leaf)}”, or “{code} -> none”."
 }
 
 fn read_row(line: Str, line_number: Size) -> Row? {
@@ -183,7 +329,12 @@ fn find_leaves(
   words: [Word],
   edit problems: List<Problem>,
 ) -> List<Int> {
-  claim every at in result { edition.has_leaf_at(at) }
+  claim every at in result { edition.has_leaf_at(at) and names(words, edition.code(at)) }
+  claim source.has_errors(problems) or every at, node in edition.nodes {
+    if names(words, node.code) { result.has(at) }
+  }
+
+  claim if source.has_errors(old problems) { source.has_errors(problems) }
 
   var leaves = List<Int>()
   for word in words {

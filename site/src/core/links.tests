@@ -2,18 +2,20 @@ import ./helpers
 import ./model
 import ./outline
 
-// B2 is in both editions, as a code that's kept would be.
+// B2 is in both editions, so it carries on unless it has a row.
 const old_tree = "A\n  A1\n  A2\nB2"
 const new_tree = "N\n  N1\n  N2\nB2"
+
+const b2_left_behind =
+  "The new edition still has B2, with the same label, but B2 isn’t linked to it. "
+    + "If it carries on, add “B2 -> B2”."
 
 fn outcome(text: Str, old_text: Str = old_tree, new_text: Str = new_tree) -> List<Text> {
   (old_edition, new_edition) = (outline.read(old_text).edition, outline.read(new_text).edition)
   table = read(old_edition, new_edition, text)
-  if table.problems.is_empty() {
-    table.links.map(link => "{old_edition.code(link.from)}>{new_edition.code(link.to)}")
-  } else {
-    table.problems.map(helpers.with_line)
-  }
+  problems = table.problems.map(helpers.with_line)
+  if source.has_errors(table.problems) { return problems }
+  table.links.map(link => "{old_edition.code(link.from)}>{new_edition.code(link.to)}") + problems
 }
 
 test "rows are read however they're separated, ordered or repeated" {
@@ -25,16 +27,16 @@ test "rows are read however they're separated, ordered or repeated" {
     "A1,N1,\"N2\"\n\"A2 N1\"\nA2 N1\t",
   )
 
-  expect outcome(text) == ["A1>N1", "A1>N2", "A2>N1"]
+  expect outcome(text) == ["A1>N1", "A1>N2", "A2>N1", "B2>B2"]
 }
 
 test "every code before an arrow is an old one" {
-  expect outcome("A1, B2 -> N1") == ["A1>N1", "B2>N1"]
+  expect outcome("A1, B2 -> N1") == ["A1>N1", "B2>N1", "1: {b2_left_behind}"]
 }
 
 test "a row may say that there's no link" {
-  expect outcome("A1 -> none\nA2,\nB2,-\nnone -> N1") == []
-  expect outcome("A1,N1,-,-\nA2 --> N2") == ["A1>N1", "A2>N2"]
+  expect outcome("A1 -> none\nA2,\nB2,-\nnone -> N1") == ["3: {b2_left_behind}"]
+  expect outcome("A1,N1,-,-\nA2 --> N2") == ["A1>N1", "A2>N2", "B2>B2"]
 }
 
 test "a code that can't be linked is an error, on the first row too" {
@@ -112,6 +114,11 @@ test "a sound table gives just the links that were meant, and any other is refus
     for from in codes_of(row.old_codes) {
       for to in codes_of(row.new_codes) { meant.add((from, to)) }
     }
+  }
+
+  for code in kept_codes {
+    has_row = rows.any(row => codes_of(row.old_codes).has(code))
+    if not rows.is_empty() and not has_row { meant.add((code, code)) }
   }
 
   expect table.links.map(link => (kept_codes[link.from], kept_codes[link.to]))

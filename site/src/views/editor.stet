@@ -79,7 +79,7 @@ view Status(input: Input, problems: [Problem]) {
     <span class="badge">"Needs the {needed.title.lower_ascii()}"</span>
   } else if @errors > 0 {
     <span class="badge danger">{@errors.with_noun("error", "errors")}</span>
-  } else if workspace.count(input) == 0 {
+  } else if workspace.is_empty(input) {
     <span class="badge warning">"No {@noun}s yet"</span>
   } else {
     <span class="badge primary">{workspace.count(input).with_noun(@noun, "{@noun}s")}</span>

@@ -24,7 +24,8 @@ pub view PasteStage() {
       "One code to a line, and then its label. Indent a code to put it under another."
     </Editor>
     <Editor input={:link_table}>
-      "An old code, and then its successors. Columns from a spreadsheet work too."
+      "An old code, and then its successors. Columns from a spreadsheet work too. "
+      "A code with no row carries on, if its label is the same in the new edition."
     </Editor>
     <Editor input={:new_tree}>
       "If nothing is indented, in either tree, a code goes under the longest one that begins it."
