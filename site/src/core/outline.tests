@@ -180,3 +180,16 @@ test "a label that's saved as CSV is read back as it was, or refused if it has t
     if not label.has('\n') { expect read_labels(text) == [label] }
   }
 }
+
+test "one stray indent doesn't take a code out of its branch" {
+  expect problems("K1\nK1.1\nK2\n  K2.1")
+    == ["2: K1.1 isn’t under K1. Indent it there, or else indent nothing in this tree."]
+
+  expect problems("K1\nK1.1\nK2\nK2.1") == []
+  expect helpers.listed_codes("K1\nK1.1\nK2\nK2.1", "K* except K1") == "K2.1"
+}
+
+test "codes that are indented under one top line keep their order, and stay leaves" {
+  tree = "K\n  K1\n  K2\n  K10"
+  expect problems(tree) == [] and helpers.listed_codes(tree, "K") == "K1 K2 K10"
+}

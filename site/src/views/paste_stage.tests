@@ -83,3 +83,12 @@ test "a table is ready once it has a row, even one that links nothing" {
   expect tab.texts(css("#input-link_table .badge")) == ["0 links"]
   expect statuses(tab)[4] == "0 codes approved"
 }
+
+test "a stray indent in either tree stops the conversion" {
+  (field, id) = each(("Old edition", "old_tree"), ("New edition", "new_tree"))
+  tab = open_tab("/")
+  paste_over(tab, field, "K1\nK1.1\nK2\n  K2.1")
+  expect tab.texts(css("#input-{id} .problems li"))
+    == ["Line 2: K1.1 isn’t under K1. Indent it there, or else indent nothing in this tree."]
+  expect statuses(tab)[4] == "Not ready"
+}
