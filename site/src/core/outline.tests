@@ -193,3 +193,53 @@ test "codes that are indented under one top line keep their order, and stay leav
   tree = "K\n  K1\n  K2\n  K10"
   expect problems(tree) == [] and helpers.listed_codes(tree, "K") == "K1 K2 K10"
 }
+
+// Each code, with those that it's a dot and more beyond, worked out by hand.
+const dotted_codes: List<(Text, List<Text>)> = [
+  ("K1", []),
+  ("K1.", []),
+  ("K1.1", ["K1"]),
+  ("K1.1.1", ["K1", "K1.1"]),
+  ("K1.10", ["K1"]),
+  ("K1..2", ["K1", "K1."]),
+  ("K10", []),
+  ("K10.1", ["K10"]),
+  ("k1.1", []),
+]
+
+// Each line has a code, and a number of levels to step back by.
+type Places = List<(u8, u8)> where it.size <= 7
+
+test "a dotted code is under the code before its dot, or else its line is an error" (
+  places: Places,
+) {
+  var lines = List<Text>(), paths = List<List<Text>>(), stems = List<List<Text>>()
+  for (number, steps_back) in places {
+    (code, its_stems) = model.pick(dotted_codes, number)
+    if paths.any(path => path.has(code)) { continue }
+    above = paths.last() else []
+    depth = max(0, above.size - Int(steps_back % 3))
+    lines.push("{" ".repeat(depth)}{code}")
+    paths.push(above[..depth] + [code])
+    stems.push(its_stems)
+  }
+
+  var expected = List<Size?>()
+  for index, path in paths {
+    is_astray = stems[index].any(stem => paths.any(other => other.has(stem)) and not path.has(stem))
+    if is_astray and paths.any(other => other.size > 1) { expected.push(index + 1) }
+  }
+
+  outline = read(lines.join("\n"))
+  expect outline.problems.map(problem => problem.word?.line) == expected
+  expect outline.problems.all(problem => problem.severity == :error)
+  if not expected.is_empty() { return }
+
+  // So naming a code takes in all of its dotted ones, in a flat tree too.
+  for (code, its_stems) in dotted_codes {
+    at = outline.edition.find(code) else continue
+    for stem in its_stems.filter_map(stem => outline.edition.find(stem)) {
+      expect stem < at < outline.edition.end(stem)
+    }
+  }
+}
