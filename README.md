@@ -69,6 +69,9 @@ indent the tree, or remove the line. Any other code with a hyphen, such as 5-820
 So a heading isn't noticed if either of its ends is missing from the tree, or if it's a numeral such
 as IX, and a tree with those has to be indented.
 
+In an indented tree, a code that's another of its codes, a dot and more, as K1.1 is to K1, is an error
+unless it's somewhere under that code.
+
 A label can be quoted as in a CSV, but has to stay on one line. A first line that begins with the word
 "code" is skipped, and any other title is read as a code.
 
@@ -156,7 +159,7 @@ The proofs are about calls that return. Most are the claims on `convert` in
 site/src/core/conversion.stet, and the rest are beside the functions that feed it or use its answer.
 
 They don't say that the pasted text is read as its author meant it. So how deep each line of a tree
-is, its label, noticing a heading in a tree with no indentation, what a range takes in, and which
+is, its label, noticing a stray indent, or a heading in a tree with none, what a range takes in, and which
 of a row's codes are old ones are only tested. So are saving, holding the result back while an input
 has an error, and everything that's drawn.
 

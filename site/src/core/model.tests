@@ -23,13 +23,29 @@ pub fn grow(prefix: Str, draw: TreeDraw) -> Tree {
     pasted.push(Entry { code: path[depth], label: labels[at % labels.size], path })
   }
 
+  is_indented = pasted.any(entry => entry.path.size > 1)
+  if is_indented { pasted = without_stray_dots(pasted) }
   text = pasted.map(entry => "{"  ".repeat(entry.path.size - 1)}{entry.title()}").join("\n")
-  if pasted.any(entry => entry.path.size > 1) { return Tree { text, entries: pasted } }
+  if is_indented { return Tree { text, entries: pasted } }
 
   codes = pasted.map(entry => entry.code).sorted()
   entries =
     pasted.map(entry => Entry { ..entry, path: codes.filter(code => entry.code.starts_with(code)) })
   Tree { text, entries: entries.sorted_by(entry => entry.code[..]) }
+}
+
+// An indented tree is refused if A1.0 isn't under A1, so there it's spelled A1_0 instead.
+fn without_stray_dots(entries: [Entry]) -> List<Entry> {
+  spellings = Map.of(entries, entry => {
+    is_under_stem = entry.path.has(entry.code.cut('.').0)
+    (entry.code, if is_under_stem { entry.code } else { entry.code.replace(".", "_") })
+  })
+
+  entries.map(entry => Entry {
+    ..entry,
+    code: spellings[entry.code],
+    path: entry.path.map(code => spellings[code]),
+  })
 }
 
 pub fn Entry.title(self) -> Text { "{@code} {@label}".trim() }

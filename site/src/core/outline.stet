@@ -23,7 +23,9 @@ pub fn read(text: Str) -> Outline {
   is_flat = entries.all(entry => entry.indent == entries[0].indent)
   rows = if is_flat { nest_by_prefix(entries) } else { nest_by_indent(entries, edit problems) }
   edition = Edition(rows)
-  if is_flat { problems.append(stray_headings(edition, entries)) }
+  problems.append(
+    if is_flat { stray_headings(edition, entries) } else { stray_codes(edition, entries) }
+  )
 
   problems.sort_by(problem => problem.word?.line else 0)
   Outline { edition, problems }
@@ -146,4 +148,29 @@ fn joins_two_codes(edition: Edition, code: Str) -> Bool {
   }
 
   false
+}
+
+// One indent in a flat tree turns off nesting by spelling, and would leave K1.1 outside K1.
+// The entries are in the edition's order.
+fn stray_codes(edition: Edition, entries: [Entry]) -> List<Problem> {
+  advice = "Indent it there, or else indent nothing in this tree."
+  var problems = List<Problem>()
+  for at, entry in entries {
+    stem = missed_stem(edition, at) else continue
+    problems.push(entry.word.error("{entry.word.text} isn’t under {edition.code(stem)}. {advice}"))
+  }
+
+  problems
+}
+
+// Returns a code that this one goes beyond by a dot and more, but isn't under.
+fn missed_stem(edition: Edition, at: Int) -> Int? {
+  code = edition.code(at)
+  for dot in 0..code.size - 1 {
+    if code[dot] != '.' { continue }
+    stem = edition.find(code[..dot]) else continue
+    if not (stem < at < edition.end(stem)) { return stem }
+  }
+
+  none
 }
