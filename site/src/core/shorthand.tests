@@ -132,3 +132,22 @@ test "wherever a line is wrapped at a comma, it's refused if that's among its ex
   expect expansion("K10 except K10.1\nK9{wrap}K11 except K11.1") == "K10.2 K10.3 K9 K11.2"
   expect expansion("K10 except K10.1\n, except K10.2") == "K10.3"
 }
+
+test "a spaced hyphen or dash from a branch to a code under it isn't guessed at" {
+  (first, sign) = (each("K10", "K1", "K10.x"), each(" - ", " – ", "\t-\u{a0}"))
+  doubt = "error at {first} to K10.2: It isn’t clear whether this is a range or a subtraction. "
+    + "For a range, write “{first} to K10.2”."
+
+  expect problems("{first}{sign}K10.2")
+    == ["{doubt} To take K10.2 out, write “{first} except K10.2” on a line of its own."]
+  expect problems("K1 except {first}{sign}K10.2")
+    == ["{doubt} To keep K10.2, except just {first}, and put K10.2 on a line of its own below."]
+}
+
+const published_tree = "K10\n  K10.1\n  K10.2\n  K10.8\n  K10.9\nK11"
+
+test "a range that can't be a subtraction is read as a range" {
+  text = each("K10-K10.8", "K10–K10.8", "K10 to K10.8", "K10 .. K10.8", "K10.1 - K10.8")
+  expect helpers.listed_codes(published_tree, text) == "K10.1 K10.2 K10.8"
+  expect source.has_errors(read(outline.read(published_tree).edition, "K10 - K10.8").problems)
+}
