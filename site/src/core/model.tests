@@ -50,6 +50,8 @@ fn without_stray_dots(entries: [Entry]) -> List<Entry> {
 
 pub fn Entry.title(self) -> Text { "{@code} {@label}".trim() }
 
+pub fn Entry.is_under(self, code: Text) -> Bool { @code != code and @path.has(code) }
+
 pub fn Tree.leaves(self) -> List<Entry> {
   @entries.filter(entry => @entries.count(other => other.path.has(entry.code)) == 1)
 }
@@ -58,7 +60,7 @@ pub fn Tree.leaves_under(self, code: Str) -> List<Text> {
   @leaves().filter(leaf => leaf.path.any(above => above == code)).map(leaf => leaf.code)
 }
 
-pub type Sign = hyphen | spaced_hyphen | dash | dots | word | whole_branches
+pub type Sign = hyphen | spaced_hyphen | dash | spaced_dash | dots | word | whole_branches
 pub type TermDraw = code(u8) | range(u8, u8, Sign) | wildcard(u8)
 pub type Terms = List<TermDraw> where it.size <= 2
 pub data LineDraw { included: Terms, excepted: Terms }
@@ -90,11 +92,12 @@ fn write_term(tree: Tree, term: TermDraw) -> Written {
   }
 }
 
-fn range_text(first: Str, last: Str, sign: Sign) -> Text {
+pub fn range_text(first: Str, last: Str, sign: Sign) -> Text {
   match sign {
     :hyphen => "{first}-{last}"
     :spaced_hyphen => "{first} - {last}"
     :dash => "{first}–{last}"
+    :spaced_dash => "{first} – {last}"
     :dots => "{first}..{last}"
     :word => "{first} to {last}"
     :whole_branches => "{first}.x-{last}.x"

@@ -1,5 +1,5 @@
 import ./helpers
-import ./model { ListDraw, TreeDraw }
+import ./model { ListDraw, Sign, TreeDraw }
 import ./outline
 
 // K9 is out of order, to show that a range follows the tree and not the spelling.
@@ -150,4 +150,22 @@ test "a range that can't be a subtraction is read as a range" {
   text = each("K10-K10.8", "K10–K10.8", "K10 to K10.8", "K10 .. K10.8", "K10.1 - K10.8")
   expect helpers.listed_codes(published_tree, text) == "K10.1 K10.2 K10.8"
   expect source.has_errors(read(outline.read(published_tree).edition, "K10 - K10.8").problems)
+}
+
+test "a range is refused just when it could be a subtraction, wherever it's written" (
+  shape: TreeDraw,
+  one: u8,
+  sign: Sign,
+  is_excepted: Bool,
+) {
+  drawn = model.grow("A", shape)
+  edition = outline.read(drawn.text).edition
+  from = Int(one) % drawn.entries.size
+  first = drawn.entries[from].code
+  for last in drawn.entries[from..] {
+    range = model.range_text(first, last.code, sign)
+    could_subtract = sign is :spaced_hyphen | :spaced_dash and last.is_under(first)
+    reading = read(edition, if is_excepted { "A* except {range}" } else { range })
+    expect source.has_errors(reading.problems) == could_subtract
+  }
 }
