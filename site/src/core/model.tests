@@ -82,7 +82,13 @@ fn write_term(tree: Tree, term: TermDraw) -> Written {
       run = tree.entries[ends[0]..ends[1] + 1].map(entry => entry.code)
       last = run[run.size - 1]
       taken = tree.leaves().filter(leaf => run.has(leaf.code) or leaf.path.has(last))
-      Written { text: range_text(run[0], last, sign), codes: taken.map(leaf => leaf.code) }
+
+      // This one would be refused, so the author does as they're told.
+      is_doubtful = sign is :spaced_hyphen | :spaced_dash and tree.entries[ends[1]].is_under(run[0])
+      Written {
+        text: range_text(run[0], last, if is_doubtful { :word } else { sign }),
+        codes: taken.map(leaf => leaf.code),
+      }
     }
     :wildcard(number) => {
       stem = pick(tree.leaves(), number).code.first_bytes(2)

@@ -107,7 +107,7 @@ fn is_except(word: Word) -> Bool { word.text.lower_ascii() == "except" }
 fn read_line(edition: Edition, text: Str, words: [Word], edit problems: List<Problem>) -> Line {
   number = words[0].line
   split = words.find_where(is_except) else words.size
-  included = look_up_all(edition, words[..split], edit problems)
+  included = look_up_all(edition, text, words[..split], edit problems)
   if split == words.size { return Line { number, included, excepted: [] } }
 
   exceptions = words[split + 1..]
@@ -116,7 +116,8 @@ fn read_line(edition: Edition, text: Str, words: [Word], edit problems: List<Pro
     return Line { number, included, excepted: [] }
   }
 
-  Line { number, included, excepted: look_up_all(edition, exceptions, edit problems) }
+  excepted = look_up_all(edition, text, exceptions, edit problems, is_excepted: true)
+  Line { number, included, excepted }
 }
 
 // Where the exceptions stop decides what's on the list, so any doubt about that is refused.
@@ -136,9 +137,35 @@ fn doubt_about_exceptions(line: Str, keyword: Word, exceptions: [Word]) -> Str? 
   }
 }
 
-fn look_up_all(edition: Edition, words: [Word], edit problems: List<Problem>) -> List<Term> {
+// `written` is a term as it stands in its line. "K10 - K10.8" looks like a subtraction.
+fn doubt_about_range(edition: Edition, written: Str, is_excepted: Bool) -> Text? {
+  [first, "-" | "–", last] = written.words().list() else return none
+  if not terms.ends_under_start(edition, first, last) { return none }
+
+  subtraction = if is_excepted {
+    "To keep {last}, except just {first}, and put {last} on a line of its own below."
+  } else {
+    "To take {last} out, write “{first} except {last}” on a line of its own."
+  }
+
+  "It isn’t clear whether this is a range or a subtraction. "
+    + "For a range, write “{first} to {last}”. {subtraction}"
+}
+
+fn look_up_all(
+  edition: Edition,
+  line: Str,
+  words: [Word],
+  edit problems: List<Problem>,
+  is_excepted: Bool = false,
+) -> List<Term> {
   var found = List<Term>()
   for word in words {
+    if doubt_about_range(edition, line[word.start..word.end], is_excepted) is some(message) {
+      problems.push(word.error(message))
+      continue
+    }
+
     spans = terms.look_up(edition, word.text) catch bad {
       problems.push(word.error(bad.message))
       continue

@@ -54,6 +54,12 @@ fn find_end(edition: Edition, end: Str) -> Int? {
   edition.find(end.trim_suffix(".x").trim_suffix(".*"))
 }
 
+// Whether a range's last end lies under its first.
+pub fn ends_under_start(edition: Edition, from: Str, to: Str) -> Bool {
+  (some(first), some(last)) = (find_end(edition, from), find_end(edition, to)) else return false
+  first < last < edition.end(first)
+}
+
 // A range runs in the order of the tree, to the end of what's under its last code.
 fn range(edition: Edition, first: Int, last: Int) -> Span fails BadTerm {
   if last < first {
