@@ -169,3 +169,14 @@ test "a range is refused just when it could be a subtraction, wherever it's writ
     expect source.has_errors(reading.problems) == could_subtract
   }
 }
+
+test "codes that are indented below exceptions don't go back on the list" {
+  message = "It isn’t clear whether this indented line carries on the exceptions above. "
+    + "If it does, begin it with “except”. If it adds codes, remove its indent."
+
+  edition = outline.read(published_tree).edition
+  expect read(edition, "K10 except K10.1\n  K10.2").problems.map(helpers.with_line)
+    == ["2: {message}"]
+  expect helpers.listed_codes(published_tree, "K10 except K10.1\n  except K10.2") == "K10.8 K10.9"
+  expect helpers.listed_codes(published_tree, "K10 except K10.1\nK11") == "K10.2 K10.8 K10.9 K11"
+}
