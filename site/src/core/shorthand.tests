@@ -180,3 +180,49 @@ test "codes that are indented below exceptions don't go back on the list" {
   expect helpers.listed_codes(published_tree, "K10 except K10.1\n  except K10.2") == "K10.8 K10.9"
   expect helpers.listed_codes(published_tree, "K10 except K10.1\nK11") == "K10.2 K10.8 K10.9 K11"
 }
+
+// Each margin, with the columns that it takes up.
+const margins: List<(Text, Int)> = [
+  ("", 0),
+  (" ", 1),
+  ("\u{a0}", 1),
+  ("  ", 2),
+  ("\t", 4),
+  (" \t", 4),
+  ("    ", 4),
+  ("\t ", 5),
+]
+
+type Form = codes | codes_and_exceptions | exceptions | comment | blank
+type Page = List<(u8, Form)> where it.size <= 5
+
+test "a line is refused just when its indent makes it look like more exceptions" (page: Page) {
+  var lines = List<Text>(), expected = List<Size?>(), exceptions_at: Int? = none
+  for index, (number, form) in page {
+    (margin, columns) = model.pick(margins, number)
+    lines.push(
+      margin + match form {
+        :codes => "K9"
+        :codes_and_exceptions => "K10 except K10.1"
+        :exceptions => "EXCEPT K10.2"
+        :comment => "# except"
+        :blank => ""
+      }
+    )
+
+    if form is :comment | :blank { continue }
+    if form != :exceptions and exceptions_at is some(above) and columns > above {
+      expected.push(index + 1)
+    }
+
+    exceptions_at = if form == :codes { none } else { columns }
+  }
+
+  errors = read(outline.read(tree).edition, lines.join("\n")).problems
+    .filter(problem => problem.severity == :error)
+  expect errors.map(problem => problem.word?.line) == expected
+  if expected.is_empty() {
+    expect expansion(lines.join("\n"))
+      == expansion(lines.map(line => "{source.with_plain_spaces(line).trim()}").join("\n"))
+  }
+}
