@@ -54,8 +54,9 @@ puts everything in one file. A rule isn't deleted if another tab changes it whil
 | `# Side rooms` | A comment |
 
 Exceptions end with their line, so a comma after the last one, or at the start of the next line, is
-an error. A spaced hyphen or dash from a branch to a code under it, as in `K10 - K10.8`, looks like a
-subtraction, and is an error too: write `to` or `except`.
+an error. So is indenting the next line of codes further, unless it begins with `except`. A spaced
+hyphen or dash from a branch to a code under it, as in `K10 - K10.8`, looks like a subtraction, and
+is an error too: write `to` or `except`.
 
 A **wildcard** takes in a leaf only if it matches the leaf's own code, or a branch above it whose code
 begins the leaf's. So `D10*` doesn't take in D11.0 through a heading named D10-D14, and `K1*` doesn't

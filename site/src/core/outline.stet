@@ -4,7 +4,6 @@ import ./edition { Edition, Row }
 import ./labels
 import ./source { Problem, Word }
 
-const tab_width = 4
 const separators = ascii_set(" \t,;\"")
 
 const code_characters =
@@ -71,23 +70,8 @@ fn read_entry(pasted: Str, line_number: Size) -> Entry? {
   Entry {
     word,
     label: labels.read(line[..word.start], line[word.end..]),
-    indent: width(pasted[..word.start]),
+    indent: source.width(pasted[..word.start]),
   }
-}
-
-// How many columns a margin takes up. An empty cell of a CSV counts as one, and the quotation mark
-// that opens a cell as none.
-fn width(margin: Str) -> Int {
-  var columns = 0
-  for character in margin.chars {
-    if character == '\t' {
-      columns += tab_width - columns % tab_width
-    } else if character != '"' {
-      columns += 1
-    }
-  }
-
-  columns
 }
 
 fn is_code(text: Str) -> Bool {

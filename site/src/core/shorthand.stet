@@ -6,6 +6,7 @@ import ./source { Problem, Word }
 import ./terms
 
 const separators = ascii_set(" \t,;")
+const blanks = ascii_set(" \t")
 
 pub data Term { word: Word, spans: List<Span> }
 pub data Line { number: Size, included: List<Term>, excepted: List<Term> }
@@ -35,15 +36,21 @@ pub fn read(edition: Edition, text: Str) -> Reading {
     is_taken == (edition.is_leaf(at) and takes_in(result.lines, result.lines.size, at))
   }
 
-  var lines = List<Line>(), problems = List<Problem>()
-  for index, line_text in source.lines(text) {
+  var lines = List<Line>(), problems = List<Problem>(), indent_above = 0
+  for index, pasted in source.pasted_lines(text) {
+    line_text = source.with_plain_spaces(pasted)
     words = join_ranges(source.words(line_text, index + 1, separators), line_text)
     first = words.first() else continue
-    follows_exceptions = lines.last() is some(above) and not above.excepted.is_empty()
-    if follows_exceptions and line_text[..first.start].has(',') and not is_except(first) {
-      problems.push(first.error(doubtful_comma))
+    indent = source.width(pasted[..line_text.skip(0, blanks)])
+    if lines.last() is some(above) and not above.excepted.is_empty() and not is_except(first) {
+      if line_text[..first.start].has(',') {
+        problems.push(first.error(doubtful_comma))
+      } else if indent > indent_above {
+        problems.push(first.error(doubtful_indent))
+      }
     }
 
+    indent_above = indent
     lines.push(read_line(edition, line_text, words, edit problems))
   }
 
@@ -54,6 +61,10 @@ pub fn read(edition: Edition, text: Str) -> Reading {
 
 const doubtful_comma = "It isn’t clear whether this comma carries on the exceptions above. "
   + "Remove it, or begin this line with “except” too."
+
+const doubtful_indent =
+  "It isn’t clear whether this indented line carries on the exceptions above. "
+    + "If it does, begin it with “except”. If it adds codes, remove its indent."
 
 pub fn spans_of(terms: [Term]) -> List<Span> {
   claim every at: Int { result.any(span => span.has(at)) == names(terms, at) }

@@ -1,5 +1,7 @@
 // What the three readers share: pasted text as lines and words, and the problems found in it.
 
+const tab_width = 4
+
 // An error stops the conversion. A warning is about something that was read, but looks like a slip.
 pub type Severity = error | warning
 
@@ -30,6 +32,21 @@ pub fn pasted_lines(text: Str) -> List<Text> {
 // Word processors put no-break spaces in what they copy. One of those takes two bytes, so two
 // spaces in its place keep the offsets of the words after it, though not their columns.
 pub fn with_plain_spaces(line: Str) -> Text { line.replace("\u{a0}", "  ") }
+
+// How many columns a margin takes up. An empty cell of a CSV counts as one, and the quotation mark
+// that opens a cell as none.
+pub fn width(margin: Str) -> Int {
+  var columns = 0
+  for character in margin.chars {
+    if character == '\t' {
+      columns += tab_width - columns % tab_width
+    } else if character != '"' {
+      columns += 1
+    }
+  }
+
+  columns
+}
 
 // Returns the words of a line up to its comment, if it has one.
 pub fn words(line: Str, line_number: Size, separators: AsciiSet) -> List<Word> {
