@@ -124,3 +124,21 @@ test "a sound table gives just the links that were meant, and any other is refus
   expect table.links.map(link => (kept_codes[link.from], kept_codes[link.to]))
     == meant.into_list().sorted()
 }
+
+fn yearly(text: Str) -> List<Text> { outcome(text, helpers.last_year, helpers.this_year) }
+
+test "an old code after a space isn't taken for a successor, if the row has other separators" {
+  doubt = "1: It isn’t clear whether A2 is an old code or a successor."
+  expect yearly(each("A1 A2, A4", "A1  A2\tA4", "A1\u{a0}A2;A4", "A1 A2 | A4", "\"A1 A2\",A4"))
+    == ["{doubt} Write either “A1 A2 -> A4” or “A1 -> A2, A4”."]
+  expect yearly("A1 A2 A3, A4") == ["{doubt} Write either “A1 A2 A3 -> A4” or “A1 -> A2, A3, A4”."]
+  expect yearly("A1 A2,") == ["{doubt} Write either “A1 A2 -> none” or “A1 -> A2”."]
+}
+
+test "a row that has only one meaning is read, though it names other old codes" {
+  text =
+    each("A1 -> A2, A4", "A1, A2, A4", "A1 A2 A4", "A1 A4, A2", "A1 \"A2, A4\"", "A1 A2 A4 # a, b")
+  expect yearly(text) == ["A1>A2", "A1>A4", "A2>A2", "A3>A3"]
+  expect yearly("A1 A2 -> A4")[..3] == ["A1>A4", "A2>A4", "A3>A3"]
+  expect yearly("A2 A2, A4") == ["A2>A2", "A2>A4", "A3>A3"]
+}
