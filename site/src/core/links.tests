@@ -142,3 +142,30 @@ test "a row that has only one meaning is read, though it names other old codes" 
   expect yearly("A1 A2 -> A4")[..3] == ["A1>A4", "A2>A4", "A3>A3"]
   expect yearly("A2 A2, A4") == ["A2>A2", "A2>A4", "A3>A3"]
 }
+
+const gaps: List<Text> = [" ", "  ", "\u{a0}", ",", ", ", " ;", "\t", " | "]
+
+// Each successor comes with the gap before it.
+type Successors = List<(u8, u8)> where 1 <= it.size <= 3
+
+test "a row with no arrow is refused just when its gaps suggest several old codes" (
+  drawn: Successors,
+) {
+  // AA and AB are in both editions, and the rest only in the new one.
+  (old_text, new_text) = ("AA\nAB", kept_codes.join("\n"))
+  between = drawn.map(((gap, _)) => model.pick(gaps, gap))
+  codes = drawn.map(((_, code)) => model.pick(kept_codes, code))
+  row = "AA" + List.filled_by(drawn.size, at => between[at] + codes[at]).join("")
+
+  is_spaces = between.map(gap => gaps[..3].has(gap))
+  is_mixed = is_spaces[0] and codes[0] == "AB" and is_spaces.has(false)
+  is_crowded = between.find("\t") is some(at) and at > 0
+  found = outcome(row, old_text, new_text)
+  if is_mixed {
+    expect found.size == 1 and found[0].contains("“AA -> {codes.join(", ")}”")
+  } else if is_crowded {
+    expect found.size == 1 and found[0].starts_with("1: The first cell has several codes.")
+  } else {
+    expect found == outcome("AA -> {codes.join(" ")}", old_text, new_text)
+  }
+}
