@@ -81,6 +81,8 @@ A **link** is an old code and then its successors, with commas, tabs, spaces or 
 Several old codes need an arrow after them, and there are no ranges. `none` or `-` means no code, and
 no code can follow it on its side. The table can have a heading, but no other columns. If any of the
 old edition's leaves is a plain word, a heading could be a mistyped link, so it needs a `#` before it.
+A row such as `A1 A2, A4` needs an arrow too, if its second code is another old one: it has only
+spaces between the first two, but a comma, semicolon, tab or bar later.
 
 A table need only list **what has changed**, but has to have a row. An old leaf with no row carries on
 as itself if the new edition has a leaf with just the same code and label, and that counts as a link

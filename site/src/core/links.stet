@@ -5,6 +5,7 @@ import ./edition { Edition, Node }
 import ./source { Problem, Word }
 
 const separators = ascii_set(" \t,;|\"")
+const stronger_separators = ascii_set("\t,;|")
 const arrows: List<Text> = ["->", "=>", "→"]
 
 // `from` is a position in the old edition, and `to` is one in the new.
@@ -17,7 +18,14 @@ pub fn Link.joins_leaves(self, old_edition: Edition, new_edition: Edition) -> Bo
 // The links are sorted and all different, so the order of the rows never shows.
 pub data Table { has_rows: Bool, links: List<Link>, problems: List<Problem> }
 
-data Row { old_codes: List<Word>, new_codes: List<Word>, has_crowded_cell: Bool }
+// `spaced_codes` are the new codes that only spaces part from the old one, in a row that has no
+// arrow and goes on with another separator.
+data Row {
+  old_codes: List<Word>,
+  new_codes: List<Word>,
+  spaced_codes: List<Word>,
+  has_crowded_cell: Bool,
+}
 
 pub fn read(old_edition: Edition, new_edition: Edition, text: Str) -> Table {
   claim every link in result.links { link.joins_leaves(old_edition, new_edition) }
@@ -116,7 +124,7 @@ fn written_links(
     invariant source.has_errors(problems)
       or every earlier in rows[..done] { is_followed(earlier, old_edition, new_edition, links) }
 
-    if row.doubt() is some(problem) {
+    if row.doubt(old_edition) is some(problem) {
       problems.push(problem)
       continue
     }
@@ -225,7 +233,7 @@ fn left_behind(
       }
 
       if links.has(link) or not is_unchanged(old_edition, new_edition, link) { continue }
-      if row.doubt() is none and warned.add(link) {
+      if row.doubt(old_edition) is none and warned.add(link) {
         finding =
           "The new edition still has {code}, with the same label, but {code} isn’t linked to it."
         warnings.push(word.warning("{finding} If it carries on, add “{code} -> {code}”."))
@@ -268,8 +276,16 @@ fn read_row(line: Str, line_number: Size) -> Row? {
   Row {
     old_codes: words[..old_count],
     new_codes: words[old_count..],
+    spaced_codes: if content.contains(arrow) { [] } else { spaced_codes(content, words) },
     has_crowded_cell: not content.contains(arrow) and has_crowded_first_cell(content, words),
   }
+}
+
+fn spaced_codes(content: Str, words: [Word]) -> List<Word> {
+  [first, second, ..] = words else return []
+  (run, some(_)) = content[first.end..].cut_in(stronger_separators) else return []
+  if content[first.end..second.start].has('"') { return [] }
+  words[1..].filter(word => word.start < first.end + run.size)
 }
 
 // Whether quotation marks or a tab set several words apart from the rest of the row.
@@ -282,9 +298,21 @@ fn has_crowded_first_cell(content: Str, words: [Word]) -> Bool {
 fn Row.first_word(self) -> Word { @old_codes.first() else @new_codes[0] }
 
 // A link that's misread can hide a blend, so any doubt about what a row links is refused.
-fn Row.doubt(self) -> Problem? {
+fn Row.doubt(self, old_edition: Edition) -> Problem? {
   if @old_codes.is_empty() {
     return @first_word().error("This row has no old code. If it has none, write “none”.")
+  }
+
+  first = @old_codes[0]
+  if @spaced_codes.first() is some(second)
+      and second.text != first.text
+      and old_edition.has(first.text)
+      and old_edition.has(second.text) {
+    as_old = with_arrow(@old_codes + @spaced_codes, @new_codes[@spaced_codes.size..])
+    advice = "Write either “{as_old}” or “{with_arrow(@old_codes, @new_codes)}”."
+    return second.error(
+      "It isn’t clear whether {second.text} is an old code or a successor. {advice}"
+    )
   }
 
   if @has_crowded_cell {
@@ -294,6 +322,16 @@ fn Row.doubt(self) -> Problem? {
 
   word = try (none_before_code(@old_codes) else none_before_code(@new_codes))
   word.error("No code can come after “{word.text}”. To link a range, write out its codes.")
+}
+
+fn with_arrow(old_codes: [Word], new_codes: [Word]) -> Text {
+  successors: Text = if new_codes.is_empty() {
+    "none"
+  } else {
+    new_codes.map(word => word.text).join(", ")
+  }
+
+  "{old_codes.map(word => word.text).join(" ")} -> {successors}"
 }
 
 fn means_none(word: Word) -> Bool { word.text.lower_ascii() is "none" | "-" }
