@@ -1,4 +1,5 @@
-import ./decisions { Choice, Decision }
+import ./decisions { Choice, Decision, Question }
+import ./edition { Concept }
 import ./helpers
 
 test "the list is written with its labels, and warns of what it can't cover" {
@@ -68,4 +69,15 @@ test "from pasted text to pasted text, the list agrees with a plain model" (
     is_orphan = listed.has(leaf) and not pairs.any(((from, _)) => from == leaf)
     expect text.contains("not covered: A{leaf}") == is_orphan
   }
+}
+
+test "a lapsed decision from a file of saved work can't add a code to the list" {
+  walk = helpers.crosswalk()
+  about = Concept { code: "Z1\nP1", label: "Gone\rP2" }
+  made = Decision { question: Question { about, listed: [], unlisted: [] }, choice: :include }
+  expect write("Fevers", walk, helpers.converted(walk, "K1", [made])) == """
+    # Fevers
+    N1  # Plain fever
+    # The decision to include Z1 P1 no longer counts. It was about “Gone P2”.
+    """
 }

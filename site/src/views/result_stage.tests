@@ -86,3 +86,30 @@ test "a ticked newcomer that becomes a branch is pointed out until it's forgotte
   tab.click("Forget the decision on 4F1.G")
   expect tab.count(css(".overturned")) == 0 and statuses(tab)[4] == "10 codes approved"
 }
+
+test "a decision that no longer counts is named wherever the list goes, until it's forgotten" {
+  set_time_limit(2m)
+  tab = open_tab("/")
+  paste_over(tab, "Old edition", "A1")
+  paste_over(tab, "New edition", "N1 Left\nN2 Right")
+  paste_over(tab, "Link table", "A1 -> N1, N2")
+  tab.type("Code list", "A1")
+  open_stage(tab, "decide")
+  tab.click("N2 Right")
+  open_stage(tab, "paste")
+  paste_over(tab, "New edition", "N1 Left\nN2 Other")
+  open_stage(tab, "result")
+  expect statuses(tab)[4] == "2 codes approved"
+
+  list = "# Isolation alert\nN1  # Left\nN2  # Other"
+  notice = "# The decision to leave out N2 no longer counts. It was about “Right”."
+  expect tab.has_text(css(".list-text"), notice)
+  for button in ["Copy list", "Download list", "Download report"] { tab.click(button) }
+  expect tab.copied() == "{list}\n{notice}" and tab.downloads()[0].text() == "{list}\n{notice}\n"
+  expect tab.downloads()[1].text().contains("  N2  # Other\n  {notice}\n")
+
+  tab.click("Forget the decision on N2")
+  for button in ["Copy list", "Download list", "Download report"] { tab.click(button) }
+  expect tab.copied() == list and not tab.has_text(css(".list-text"), notice)
+  expect tab.downloads().map(file => file.text().contains(notice)) == [true, true, false, false]
+}
