@@ -16,6 +16,8 @@ data World {
   links: List<(Text, Text)>,
   listed: List<Text>,
   choices: Map<Text, Choice> = Map(),
+  // Each of these has its code's label as it was.
+  lapsed: List<(Entry, Choice)> = [],
 }
 
 fn World.sources(self, to: Str, is_listed: Bool) -> List<Entry> {
@@ -37,6 +39,19 @@ fn World.is_waiting(self, to: Str) -> Bool {
 fn World.is_approved(self, to: Str) -> Bool {
   if @choices.get(to) is some(choice) { return choice == :include }
   @has_listed(to) and not @has_excluded(to)
+}
+
+// A blend is asked about again, so its lapsed decision needs no notice.
+fn World.lapse_notices(self) -> List<Text> {
+  var notices = List<Text>()
+  for (to, choice) in @lapsed {
+    if @choices.has(to.code) or @is_approved(to.code) == (choice == :include) { continue }
+    verb = if choice == :include { "include" } else { "leave out" }
+    label = if to.label.is_empty() { "" } else { " It was about “{to.label}”." }
+    notices.push("# The decision to {verb} {to.code} no longer counts.{label}")
+  }
+
+  notices
 }
 
 // Only an included code is given a reason, and it's one that a spreadsheet would run.
@@ -165,6 +180,7 @@ fn check_downloads(world: World, walk: Crosswalk, rule: Rule) {
   orphans = world.findings().filter(finding => finding.heading == "No successor")
   expect plain_lines(list).filter(line => line.starts_with("#"))[1..]
     == orphans.map(orphan => "# No successor, so not covered: {orphan.about.title()}")
+      + world.lapse_notices()
 
   var document: List<Text> = ["Change report: {rule.name}"]
   if not rule.list.is_empty() { document.append(["Old list"] + plain_lines(rule.list)) }
@@ -178,6 +194,28 @@ fn decide(edit world: World, edit rule: Rule, walk: Crosswalk, to: Str, choice: 
   rule.decide(question, choice)
   if choice == :include { rule.give_reason(question, reason_for(to)) }
   world.choices[to] = choice
+}
+
+fn decide_blends(edit world: World, edit rule: Rule, walk: Crosswalk, edit rng: random.Rng) {
+  for to in world.new_tree.leaves() {
+    if world.is_waiting(to.code) {
+      decide(edit world, edit rule, walk, to.code, Choice.all[rng.below(2)])
+    }
+  }
+}
+
+// Edits the label of a new code that's been decided on, so that the decision lapses.
+fn World.relabel(edit self, code: Str) {
+  for edit entry in @new_tree.entries {
+    if entry.code != code { continue }
+    @lapsed.push((entry, @choices[code]))
+    entry.label = "{entry.label} II".trim()
+  }
+
+  @choices.retain((other, _) => other != code)
+  @new_tree.text = @new_tree.text.lines()
+    .map(line => if line.trim().cut(' ').0 == code { "{line} II" } else { "{line}" })
+    .join("\n")
 }
 
 // The links and the choices come from a seed, since generated lists are too short to have many
@@ -227,11 +265,17 @@ test "the list, the report and its CSV agree with a plain model as decisions are
   }
 
   check_downloads(world, walk, rule)
-  for to in new_codes {
-    if world.is_waiting(to) {
-      decide(edit world, edit rule, walk, to, Choice.all[rng.below(2)])
-    }
+  decide_blends(edit world, edit rule, walk, edit rng)
+  check_downloads(world, walk, rule)
+
+  // Some of those decisions lapse. A code with a new label needs a row, so every link gets one.
+  for to in world.choices.keys() {
+    if rng.below(2) == 0 { world.relabel(to) }
   }
 
-  check_downloads(world, walk, rule)
+  for (from, to) in links { table += "\n{from},{to}" }
+  relabeled = helpers.crosswalk(old_tree.text, world.new_tree.text, table)
+  check_downloads(world, relabeled, rule)
+  decide_blends(edit world, edit rule, relabeled, edit rng)
+  check_downloads(world, relabeled, rule)
 }
