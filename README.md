@@ -118,7 +118,9 @@ page's controls act on the right code of the right rule is only tested.
 **The list never goes against a decision unannounced.** A blend whose decision has lapsed waits
 again, but a part of a split goes back in, and a newcomer drops out. It's proved that each decision
 is either respected by the list, asked about again, or among those that are overturned. That Decide
-and Result show those, until the author decides again or forgets them, is only tested.
+and Result show those as no longer counting, and that the compact list names each with its choice in
+a comment, until the author decides again or forgets them, is only tested. A lapsed decision that
+the list agrees with anyway isn't among them.
 
 **An old code with no successor is reported, and never silently dropped.** It's proved that each one
 has a row in the report, as does every code on the list. The comments that name such codes in the

@@ -1,13 +1,14 @@
 // Writes the compact list in the same shorthand that authors paste.
 import ./clauses { Clause, Span }
 import ./conversion { Conversion }
+import ./decisions { Decision }
 import ./edition { Edition }
 import ./shorthand
 import ./source
 import ./translation { Crosswalk }
 
-// Returns none while a decision is waiting. The codes with no successor are named in comments, so
-// that the warning goes wherever the list is pasted.
+// Returns none while a decision is waiting. The codes with no successor and the decisions that no
+// longer count are named in comments, so that the warning goes wherever the list is pasted.
 pub fn write(name: Str, crosswalk: Crosswalk, outcome: Conversion) -> Text? {
   claim (result is none) == (outcome.compact_list is none)
 
@@ -26,12 +27,21 @@ pub fn write(name: Str, crosswalk: Crosswalk, outcome: Conversion) -> Text? {
     }
   }
 
+  for decision in outcome.overturned { lines.push(comment(lapse_notice(decision))) }
+
   text = lines.join("\n")
   if not reads_back(crosswalk.new_edition, text, outcome) {
     panic("the compact list doesn't read back as the approved codes")
   }
 
   text
+}
+
+fn lapse_notice(decision: Decision) -> Text {
+  about = decision.question.about
+  verb = if decision.choice == :include { "include" } else { "leave out" }
+  notice = "The decision to {verb} {about.code} no longer counts."
+  if about.label.is_empty() { notice } else { "{notice} It was about “{about.label}”." }
 }
 
 // The clauses are proved exact, but their text isn't. So it's read again, as if it had been pasted.
