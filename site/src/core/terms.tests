@@ -90,3 +90,8 @@ test "in any tree, a wildcard takes in or out just what a plain model says" (
     }
   }
 }
+
+test "a percent sign is a wildcard before .x too" {
+  tree = "K10\n  K10.1\n  K10.2\n  K10.8\n  K10.9\nK11"
+  expect listed_codes(tree, each("K1*.x", "K1%.x")) == "K10.1 K10.2 K10.8 K10.9"
+}
