@@ -1,4 +1,5 @@
 import ./helpers { listed_codes, old_blood_tree }
+import ./model
 import ./outline
 import ./shorthand
 import ./source
@@ -94,4 +95,20 @@ test "in any tree, a wildcard takes in or out just what a plain model says" (
 test "a percent sign is a wildcard before .x too" {
   tree = "K10\n  K10.1\n  K10.2\n  K10.8\n  K10.9\nK11"
   expect listed_codes(tree, each("K1*.x", "K1%.x")) == "K10.1 K10.2 K10.8 K10.9"
+}
+
+const pattern_pieces: List<Text> = ["D", "D1", "0", ".", "?", "*"]
+
+type PatternPieces = List<u8> where 1 <= it.size <= 4
+
+test "a wildcard means the same however its stars are spelled" (drawn: PatternPieces) {
+  edition = outline.read(old_blood_tree).edition
+  stem = drawn.map(number => model.pick(pattern_pieces, number)).join("")
+  meant = shorthand.read(edition, "{stem}.*").is_listed
+  for spelled in [stem, stem.replace("*", "%"), stem.replace_first("*", "%")] {
+    expect shorthand.read(edition, spelled).is_listed == shorthand.read(edition, stem).is_listed
+    for ending in [".%", ".x"] {
+      expect shorthand.read(edition, spelled + ending).is_listed == meant
+    }
+  }
 }
