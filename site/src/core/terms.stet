@@ -72,8 +72,8 @@ fn range(edition: Edition, first: Int, last: Int) -> Span fails BadTerm {
 
 // Authors write K10.x for K10.*, and those who think in SQL write K10%.
 fn wildcard_pattern(term: Str) -> Text? {
-  if term.strip_suffix(".x") is some(stem) { return "{stem}.*" }
   pattern = term.replace("%", "*")
+  if pattern.strip_suffix(".x") is some(stem) { return "{stem}.*" }
   if pattern.has('*') or pattern.has('?') { pattern } else { none }
 }
 
