@@ -37,7 +37,9 @@ test "a wildcard under a heading such as D10-D14 converts only the codes that it
   paste_over(tab, "New edition", samples.new_blood_tree)
   paste_over(tab, "Link table", samples.blood_links)
   tab.type("Code list", "D0*")
-  expect tab.texts(css(".problems li")) == ["Line 1: No code in the old edition matches “D0*”."]
+  expect tab.texts(css(".problems li")) == [
+    "Line 1: “D0*” matches only headings, such as D00-D49. For all that’s under it, write D00-D49 plainly.",
+  ]
 
   tab.type("Code list", "D10*")
   expect statuses(tab)

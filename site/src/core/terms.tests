@@ -15,9 +15,9 @@ test "a wildcard after except doesn't take out a heading's codes by the heading'
   expect listed_codes(old_blood_tree, list) == "D11.0 D11.9 D14"
 }
 
-test "a wildcard that matches only headings is an error" {
-  term = each("D0*", "D10-*", "D??-D??")
-  message = "No code in the old edition matches “{term}”."
+test "a wildcard that matches only headings is an error that names one" {
+  (term, heading) = each(("D0*", "D00-D49"), ("D10-*", "D10-D14"), ("D??-D??", "D00-D49"))
+  message = "“{term}” matches only headings, such as {heading}. For all that’s under it, write {heading} plainly."
   expect look_up(outline.read(old_blood_tree).edition, term) fails BadTerm { message }
 }
 
