@@ -51,6 +51,7 @@ const wildcards: List<(Text, List<Text>)> = [
   ("?1", ["I1", "A1"]),
   ("I?.0", ["I1.0", "I2.0"]),
   ("I1.x", ["I1.0", "I1.1"]),
+  ("A1.x", []),
 ]
 
 // Makes a tree of all the codes, in the order of their ranks, with each at most one level below the
@@ -81,8 +82,12 @@ test "in any tree, a wildcard takes in or out just what a plain model says" (
     }
 
     if taken.is_empty() {
+      // Whatever it matches is then a heading, and the first of those is the one to name.
+      heading = paths.flat_map(path => path).first_where(code => matched.has(code))
+      advice = if heading is some(code) { "write {code} plainly." } else { "matches “{term}”." }
       for list in [term, "root except {term}"] {
-        expect source.has_errors(shorthand.read(outline.read(tree).edition, list).problems)
+        problems = shorthand.read(outline.read(tree).edition, list).problems
+        expect source.has_errors(problems) and problems[0].message.ends_with(advice)
       }
     } else {
       expect listed_codes(tree, term) == taken.join(" ")
