@@ -125,8 +125,17 @@ fn matches(edition: Edition, term: Str, pattern: Str) -> List<Span> fails BadTer
 
   spans = clauses.leaf_runs(edition, is_taken)
   if spans.is_empty() {
-    fail BadTerm { message: "No code in the old edition matches “{term}”." }
+    fail BadTerm { message: explain_no_leaves(edition, term, pattern) }
   }
 
   spans
+}
+
+// A leaf that matched would have been taken in, so any match is a heading.
+fn explain_no_leaves(edition: Edition, term: Str, pattern: Str) -> Text {
+  heading = edition.nodes.first_where(node => glob.matches_wildcard(pattern, node.code))
+    else return "No code in the old edition matches “{term}”."
+
+  "“{term}” matches only headings, such as {heading.code}. "
+    + "For all that’s under it, write {heading.code} plainly."
 }
