@@ -9,6 +9,11 @@ fn numbered(count: Size, line: fn(Text) -> Text) -> Text {
   List.filled_by(count, number => line(number.zero_pad(5))).join("\n")
 }
 
+fn drop_text(tab: BrowserTab, input: Input, text: Str) {
+  tab.add_file("{input.name}.txt", "text/plain", text.bytes)
+  tab.drop_files(css("#input-{input.name}"), ["{input.name}.txt"])
+}
+
 // Together these are more than the 5 MB that a browser's plain storage holds.
 test "editions of 30,000 codes are converted, and outlast a reload" {
   set_time_limit(3m)
@@ -19,8 +24,7 @@ test "editions of 30,000 codes are converted, and outlast a reload" {
     (Input.new_tree, numbered(30_000, number => "B{number} {label}")),
     (Input.link_table, numbered(29_990, number => "A{number},B{number}") + "\nA00100,B29000"),
   ] {
-    tab.add_file("{input.name}.txt", "text/plain", text.bytes)
-    tab.drop_files(css("#input-{input.name}"), ["{input.name}.txt"])
+    drop_text(tab, input, text)
   }
 
   tab.type("Code list", "A29*")
@@ -108,4 +112,19 @@ test "a press that was waited for changes its own rule as it was left, or else n
     (:nothing, _) => [original[1]]
     else => left
   }
+}
+
+test "an edition of 30,000 codes carries on through a table of one row" {
+  set_time_limit(3m)
+  tab = open_tab("/")
+  drop_text(tab, :old_tree, numbered(30_000, number => "A{number} Fever"))
+  drop_text(tab, :new_tree, numbered(30_000, number => "A{number} Chill"))
+  drop_text(tab, :link_table, "A00100 -> A29000")
+  expect tab.texts(css("#input-link_table .badge")) == ["29,999 errors"]
+
+  drop_text(tab, :new_tree, numbered(30_000, number => "A{number} Fever"))
+  tab.type("Code list", "A29*")
+  expect tab.texts(css("#input-link_table .badge")) == ["30,000 links"]
+  expect statuses(tab)
+    == ["4 inputs read", "1,000 old codes", "1,000 new codes", "1 blend waiting", "Held back"]
 }
