@@ -11,26 +11,6 @@ It's written in Stet, whose pages are experimental. It has only been tried in Ch
     stet test           # runs the tests, which need Node 22.15 or later and Chromium
     stet release        # writes the site to site/dist
 
-## Questions for the owner
-
-The brief is silent on these, or an earlier ticket chose what happens today. Each of the first four
-can give a finished list that isn't what its author meant, so settle them before a release.
-
-2. **Should a heading with a missing end be refused in a tree with no indentation?** Today D10-D14 is
-   an ordinary code if there's no D14, so `D* except D10-D14` still takes in D10.0 and D11.0, with no
-   warning. Refusing a hyphenated code whose halves are spelled alike would catch it, and spare 5-820.
-3. **Should a tree with no indentation keep its pasted order, and can its codes all be leaves?** Today
-   it's sorted by spelling, so in A8, A9, A10, A11, B1 the range `A9-B1` misses A10 and A11. And K10
-   goes under K1, so a K1 with no successor is never reported, and listing it takes in K10. The page
-   could ask for indentation wherever sorting or nesting would be a guess.
-4. **Should these be refused as doubtful?** `K10 - K10.8` is a range that takes K10.8 in, though it
-   looks like a subtraction. An indented line after exceptions, with no comma, adds its codes. And the
-   link `A1 A2, N3` gives A1 two successors, if the new edition has an A2.
-5. **Should any lapsed decision hold the list back?** Today only a blend's does, and the others get a
-   warning on the page, which isn't in the downloads. Even reordering a code's sources is a lapse.
-6. **Should the CSV mark every code as text?** It marks those that look like numbers. Excel may turn
-   one such as MAR1 into a date, but marking them all would show a ' before each.
-
 ## Using it
 
 1. **Paste** the list, both code trees and the table that links them, or drop files on them.
@@ -61,16 +41,13 @@ is an error too: write `to` or `except`.
 A **wildcard** takes in a leaf only if it matches the leaf's own code, or a branch above it whose code
 begins the leaf's. So `D10*` doesn't take in D11.0 through a heading named D10-D14, and `K1*` doesn't
 take in a K9 that's under K1. The same goes after `except`. To take a whole branch however its codes
-are spelled, name it plainly.
+are spelled, name it plainly. A wildcard that matches only headings is an error, which names one.
 
 A **tree** has a code and its label on each line, and indentation puts one code under another. Tabs
 stop at every fourth column, as the page shows them, and empty cells in a CSV indent a code too. If
 nothing is indented, a code goes under the longest other code that begins it. In such a tree, old or
 new, two of its own codes joined by a hyphen, as in D10-D14, look like a heading. That's an error:
 indent the tree, or remove the line. Any other code with a hyphen, such as 5-820, is an ordinary code.
-So a heading isn't noticed if either of its ends is missing from the tree, or if it's a numeral such
-as IX, and a tree with those has to be indented.
-
 In an indented tree, a code that's another of its codes, a dot and more, as K1.1 is to K1, is an error
 unless it's somewhere under that code.
 
@@ -165,14 +142,14 @@ The proofs are about calls that return. Most are the claims on `convert` in
 site/src/core/conversion.stet, and the rest are beside the functions that feed it or use its answer.
 
 They don't say that the pasted text is read as its author meant it. So how deep each line of a tree
-is, its label, noticing a stray indent, or a heading in a tree with none, what a range takes in, and which
-of a row's codes are old ones are only tested. So are saving, holding the result back while an input
-has an error, and everything that's drawn.
+is, its label, noticing a stray heading or indent, refusing a doubtful line, what a range takes in,
+and which of a row's codes are old ones are only tested. So are saving, holding the result back while
+an input has an error, and everything that's drawn.
 
 The tests are examples, runs of the page in Chromium, and comparisons with plain models on generated
 input. The widest, in end_to_end.tests, pastes drawn trees of ten codes, flat or indented, with lists
 of ranges, wildcards and exceptions. It then compares the compact list, the report and its CSV with a
-model, before and after decisions are made.
+model, before and after decisions are made, and once some of them have lapsed.
 
 ## Where the brief was silent
 
@@ -183,11 +160,27 @@ model, before and after decisions are made.
   read in two ways stops the conversion. Capitals and dots matter.
 - An old code with no successor doesn't hold the list back.
 - A table with only a heading or comments is empty. One with a row is ready even if it links nothing.
-- A decision lapses if its new code's sources, their being on the list, or any of their labels
-  change, or if the code becomes a branch. It also lapses if two listed sources, or two excluded ones,
-  change places in the old tree. Only a blend then holds the list back.
 - If a file of saved work holds two answers to one question, the later one counts.
 - An exception in the compact list is never put back by another line.
+
+## Limits
+
+- In a tree with no indentation, a heading isn't noticed if either of its ends is missing, or if it's
+  a numeral such as IX. With no D14, D10-D14 is an ordinary code, so `D* except D10-D14` still takes
+  in D10.0. Indent such a tree.
+- A tree with no indentation is sorted and nested by spelling. So in A8, A9, A10, A11, B1 the range
+  `A9-B1` misses A10 and A11. And K10 goes under K1, so listing K1 takes it in, and K1 is never
+  reported as having no successor. Codes such as K1, K2 and K10 keep their order, and stay leaves,
+  when they're indented under one top line.
+- A decision lapses if its new code's label or sources, their being on the list, or any of their
+  labels change, or if the code becomes a branch. It also lapses if two listed sources, or two excluded
+  ones, change places in the old tree. Only a blend then holds the list back.
+- The CSV marks a code as text only if it looks like a number or a formula. Excel may turn one such as
+  MAR1 into a date.
+- Saved work is read by the current rules. So text that an earlier version accepted can now have an
+  error, and a code that now carries on can make a new blend, or make a decision lapse.
+- Each input shows its first eight problems, and counts the rest. The table's errors come before its
+  warnings.
 - The page isn't meant for editing a whole classification. It shows only the first lines of one until
   you press Edit, which can take a few seconds. With two trees of 70,000 codes, loading took under
   2 seconds on the author's machine, and moving between stages or typing in the list 0.3 or less.
