@@ -78,12 +78,13 @@ exceptions is shorter is only tested, on small trees.
 that a code waits just when it's an undecided blend, that there's no compact list while one waits,
 and that every blend is among the codes for the Decide stage to ask about.
 
-**That holds even when one of them carries on without a row, and the page never adds a link for an old
+**That holds even when one of them carries on without a row. The page never adds a link for an old
 code that has a row, or between codes that differ in spelling or label.** Once the table has been
 split into rows and codes, it's proved that each link is either written or that of an unchanged leaf
 with no row. Unless the table has an error, it's proved that all such links are there, and that each
-old leaf whose code is still in the new edition has a row or a link to itself. The warning, the
-errors' wording, and that a sound table has no error are only tested.
+old leaf whose code is still in the new edition has a row or a link to itself. Skipping a
+heading, sorting the links for the conversion, the warning, the errors' wording, and that a sound
+table has no error are only tested.
 
 **A decision counts just when it answers the question as it stands.** The question is the new code
 and its listed and excluded sources, with all their labels. It's proved that the author's last answer
