@@ -54,18 +54,53 @@ unless it's somewhere under that code.
 A label can be quoted as in a CSV, but has to stay on one line. A first line that begins with the word
 "code" is skipped, and any other title is read as a code.
 
-A **link** is an old code and then its successors, with commas, tabs, spaces or an arrow between them.
-Several old codes need an arrow after them, and there are no ranges. `none` or `-` means no code, and
-no code can follow it on its side. The table can have a heading, but no other columns. If any of the
-old edition's leaves is a plain word, a heading could be a mistyped link, so it needs a `#` before it.
-A row such as `A1 A2, A4` needs an arrow too, if its second code is another old one: it has only
-spaces between the first two, but a comma, semicolon, tab or bar later.
+The link table is read as Typed or as Published. In a **typed** one, a row is an old code and then its
+successors, with commas, tabs, spaces or an arrow between them. Several old codes need an arrow after
+them, and there are no ranges. `none` or `-` means no code, and no code can follow it on its side. The
+table can have a heading, but no other columns. If any of the old edition's leaves is a plain word, a
+heading could be a mistyped link, so it needs a `#` before it. A row such as `A1 A2, A4` needs an
+arrow too, if its second code is another old one: it has only spaces between the first two, but a
+comma, semicolon, tab or bar later.
+
+A **published** table is used untouched. You choose what parts its cells (tabs, commas, semicolons or
+runs of spaces), whether its first line is a heading, and two different columns for the old and the
+new codes. It isn't ready until both are chosen. With commas, a heading, and the old codes in column 3
+and the new in column 2, this links FV10.2 to two codes, every leaf of FV11 but FV11.3 to 4F2.A, and
+FV11.3 to nothing:
+
+    title,new,old,flags
+    "Lantern fever, with rash","4F1.C, 4F1.D",FV10.2,10000
+    Marsh ague,4F2.A,FV11,10000
+    Healthy carrier,NoDx,FV11.3,11000
+
+- The other columns are ignored, `#` and arrows mean nothing, and blank lines are skipped. A cell can
+  be quoted as in a CSV, within one line. A row with more or fewer cells than the first line is an
+  error, and so is a heading whose old cell holds an old code.
+- A cell can hold several codes, parted by commas, semicolons or spaces, and each old one is linked to
+  each new one. An empty cell, `none`, `-` or `NoDx`, in any capitals, means no code. Any other unknown
+  code is an error. **Ranges, such as `A1-A3` or `A1 - A3`, and combined codes, such as `N1&X5`, are
+  errors.**
+- With **Ignore dots**, a code matches the edition's code that's the same once dots are removed from
+  both. If several match, that's an error, even if one is spelled just the same. Results use the
+  edition's spelling.
+- A new **branch** stands for all its leaves. An old leaf that no published row names takes the rows of
+  the nearest branch above it that has any, and they count as its own. A leaf that a published row
+  names takes nothing from a branch.
+
+**My own rows** is a second box, which takes typed rows whichever way the table is read. They count as
+rows, and add links, but never take away one that the table gives, even through a branch. An error in
+them holds the result back. They and the table's choices are shared by all rules, and are saved with
+the rest. Work that was saved without them opens as Typed.
 
 A table need only list **what has changed**, but has to have a row. An old leaf with no row carries on
 as itself if the new edition has a leaf with just the same code and label, and that counts as a link
 everywhere. If the code is there with another label, or as a branch, the table has an error until you
 add a row for it. If it isn't there, it has no successor. A code that has rows gets only what they
 give, with a warning if they leave out a new leaf with its own code and label.
+
+**Codes that may carry on** lists every old leaf that has that warning, or the error for a changed
+label, with its old and new labels. Tick some or all, and its button adds `X -> X` to your own rows for
+each.
 
 ## The rules that it keeps
 
@@ -156,11 +191,20 @@ model, before and after decisions are made, and once some of them have lapsed.
 
 - Every old code that isn't on the list counts as excluded, whether or not an `except` names it.
 - Only the leaves of a tree are codes that a patient can have. A branch stands for its leaves, and a
-  link to or from one is an error.
+  typed link to or from one is an error.
 - Nothing is guessed. An unknown code, a wildcard that takes in no leaf, or a line that could be
-  read in two ways stops the conversion. Capitals and dots matter.
+  read in two ways stops the conversion. Capitals matter, and so do dots, unless a published table
+  ignores them.
 - An old code with no successor doesn't hold the list back.
-- A table with only a heading or comments is empty. One with a row is ready even if it links nothing.
+- A table with only a heading or comments is empty. One with a row is ready even if it links nothing,
+  and one of your own rows is enough. A published row counts unless both its chosen cells are empty.
+- Your own row for an unchanged code that has no other row stops it carrying on by itself, with the
+  usual warning. That link was the page's and not the table's, and the page adds none for a code that
+  has a row.
+- In a published cell, as in a typed row, no code can follow a word that means no code.
+- A quotation mark in the middle of a published cell is just a character. One that opens a cell has to
+  be closed on its line. If more text follows, as in `"Grey" fever`, the cell is read as it stands,
+  unless there's a separator between the marks, which is an error.
 - If a file of saved work holds two answers to one question, the later one counts.
 - An exception in the compact list is never put back by another line.
 
