@@ -10,6 +10,7 @@ import ./core/rule { Rule }
 import ./core/shorthand
 import ./core/source { Problem }
 import ./core/translation { Crosswalk }
+import ./core/typed
 import ./core/work { Work }
 
 pub table Input | title: Str {
@@ -50,7 +51,8 @@ live made_decisions = @rule.decisions
 pub live reading = shorthand.read(@old_edition, @list)
 pub live listed_count = @reading.is_listed.count(is_listed => is_listed)
 
-live table = links.read(@old_edition, @new_edition, @link_table)
+live written = typed.read(@old_edition, @new_edition, @link_table)
+live table = links.settle(@old_edition, @new_edition, @written)
 
 pub live crosswalk = Crosswalk {
   old_edition: @old_edition,

@@ -1,6 +1,5 @@
 // A table that lists only what has changed, from the pasted text to the report.
 import ./helpers { converted, crosswalk, last_year, this_year }
-import ./links
 import ./outline
 import ./report
 
@@ -18,8 +17,11 @@ fn findings(table: Str, list: Str, new_tree: Str = this_year) -> List<Text> {
 }
 
 fn problems(table: Str, new_tree: Str = this_year) -> List<Text> {
-  links.read(outline.read(last_year).edition, outline.read(new_tree).edition, table).problems
-    .map(problem => "{problem.severity.name} {helpers.with_line(problem)}")
+  helpers.typed_table(
+    outline.read(last_year).edition,
+    outline.read(new_tree).edition,
+    table,
+  ).problems.map(problem => "{problem.severity.name} {helpers.with_line(problem)}")
 }
 
 test "an excluded code that carries on without a row makes a blend" {
@@ -124,7 +126,7 @@ test "whatever becomes of each code, the table gives just the links and problems
   }
 
   (old_edition, new_edition) = (outline.read(old_tree).edition, outline.read(new_tree).edition)
-  found = links.read(old_edition, new_edition, table)
+  found = helpers.typed_table(old_edition, new_edition, table)
   if table.is_empty() {
     expect found.links == [] and found.problems == []
     return

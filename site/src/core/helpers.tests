@@ -1,11 +1,13 @@
 // A small pair of editions with one of each kind of change, which several files' tests share.
 import ./conversion { Conversion }
 import ./decisions { Choice, Decision }
-import ./links
+import ./edition { Edition }
+import ./links { Table }
 import ./outline
 import ./shorthand
 import ./source { Problem }
 import ./translation { Crosswalk }
+import ./typed
 
 pub const old_tree = """
   K Fevers
@@ -36,6 +38,10 @@ pub const new_tree = """
 
 pub const link_table = "K1 N1\nK2 N2 N3\nK3 N4\nK4 N4\nK5 N5\nL1 N5\nL2 P1"
 
+pub fn typed_table(old_edition: Edition, new_edition: Edition, text: Str) -> Table {
+  links.settle(old_edition, new_edition, typed.read(old_edition, new_edition, text))
+}
+
 pub fn crosswalk(
   old_text: Str = old_tree,
   new_text: Str = new_tree,
@@ -43,7 +49,7 @@ pub fn crosswalk(
 ) -> Crosswalk {
   old_edition = outline.read(old_text).edition
   new_edition = outline.read(new_text).edition
-  Crosswalk { old_edition, new_edition, links: links.read(old_edition, new_edition, table).links }
+  Crosswalk { old_edition, new_edition, links: typed_table(old_edition, new_edition, table).links }
 }
 
 pub fn converted(walk: Crosswalk, list: Str, made: [Decision] = []) -> Conversion {

@@ -12,7 +12,7 @@ const b2_left_behind =
 
 fn outcome(text: Str, old_text: Str = old_tree, new_text: Str = new_tree) -> List<Text> {
   (old_edition, new_edition) = (outline.read(old_text).edition, outline.read(new_text).edition)
-  table = read(old_edition, new_edition, text)
+  table = helpers.typed_table(old_edition, new_edition, text)
   problems = table.problems.map(helpers.with_line)
   if source.has_errors(table.problems) { return problems }
   table.links.map(link => "{old_edition.code(link.from)}>{new_edition.code(link.to)}") + problems
@@ -105,7 +105,7 @@ fn is_sound(row: RowDraw) -> Bool {
 
 test "a sound table gives just the links that were meant, and any other is refused" (rows: Rows) {
   edition = outline.read(kept_codes.join("\n")).edition
-  table = read(edition, edition, rows.map(write_row).join("\n"))
+  table = helpers.typed_table(edition, edition, rows.map(write_row).join("\n"))
   expect source.has_errors(table.problems) != rows.all(is_sound)
   if not rows.all(is_sound) { return }
 
