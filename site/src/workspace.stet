@@ -18,13 +18,15 @@ pub table Input | title: Str {
   old_tree      | "Old edition"
   new_tree      | "New edition"
   link_table    | "Link table"
+  own_rows      | "My own rows"
 }
 
-// A real classification is too large for a slot, so these three texts are records.
+// A real classification is too large for a slot, so these texts are records.
 live saved_texts = storage.records<Text>("inputs", shows_notice: false)
 live old_tree = @saved_texts.all.get(Input.old_tree.name) else example.old_tree
 live new_tree = @saved_texts.all.get(Input.new_tree.name) else example.new_tree
 live link_table = @saved_texts.all.get(Input.link_table.name) else example.link_table
+live own_rows = @saved_texts.all.get(Input.own_rows.name) else ""
 
 live saved_rules = storage.slot("rules", example.book, shows_notice: false)
 
@@ -52,7 +54,8 @@ pub live reading = shorthand.read(@old_edition, @list)
 pub live listed_count = @reading.is_listed.count(is_listed => is_listed)
 
 live written = typed.read(@old_edition, @new_edition, @link_table)
-live table = links.settle(@old_edition, @new_edition, @written)
+live own_written = typed.read(@old_edition, @new_edition, @own_rows)
+live table = links.settle(@old_edition, @new_edition, @written, @own_written)
 
 pub live crosswalk = Crosswalk {
   old_edition: @old_edition,
@@ -61,13 +64,13 @@ pub live crosswalk = Crosswalk {
 }
 
 // The conversion of as much of the list as can be read, so that its picture stays during typing.
-pub live sketch: Conversion? = if is_ready(:link_table) {
+pub live sketch: Conversion? = if is_ready(:link_table) and is_ready(:own_rows) {
   conversion.convert(@crosswalk, @reading.is_listed, @made_decisions)
 } else {
   none
 }
 
-// One mistyped code could hide a blend, so there's no outcome until all four inputs are sound.
+// One mistyped code could hide a blend, so there's no outcome until all the inputs are sound.
 pub live unready_inputs = Input.all.filter(input => not is_ready(input))
 pub live outcome: Conversion? = if @unready_inputs.is_empty() { @sketch } else { none }
 
@@ -77,6 +80,7 @@ pub fn text(input: Input) -> Text {
     :old_tree => @old_tree
     :new_tree => @new_tree
     :link_table => @link_table
+    :own_rows => @own_rows
   }
 }
 
@@ -91,14 +95,14 @@ pub fn text_for(rule_id: Int, input: Input) -> Text? {
 pub fn set_text_for(rule_id: Int, input: Input, text: Str) {
   match input {
     :list => @saved_rules.change(book => book.change(rule_id, rule => rule.list = text))
-    :old_tree | :new_tree | :link_table => @saved_texts.set(input.name, text)
+    :old_tree | :new_tree | :link_table | :own_rows => @saved_texts.set(input.name, text)
   }
 }
 
 // Returns an edition that this input's codes are looked up in, if that isn't ready yet.
 pub fn waits_for(input: Input) -> Input? {
-  if input is :list | :link_table and not is_ready(:old_tree) { return :old_tree }
-  if input == :link_table and not is_ready(:new_tree) { return :new_tree }
+  if input is :list | :link_table | :own_rows and not is_ready(:old_tree) { return :old_tree }
+  if input is :link_table | :own_rows and not is_ready(:new_tree) { return :new_tree }
   none
 }
 
@@ -110,16 +114,18 @@ pub fn problems(input: Input) -> List<Problem> {
     :old_tree => @old_outline.problems
     :new_tree => @new_outline.problems
     :link_table => @table.problems
+    :own_rows => @table.own_problems
   }
 }
 
-// How many codes or links were read.
+// How many codes, links or rows were read.
 pub fn count(input: Input) -> Int {
   match input {
     :list => @listed_count
     :old_tree => @old_edition.leaves().size
     :new_tree => @new_edition.leaves().size
     :link_table => @table.links.size
+    :own_rows => @own_written.row_count
   }
 }
 
@@ -129,6 +135,8 @@ pub fn is_empty(input: Input) -> Bool {
 }
 
 pub fn is_ready(input: Input) -> Bool {
+  // These are optional, so only an error in them holds anything back.
+  if input == :own_rows { return not source.has_errors(problems(input)) }
   waits_for(input) is none and not is_empty(input) and not source.has_errors(problems(input))
 }
 
@@ -137,6 +145,7 @@ pub fn all_work() -> Work {
     old_tree: @old_tree,
     new_tree: @new_tree,
     link_table: @link_table,
+    own_rows: @own_rows,
     book: @saved_rules.value,
   }
 }
@@ -145,6 +154,7 @@ pub fn replace_all(next: Work) {
   set_text(:old_tree, next.old_tree)
   set_text(:new_tree, next.new_tree)
   set_text(:link_table, next.link_table)
+  set_text(:own_rows, next.own_rows)
   @saved_rules.set(next.book)
   switch_to(next.book.rules[0].id)
 }

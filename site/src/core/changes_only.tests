@@ -54,7 +54,7 @@ test "a code with no row whose label has changed is an error, until it has one" 
   tree = this_year.replace("Rash", label)
   expect problems("A1 -> A2", tree) == [
     "error A3 has no row, and its label has changed from “Rash” to “{label}”. "
-      + "Add “A3 -> A3” if it means the same, or else a row with its successors, or “A3 -> none”.",
+      + "In “My own rows”, add “A3 -> A3” if it means the same, or else a row with its successors, or “A3 -> none”.",
   ]
 
   (kept, dropped) = ("A1 -> A2\nA3 -> A3", "A1 -> A2\nA3 -> none")
@@ -67,7 +67,7 @@ test "a code with no row that has become a branch is an error, until it has one"
   tree = this_year.replace("Rash", "Rash\n    A3.0")
   expect problems("A1 -> A2", tree) == [
     "error A3 has no row, and is a branch in the new edition. "
-      + "Add a row with its successors, such as “A3 -> A3.0”, or “A3 -> none”.",
+      + "In “My own rows”, add a row with its successors, such as “A3 -> A3.0”, or “A3 -> none”.",
   ]
 
   table = "A1 -> A2\nA3 -> A3.0"
@@ -77,7 +77,7 @@ test "a code with no row that has become a branch is an error, until it has one"
 test "a code with rows gets only their successors, and a warning if they leave it out" {
   warning =
     "warning 1: The new edition still has A2, with the same label, but A2 isn’t linked to it. "
-      + "If it carries on, add “A2 -> A2”."
+      + "If it carries on, add “A2 -> A2” to “My own rows”."
 
   expect approved("A2 -> A4", "A2") == "A4" and problems("A2 -> A4") == [warning]
   expect approved("A2 -> none", "A2") == "" and problems("A2 -> none\nA2 -> A4") == [warning]

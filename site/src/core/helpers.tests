@@ -38,8 +38,14 @@ pub const new_tree = """
 
 pub const link_table = "K1 N1\nK2 N2 N3\nK3 N4\nK4 N4\nK5 N5\nL1 N5\nL2 P1"
 
-pub fn typed_table(old_edition: Edition, new_edition: Edition, text: Str) -> Table {
-  links.settle(old_edition, new_edition, typed.read(old_edition, new_edition, text))
+pub fn typed_table(
+  old_edition: Edition,
+  new_edition: Edition,
+  text: Str,
+  own_rows: Str = "",
+) -> Table {
+  own = typed.read(old_edition, new_edition, own_rows)
+  links.settle(old_edition, new_edition, typed.read(old_edition, new_edition, text), own)
 }
 
 pub fn crosswalk(

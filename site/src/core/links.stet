@@ -1,5 +1,5 @@
-// Settles the links from old codes to new ones, once a table's rows have been read. A code that
-// hasn't changed needs no row.
+// Settles the links from old codes to new ones, once the table and the author's own rows have been
+// read. A code that hasn't changed needs no row.
 import ./edition { Edition, Node }
 import ./source { Problem, Word }
 
@@ -12,7 +12,7 @@ pub fn Link.joins_leaves(self, old_edition: Edition, new_edition: Edition) -> Bo
 
 // What some rows say, before any code carries on without one.
 pub data Written {
-  row_count: Int = 0,
+  row_count: Size = 0,
   // The old codes that have a row, even one that's refused.
   named: Set<Int> = Set(),
   // Where each is first named in a row that isn't refused.
@@ -22,62 +22,82 @@ pub data Written {
 }
 
 // The links are sorted and all different, so the order of the rows never shows.
-pub data Table { has_rows: Bool, links: List<Link>, problems: List<Problem> }
+pub data Table {
+  has_rows: Bool,
+  links: List<Link>,
+  problems: List<Problem>,
+  own_problems: List<Problem>,
+}
 
-pub fn settle(old_edition: Edition, new_edition: Edition, written: Written) -> Table {
-  var problems = written.problems
-  links = link_up(old_edition, new_edition, written, edit problems)
+pub fn settle(old_edition: Edition, new_edition: Edition, table: Written, own: Written) -> Table {
+  var problems = table.problems, own_problems = own.problems
+  links = link_up(old_edition, new_edition, table, own, edit problems)
 
   // The page shows only the first few problems, so the warnings come last.
-  problems.append(left_behind(old_edition, new_edition, written, links))
+  for from, word in table.first_words {
+    if is_left_behind(old_edition, new_edition, links, from) {
+      problems.push(word.warning(ask_to_link(old_edition.code(from))))
+    }
+  }
+
+  for from, word in own.first_words {
+    if is_left_behind(old_edition, new_edition, links, from) and not table.first_words.has(from) {
+      own_problems.push(word.warning(ask_to_link(old_edition.code(from))))
+    }
+  }
+
   Table {
-    has_rows: written.row_count > 0,
+    has_rows: table.row_count > 0 or own.row_count > 0,
     links: links.into_list().sorted_by(link => (link.from, link.to)),
     problems,
+    own_problems,
   }
 }
 
-spec fn carries_on(
-  old_edition: Edition,
-  new_edition: Edition,
-  written: Written,
-  link: Link,
-) -> Bool {
+spec fn lacks_row(table: Written, own: Written, from: Int) -> Bool {
+  (table.row_count > 0 or own.row_count > 0)
+    and not table.named.has(from)
+    and not own.named.has(from)
+}
+
+spec fn is_same_leaf(old_edition: Edition, new_edition: Edition, link: Link) -> Bool {
   link.joins_leaves(old_edition, new_edition)
-    and written.row_count > 0
-    and not written.named.has(link.from)
     and new_edition.nodes[link.to].code == old_edition.nodes[link.from].code
     and new_edition.nodes[link.to].label == old_edition.nodes[link.from].label
 }
 
-// Links each old leaf that has no row to itself, or asks for a row if the new edition has changed
-// it.
+// Joins what's written, and links each old leaf that has no row to itself, or asks for a row if the
+// new edition has changed it.
 fn link_up(
   old_edition: Edition,
   new_edition: Edition,
-  written: Written,
+  table: Written,
+  own: Written,
   edit problems: List<Problem>,
 ) -> Set<Link> {
   // The page adds no link for a code that has a row, or between codes that differ at all. And a
   // link that's missing could hide a blend, so none is.
   claim every link: Link {
     result.has(link)
-      == (written.links.has(link) or carries_on(old_edition, new_edition, written, link))
+      == (table.links.has(link)
+        or own.links.has(link)
+        or (lacks_row(table, own, link.from) and is_same_leaf(old_edition, new_edition, link)))
   }
 
   // A code that the new edition still has, in any form, isn't dropped just for want of a row.
   claim every from, node in old_edition.nodes {
     if old_edition.is_leaf(from)
         and new_edition.find(node.code) is some(to)
-        and written.row_count > 0 {
-      written.named.has(from) or result.has(Link { from, to }) or source.has_errors(problems)
+        and lacks_row(table, own, from) {
+      result.has(Link { from, to }) or source.has_errors(problems)
     }
   }
 
-  var links = written.links
-  if written.row_count <= 0 { return links }
+  var links = table.links
+  for link in own.links { links.add(link) }
+  if table.row_count == 0 and own.row_count == 0 { return links }
   for from, node in old_edition.nodes {
-    if not old_edition.is_leaf(from) or written.named.has(from) { continue }
+    if not old_edition.is_leaf(from) or table.named.has(from) or own.named.has(from) { continue }
     to = new_edition.find(node.code) else continue
     if is_unchanged(old_edition, new_edition, Link { from, to }) {
       links.add(Link { from, to })
@@ -99,24 +119,15 @@ fn is_unchanged(old_edition: Edition, new_edition: Edition, link: Link) -> Bool 
     and old_edition.nodes[link.from].label == new_edition.nodes[link.to].label
 }
 
-// Warns of each unchanged code whose rows don't link it to itself.
-fn left_behind(
-  old_edition: Edition,
-  new_edition: Edition,
-  written: Written,
-  links: Set<Link>,
-) -> List<Problem> {
-  var warnings = List<Problem>()
-  for from, word in written.first_words {
-    code = old_edition.code(from)
-    link = Link { from, to: new_edition.find(code) else continue }
-    if links.has(link) or not is_unchanged(old_edition, new_edition, link) { continue }
-    finding =
-      "The new edition still has {code}, with the same label, but {code} isn’t linked to it."
-    warnings.push(word.warning("{finding} If it carries on, add “{code} -> {code}”."))
-  }
+// Whether an old code is unchanged in the new edition, but isn't linked to itself.
+fn is_left_behind(old_edition: Edition, new_edition: Edition, links: Set<Link>, from: Int) -> Bool {
+  link = Link { from, to: new_edition.find(old_edition.code(from)) else return false }
+  is_unchanged(old_edition, new_edition, link) and not links.has(link)
+}
 
-  warnings
+fn ask_to_link(code: Str) -> Text {
+  "The new edition still has {code}, with the same label, but {code} isn’t linked to it. "
+    + "If it carries on, add “{code} -> {code}” to “My own rows”."
 }
 
 // `to` is where the new edition has the old leaf's code.
@@ -124,11 +135,11 @@ fn ask_for_row(leaf: Node, new_edition: Edition, to: Int) -> Text {
   code = leaf.code
   if new_edition.is_leaf(to) {
     return "{code} has no row, and its label has changed from “{leaf.label}” to “{new_edition.nodes[to].label}”. "
-      + "Add “{code} -> {code}” if it means the same, or else a row with its successors, or “{code} -> none”."
+      + "In “My own rows”, add “{code} -> {code}” if it means the same, or else a row with its successors, or “{code} -> none”."
   }
 
   var first_leaf = to
   while not new_edition.is_leaf(first_leaf) { first_leaf += 1 }
   "{code} has no row, and is a branch in the new edition. "
-    + "Add a row with its successors, such as “{code} -> {new_edition.code(first_leaf)}”, or “{code} -> none”."
+    + "In “My own rows”, add a row with its successors, such as “{code} -> {new_edition.code(first_leaf)}”, or “{code} -> none”."
 }

@@ -8,7 +8,7 @@ const new_tree = "N\n  N1\n  N2\nB2"
 
 const b2_left_behind =
   "The new edition still has B2, with the same label, but B2 isn’t linked to it. "
-    + "If it carries on, add “B2 -> B2”."
+    + "If it carries on, add “B2 -> B2” to “My own rows”."
 
 fn outcome(text: Str, old_text: Str = old_tree, new_text: Str = new_tree) -> List<Text> {
   (old_edition, new_edition) = (outline.read(old_text).edition, outline.read(new_text).edition)

@@ -3,7 +3,14 @@ import json { Json }
 import ./example
 import ./rulebook { Rulebook }
 
-pub data Work { old_tree: Text, new_tree: Text, link_table: Text, book: Rulebook }
+pub data Work {
+  old_tree: Text,
+  new_tree: Text,
+  link_table: Text,
+  own_rows: Text = "",
+  book: Rulebook,
+}
+
 pub Work is Json { is_saved = true }
 
 pub fn blank() -> Work {

@@ -1,4 +1,4 @@
-// One of the four things to paste, with what's wrong with it.
+// One of the things to paste, with what's wrong with it.
 import icons { Icon }
 import uploads
 import extra/code_view { CodeField, Mark }
@@ -25,7 +25,9 @@ pub view Editor(input: Input, children: view()) {
   <uploads.DropZone class="panel editor" id="input-{input.name}" on.files={open(value)}>
     <header>
       <h3>{input.title}</h3>
-      <Status input={input} problems={@problems}/>
+      if input != :own_rows or not workspace.is_empty(input) or not @problems.is_empty() {
+        <Status input={input} problems={@problems}/>
+      }
       <uploads.FileButton
         class="ghost small end"
         aria-label="Open a file for {input.title}"
@@ -73,7 +75,11 @@ fn to_mark(problem: Problem) -> Mark? {
 
 view Status(input: Input, problems: [Problem]) {
   live errors = problems.count(problem => problem.severity == :error)
-  live noun = if input == :link_table { "link" } else { "code" }
+  live noun = match input {
+    :link_table => "link"
+    :own_rows => "row"
+    else => "code"
+  }
 
   if workspace.waits_for(input) is some(needed) {
     <span class="badge">"Needs the {needed.title.lower_ascii()}"</span>

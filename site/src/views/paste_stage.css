@@ -1,5 +1,5 @@
-.list-and-map, .editions { display: grid; gap: 1rem; grid-template-columns: minmax(0, 1fr) }
-.editions { margin-top: 1rem }
+.list-and-map, .editions, .additions { display: grid; gap: 1rem; grid-template-columns: minmax(0, 1fr) }
+.editions, .additions { margin-top: 1rem }
 
 .syntax { display: grid; grid-template-columns: auto 1fr; gap: 0.2rem 0.75rem; margin: 0; align-items: baseline }
 .syntax dt, .syntax dd { margin: 0; font-size: inherit; color: inherit }

@@ -31,4 +31,10 @@ pub view PasteStage() {
       "If nothing is indented, in either tree, a code goes under the longest one that begins it."
     </Editor>
   </div>
+  <div class="additions">
+    <Editor input={:own_rows}>
+      "Optional rows, such as "<code>"FV12.2 -> 4F3.B"</code>". "
+      "They add links, and never take away one that the table gives."
+    </Editor>
+  </div>
 }

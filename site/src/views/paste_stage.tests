@@ -92,3 +92,28 @@ test "a stray indent in either tree stops the conversion" {
     == ["Line 2: K1.1 isn’t under K1. Indent it there, or else indent nothing in this tree."]
   expect statuses(tab)[4] == "Not ready"
 }
+
+test "my own rows add links, and an error in them shows there and holds the result back" {
+  tab = open_tab("/")
+  paste_over(tab, "My own rows", "FV11.3 -> 4F2.A\nFV10.1 -> none")
+  expect tab.texts(css(".editor .badge"))[2..] == ["24 links", "19 codes", "2 rows"]
+  expect statuses(tab)
+    == ["4 inputs read", "12 old codes", "12 new codes", "4 blends waiting", "Held back"]
+
+  paste_over(tab, "My own rows", "FV11.3 -> 4F2.A\nFV99 -> 4F2.A")
+  expect tab.texts(css("#input-own_rows .problems li"))
+    == ["Line 2: “FV99” isn’t a code in the old edition."]
+  expect tab.count(css("#input-link_table .problems li")) == 0
+  expect statuses(tab)[0] == "1 input not ready" and statuses(tab)[4] == "Not ready"
+  expect tab.is_visible("The picture appears once both editions and the links have been read.")
+}
+
+test "my own rows are shared by every rule and tab, and outlast a reload" {
+  (tab, other) = (open_tab("/"), open_tab("/"))
+  other.click("Rule: Isolation alert")
+  other.click("Lung clinic recall")
+  paste_over(tab, "My own rows", "BR21.2 -> 6L2")
+  expect other.value("My own rows") == "BR21.2 -> 6L2" and statuses(other)[3] == "1 blend waiting"
+  tab.reload()
+  expect tab.value("My own rows") == "BR21.2 -> 6L2"
+}
