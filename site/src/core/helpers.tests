@@ -102,3 +102,14 @@ pub const blood_links = "D10.0 5A0\nD10.9 5A1\nD11.0 5A0\nD11.9 5A2\nD14 5A3\nD2
 // A yearly revision, in which most codes stay as they were.
 pub const last_year = "A\n  A1 Ague\n  A2 Fever\n  A3 Rash"
 pub const this_year = "A\n  A2 Fever\n  A3 Rash\n  A4 Chill"
+
+// A pair for published tables, with branches on both sides.
+pub const dry_and_wet = "A1\n  A1.0 Dry\n  A1.1 Wet\nA2 Fever\nA3 Rash"
+pub const two_branches = "N1\n  N1.0\n  N1.1\nN2\n  N2.0\n  N2.1"
+
+pub const titled_table = """
+  title,ed11,note,ed10
+  "Ague, dry #1",N1.0,A2 -> N1.1,A1.0
+  Fever,"N2.0, N2.1",,A2
+  Brand new,N1.1,,
+  """

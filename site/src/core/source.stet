@@ -1,4 +1,4 @@
-// What the three readers share: pasted text as lines and words, and the problems found in it.
+// What the readers share: pasted text as lines and words, and the problems found in it.
 
 const tab_width = 4
 
@@ -50,14 +50,32 @@ pub fn width(margin: Str) -> Int {
 
 // Returns the words of a line up to its comment, if it has one.
 pub fn words(line: Str, line_number: Size, separators: AsciiSet) -> List<Word> {
-  (content, _) = line.cut('#')
+  all_words(line.cut('#').0, line_number, separators)
+}
+
+// `offset` is where the content starts in its line.
+pub fn all_words(
+  content: Str,
+  line_number: Size,
+  separators: AsciiSet,
+  offset: Size = 0,
+) -> List<Word> {
   var found = List<Word>(), start = content.skip(0, separators)
   while start < content.size {
     (text, _) = content[start..].cut_in(separators)
     end = start + text.size
-    found.push(Word { text, line: line_number, start, end })
+    found.push(Word { text, line: line_number, start: offset + start, end: offset + end })
     start = content.skip(end, separators)
   }
 
   found
+}
+
+// A spreadsheet may fill out the end of a row with dashes, but one between codes is a range.
+pub fn code_after_none(words: [Word], means_none: fn(Word) -> Bool) -> Problem? {
+  at = try words.find_where(means_none)
+  if words[at..].all(means_none) { return none }
+  words[at].error(
+    "No code can come after “{words[at].text}”. To link a range, write out its codes."
+  )
 }

@@ -217,8 +217,7 @@ fn Row.doubt(self, old_edition: Edition) -> Problem? {
     return @first_word().error("The first cell has several codes. {advice}")
   }
 
-  word = try (none_before_code(@old_codes) else none_before_code(@new_codes))
-  word.error("No code can come after “{word.text}”. To link a range, write out its codes.")
+  source.code_after_none(@old_codes, means_none) else source.code_after_none(@new_codes, means_none)
 }
 
 fn with_arrow(old_codes: [Word], new_codes: [Word]) -> Text {
@@ -232,12 +231,6 @@ fn with_arrow(old_codes: [Word], new_codes: [Word]) -> Text {
 }
 
 fn means_none(word: Word) -> Bool { word.text.lower_ascii() is "none" | "-" }
-
-// A spreadsheet may fill out the end of a row with dashes, but one between codes is a range.
-fn none_before_code(words: [Word]) -> Word? {
-  at = try words.find_where(means_none)
-  if words[at..].all(means_none) { none } else { words[at] }
-}
 
 fn has_empty_first_cell(margin: Str) -> Bool { not margin.bytes.all(byte => byte is ' ' | '"') }
 

@@ -1,0 +1,114 @@
+// Reads a link table as it was published, from two of its columns.
+import json { Json }
+import ./cells { Cell, Line, Separator }
+import ./edition { Edition }
+import ./links { Link, Written }
+import ./source { Problem, Word }
+
+const code_separators = ascii_set(" ,;")
+
+// Columns count from 1, as the page shows them.
+pub type Column = Int where it >= 1
+
+// How the author says to read the table. The other choices are kept while it's read as typed.
+pub data Format {
+  is_published: Bool = false,
+  separator: Separator = :commas,
+  has_heading: Bool = false,
+  old_column: Column? = none,
+  new_column: Column? = none,
+}
+
+pub Format is Json
+
+// The words in a line's two chosen cells. Nothing else in the line is ever looked up.
+data Row { old_codes: List<Word>, new_codes: List<Word> }
+
+// Returns none until two different columns have been chosen.
+pub fn read(old_edition: Edition, new_edition: Edition, text: Str, format: Format) -> Written? {
+  (old_column, new_column) = (try format.old_column, try format.new_column)
+  if old_column == new_column { return none }
+
+  lines = cells.read(text, format.separator)
+  if lines.first() is some(first) and first.cells.size < max(old_column, new_column) {
+    lack = "This line has {cell_count(first.cells.size)}, so there’s no column {max(old_column, new_column)}."
+    return Written { problems: [first.flaw else first.whole.error(lack)] }
+  }
+
+  var problems = List<Problem>(), rows = List<Row>()
+  for index, line in lines {
+    if misfit(line, lines[0].cells.size) is some(problem) {
+      problems.push(problem)
+      continue
+    }
+
+    row = Row { old_codes: words_in(line, old_column), new_codes: words_in(line, new_column) }
+    if index == 0 and format.has_heading {
+      if row.old_codes.first_where(word => old_edition.has(word.text)) is some(word) {
+        problems.push(word.error("This line should be a heading, but {word.text} is an old code."))
+      }
+    } else if not row.old_codes.is_empty() or not row.new_codes.is_empty() {
+      rows.push(row)
+    }
+  }
+
+  var written = link_up(old_edition, new_edition, rows, problems)
+  written.problems.sort_by(problem => problem.word?.line else 0)
+  written
+}
+
+// A cell too many or too few would shift the columns, and link the wrong codes.
+fn misfit(line: Line, width: Size) -> Problem? {
+  if line.flaw is not none or line.cells.size == width { return line.flaw }
+  line.whole.error("This row has {cell_count(line.cells.size)}, but the first line has {width}.")
+}
+
+fn cell_count(count: Size) -> Text { count.with_noun("cell", "cells") }
+
+fn words_in(line: Line, column: Column) -> List<Word> {
+  cell = line.cells[column - 1]
+  source.all_words(cell.inside, line.whole.line, code_separators, offset: cell.start)
+}
+
+fn link_up(
+  old_edition: Edition,
+  new_edition: Edition,
+  rows: [Row],
+  take problems: List<Problem>,
+) -> Written {
+  var first_words = Map<Int, Word>(), links = Set<Link>()
+  for row in rows {
+    old_codes = find_codes(old_edition, "old", row.old_codes, edit problems)
+    new_codes = find_codes(new_edition, "new", row.new_codes, edit problems)
+    for (from, word) in old_codes {
+      if not first_words.has(from) { first_words[from] = word }
+      for (to, _) in new_codes { links.add(Link { from, to }) }
+    }
+  }
+
+  Written { row_count: rows.size, named: Set.of(first_words.keys()), first_words, links, problems }
+}
+
+fn means_none(word: Word) -> Bool { word.text.lower_ascii() is "none" | "-" | "nodx" }
+
+// Returns the position of each code in a cell, with the word that names it.
+fn find_codes(
+  edition: Edition,
+  name: Str,
+  words: [Word],
+  edit problems: List<Problem>,
+) -> List<(Int, Word)> {
+  if source.code_after_none(words, means_none) is some(problem) { problems.push(problem) }
+
+  var found = List<(Int, Word)>()
+  for word in words {
+    if means_none(word) { continue }
+    match edition.find(word.text) {
+      some(at) if edition.is_leaf(at) => found.push((at, word))
+      some(_) => problems.push(word.error("{word.text} is a branch."))
+      none => problems.push(word.error(edition.explain_unknown(word.text, name)))
+    }
+  }
+
+  found
+}

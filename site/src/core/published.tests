@@ -1,0 +1,102 @@
+import ./helpers { dry_and_wet, titled_table, two_branches }
+import ./outline
+import ./typed
+
+const plain = Format { old_column: 1, new_column: 2 }
+const titled = Format { has_heading: true, old_column: 4, new_column: 2 }
+
+// Returns the errors if there are any, and otherwise the links and then the warnings.
+fn outcome(
+  text: Str,
+  format: Format = plain,
+  own_rows: Str = "",
+  old_tree: Str = dry_and_wet,
+  new_tree: Str = two_branches,
+) -> List<Text> {
+  (old_edition, new_edition) = (outline.read(old_tree).edition, outline.read(new_tree).edition)
+  written = read(old_edition, new_edition, text, format) else return ["no columns"]
+  table =
+    links.settle(old_edition, new_edition, written, typed.read(old_edition, new_edition, own_rows))
+  problems = (table.problems + table.own_problems).map(helpers.with_line)
+  if source.has_errors(table.problems + table.own_problems) { return problems }
+  table.links.map(link => "{old_edition.code(link.from)}>{new_edition.code(link.to)}") + problems
+}
+
+test "only the two chosen columns are read" {
+  expect outcome(titled_table, titled) == ["A1.0>N1.0", "A2>N2.0", "A2>N2.1"]
+}
+
+test "a table isn't read without two different columns" {
+  (old_column, new_column): (Column?, Column?) = each((4, none), (none, 2), (none, none), (2, 2))
+  expect outcome(titled_table, Format { ..titled, old_column, new_column }) == ["no columns"]
+}
+
+test "a chosen column has to be in the first line" {
+  expect outcome("\nMapping of 2027\nA2,N1.0")
+    == ["2: This line has 1 cell, so there’s no column 2."]
+  expect outcome("\"A2,N1.0")
+    == ["1: A cell has an open quotation mark. Keep each cell on one line."]
+}
+
+test "a row with more or fewer cells than the first line is an error" {
+  expect outcome(titled_table.replace(`"Ague, dry #1"`, "Ague, dry #1"), titled)
+    == ["2: This row has 5 cells, but the first line has 4."]
+  expect outcome("A9,N1.0,x\nA2,N1.0\nA3,N9,x") == [
+    "1: “A9” isn’t a code in the old edition.",
+    "2: This row has 2 cells, but the first line has 3.",
+    "3: “N9” isn’t a code in the new edition.",
+  ]
+}
+
+test "the second line of a quoted note isn't taken for a row" {
+  expect outcome("A2,N1.0,\"Once\nA3,N1.0,too\"")
+    == ["1: A cell has an open quotation mark. Keep each cell on one line."]
+}
+
+test "a row isn't skipped as a heading, and a heading isn't guessed at" {
+  expect outcome(titled_table.cut('\n').1 else "", titled)
+    == ["1: This line should be a heading, but A1.0 is an old code."]
+  expect outcome("A9 A1,N1.0\nA2,N1.0", Format { ..plain, has_heading: true })
+    == ["1: This line should be a heading, but A1 is an old code."]
+  expect outcome("old,N1.0\nA2,N1.0") == ["1: “old” isn’t a code in the old edition."]
+}
+
+test "each old code in a cell is linked to each new one" {
+  text = each(`"A2,A3",N1.0;N1.1`, `A2 A3," N1.0 ; N1.1, "`)
+  expect outcome(text) == ["A2>N1.0", "A2>N1.1", "A3>N1.0", "A3>N1.1"]
+}
+
+test "there are several ways to say that there's no code" {
+  nothing = each("", `""`, "none", "NONE", "-", "NoDx", "nodx")
+  expect outcome("A2,{nothing}\n{nothing},N1.0\nA3,N2.0") == ["A3>N2.0"]
+}
+
+test "a range, a combined code, a comment or an arrow in a chosen cell is an error" {
+  (cell, unknown) = each(
+    ("N1.0-N2.1", "N1.0-N2.1"),
+    ("N1.0 to N2.1", "to"),
+    ("N1&X5", "N1&X5"),
+    ("N1.0|N1.1", "N1.0|N1.1"),
+    ("N1.0 # N1.1", "#"),
+    ("N1.0 -> N1.1", "->"),
+  )
+
+  expect outcome("A2,{cell}") == ["1: “{unknown}” isn’t a code in the new edition."]
+  expect outcome(each("A2,N1.0 - N2.1", "A1.0 - A3,N1.0"))
+    == ["1: No code can come after “-”. To link a range, write out its codes."]
+}
+
+test "a line whose chosen cells are both empty doesn't make a table" {
+  same = dry_and_wet
+  expect outcome(",,\n,,A note", new_tree: same) == []
+  expect outcome(",none,A note", new_tree: same).size == 4
+}
+
+test "an error is marked at its own code" {
+  edition = outline.read(dry_and_wet).edition
+  written = read(edition, edition, `é,A2,"A3, A9"`, Format { old_column: 2, new_column: 3 })
+  expect written?.problems.map(problem => problem.word)
+    == some([some(Word { text: "A9", line: 1, start: 11, end: 13 })])
+}
+
+test "any text can be read" (text: Text, format: Format) { _ = outcome(text, format) }
