@@ -113,3 +113,5 @@ pub const titled_table = """
   Fever,"N2.0, N2.1",,A2
   Brand new,N1.1,,
   """
+
+pub const branch_table = "A1,N1\nA1.0,N1.0\nA2,N2"

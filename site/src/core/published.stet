@@ -76,17 +76,54 @@ fn link_up(
   rows: [Row],
   take problems: List<Problem>,
 ) -> Written {
-  var first_words = Map<Int, Word>(), links = Set<Link>()
+  (words, successors) = gather(old_edition, new_edition, rows, edit problems)
+  var named = Set<Int>(), first_words = Map<Int, Word>(), links = Set<Link>()
+  for from, nearest in nearest_with_rows(old_edition, words) {
+    if not old_edition.is_leaf(from) { continue }
+    giver = nearest else continue
+    named.add(from)
+    first_words[from] = words[giver]
+    for successor in successors[giver] {
+      for to in successor..new_edition.end(successor) {
+        if new_edition.is_leaf(to) { links.add(Link { from, to }) }
+      }
+    }
+  }
+
+  Written { row_count: rows.size, named, first_words, links, problems }
+}
+
+// Returns where each old code, leaf or branch, is first named, and the new codes in all its rows.
+fn gather(
+  old_edition: Edition,
+  new_edition: Edition,
+  rows: [Row],
+  edit problems: List<Problem>,
+) -> (Map<Int, Word>, List<Set<Int>>) {
+  var words = Map<Int, Word>(), successors = List.filled(old_edition.size(), Set<Int>())
   for row in rows {
     old_codes = find_codes(old_edition, "old", row.old_codes, edit problems)
     new_codes = find_codes(new_edition, "new", row.new_codes, edit problems)
     for (from, word) in old_codes {
-      if not first_words.has(from) { first_words[from] = word }
-      for (to, _) in new_codes { links.add(Link { from, to }) }
+      if not words.has(from) { words[from] = word }
+      for (to, _) in new_codes { successors[from].add(to) }
     }
   }
 
-  Written { row_count: rows.size, named: Set.of(first_words.keys()), first_words, links, problems }
+  (words, successors)
+}
+
+// For each old code, returns the nearest that has rows, out of itself and the branches above it.
+fn nearest_with_rows(old_edition: Edition, words: Map<Int, Word>) -> List<Int?> {
+  var nearest = List<Int?>.filled(old_edition.size(), none)
+
+  // A nearer code comes later in the edition, so it overwrites a farther one.
+  for above in 0..old_edition.size() {
+    if not words.has(above) { continue }
+    for at in above..old_edition.end(above) { nearest[at] = above }
+  }
+
+  nearest
 }
 
 fn means_none(word: Word) -> Bool { word.text.lower_ascii() is "none" | "-" | "nodx" }
@@ -104,8 +141,7 @@ fn find_codes(
   for word in words {
     if means_none(word) { continue }
     match edition.find(word.text) {
-      some(at) if edition.is_leaf(at) => found.push((at, word))
-      some(_) => problems.push(word.error("{word.text} is a branch."))
+      some(at) => found.push((at, word))
       none => problems.push(word.error(edition.explain_unknown(word.text, name)))
     }
   }

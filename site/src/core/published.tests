@@ -1,4 +1,4 @@
-import ./helpers { dry_and_wet, titled_table, two_branches }
+import ./helpers { branch_table, dry_and_wet, titled_table, two_branches }
 import ./outline
 import ./typed
 
@@ -100,3 +100,34 @@ test "an error is marked at its own code" {
 }
 
 test "any text can be read" (text: Text, format: Format) { _ = outcome(text, format) }
+
+test "a new branch stands for its leaves, and a leaf with no row takes those of its branch" {
+  expect outcome(branch_table) == ["A1.0>N1.0", "A1.1>N1.0", "A1.1>N1.1", "A2>N2.0", "A2>N2.1"]
+  expect outcome("{branch_table}\nA1.1,N1.1") == ["A1.0>N1.0", "A1.1>N1.1", "A2>N2.0", "A2>N2.1"]
+}
+
+test "a leaf takes all the rows of the nearest branch that has any, even if they link nothing" {
+  old_tree = "T\n U\n  V\n   V1\n  U1\n W\n  W1\n T1\n T2\nS1"
+  table = "U,N1.1\nT,N2\nW,NoDx\nT2,\nU,N1.0"
+  expect outcome(table, old_tree: old_tree)
+    == ["V1>N1.0", "V1>N1.1", "U1>N1.0", "U1>N1.1", "T1>N2.0", "T1>N2.1"]
+}
+
+test "a branch's rows count as its leaves' own, so those neither carry on nor need a row" {
+  new_tree = dry_and_wet.replace("Wet", "Damp")
+  found = outcome("\nA1,A2", new_tree: new_tree)
+  expect found[..4] == ["A1.0>A2", "A1.1>A2", "A2>A2", "A3>A3"]
+  expect found.size == 5 and found[4].starts_with("2: The new edition still has A1.0,")
+}
+
+test "my own row doesn't stop a leaf from taking its branch's rows" {
+  expected: List<Text> = ["A1.0>N1.0", "A1.1>N1.0", "A1.1>N1.1", "A1.1>N2.0", "A2>N2.0", "A2>N2.1"]
+  expect outcome(branch_table, own_rows: each("A1.1 -> N2.0", "A1.1 -> N2.0\nA2 -> none"))
+    == expected
+  expect outcome(branch_table, own_rows: "A1.1 -> none") == outcome(branch_table)
+}
+
+test "my own rows are typed ones, so they can't name a branch" {
+  expect outcome(branch_table, own_rows: "A3 -> N2")
+    == ["1: N2 is a branch. Link the codes under it."]
+}
