@@ -115,3 +115,11 @@ pub const titled_table = """
   """
 
 pub const branch_table = "A1,N1\nA1.0,N1.0\nA2,N2"
+
+pub const dotless_table = """
+  A10  N10  00000
+  A11  N11  10000
+  A2  N11  10000
+  A2  N20  10000
+  A3  NoDx  11000
+  """

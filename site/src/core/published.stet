@@ -4,6 +4,7 @@ import ./cells { Cell, Line, Separator }
 import ./edition { Edition }
 import ./links { Link, Written }
 import ./source { Problem, Word }
+import ./spellings { Spellings }
 
 const code_separators = ascii_set(" ,;")
 
@@ -17,12 +18,13 @@ pub data Format {
   has_heading: Bool = false,
   old_column: Column? = none,
   new_column: Column? = none,
+  ignores_dots: Bool = false,
 }
 
 pub Format is Json
 
 // The words in a line's two chosen cells. Nothing else in the line is ever looked up.
-data Row { old_codes: List<Word>, new_codes: List<Word> }
+data Row { old_words: List<Word>, new_words: List<Word> }
 
 // Returns none until two different columns have been chosen.
 pub fn read(old_edition: Edition, new_edition: Edition, text: Str, format: Format) -> Written? {
@@ -35,6 +37,8 @@ pub fn read(old_edition: Edition, new_edition: Edition, text: Str, format: Forma
     return Written { problems: [first.flaw else first.whole.error(lack)] }
   }
 
+  old_codes = Spellings(old_edition, "old", format.ignores_dots)
+  new_codes = Spellings(new_edition, "new", format.ignores_dots)
   var problems = List<Problem>(), rows = List<Row>()
   for index, line in lines {
     if misfit(line, lines[0].cells.size) is some(problem) {
@@ -42,17 +46,17 @@ pub fn read(old_edition: Edition, new_edition: Edition, text: Str, format: Forma
       continue
     }
 
-    row = Row { old_codes: words_in(line, old_column), new_codes: words_in(line, new_column) }
+    row = Row { old_words: words_in(line, old_column), new_words: words_in(line, new_column) }
     if index == 0 and format.has_heading {
-      if row.old_codes.first_where(word => old_edition.has(word.text)) is some(word) {
+      if row.old_words.first_where(word => old_codes.has(word.text)) is some(word) {
         problems.push(word.error("This line should be a heading, but {word.text} is an old code."))
       }
-    } else if not row.old_codes.is_empty() or not row.new_codes.is_empty() {
+    } else if not row.old_words.is_empty() or not row.new_words.is_empty() {
       rows.push(row)
     }
   }
 
-  var written = link_up(old_edition, new_edition, rows, problems)
+  var written = link_up(old_codes, new_codes, rows, problems)
   written.problems.sort_by(problem => problem.word?.line else 0)
   written
 }
@@ -71,12 +75,14 @@ fn words_in(line: Line, column: Column) -> List<Word> {
 }
 
 fn link_up(
-  old_edition: Edition,
-  new_edition: Edition,
+  old_codes: Spellings,
+  new_codes: Spellings,
   rows: [Row],
   take problems: List<Problem>,
 ) -> Written {
-  (words, successors) = gather(old_edition, new_edition, rows, edit problems)
+  old_edition = old_codes.edition
+  new_edition = new_codes.edition
+  (words, successors) = gather(old_codes, new_codes, rows, edit problems)
   var named = Set<Int>(), first_words = Map<Int, Word>(), links = Set<Link>()
   for from, nearest in nearest_with_rows(old_edition, words) {
     if not old_edition.is_leaf(from) { continue }
@@ -95,18 +101,18 @@ fn link_up(
 
 // Returns where each old code, leaf or branch, is first named, and the new codes in all its rows.
 fn gather(
-  old_edition: Edition,
-  new_edition: Edition,
+  old_codes: Spellings,
+  new_codes: Spellings,
   rows: [Row],
   edit problems: List<Problem>,
 ) -> (Map<Int, Word>, List<Set<Int>>) {
-  var words = Map<Int, Word>(), successors = List.filled(old_edition.size(), Set<Int>())
+  var words = Map<Int, Word>(), successors = List.filled(old_codes.edition.size(), Set<Int>())
   for row in rows {
-    old_codes = find_codes(old_edition, "old", row.old_codes, edit problems)
-    new_codes = find_codes(new_edition, "new", row.new_codes, edit problems)
-    for (from, word) in old_codes {
+    old_found = find_codes(old_codes, row.old_words, edit problems)
+    new_found = find_codes(new_codes, row.new_words, edit problems)
+    for (from, word) in old_found {
       if not words.has(from) { words[from] = word }
-      for (to, _) in new_codes { successors[from].add(to) }
+      for (to, _) in new_found { successors[from].add(to) }
     }
   }
 
@@ -129,20 +135,13 @@ fn nearest_with_rows(old_edition: Edition, words: Map<Int, Word>) -> List<Int?> 
 fn means_none(word: Word) -> Bool { word.text.lower_ascii() is "none" | "-" | "nodx" }
 
 // Returns the position of each code in a cell, with the word that names it.
-fn find_codes(
-  edition: Edition,
-  name: Str,
-  words: [Word],
-  edit problems: List<Problem>,
-) -> List<(Int, Word)> {
+fn find_codes(codes: Spellings, words: [Word], edit problems: List<Problem>) -> List<(Int, Word)> {
   if source.code_after_none(words, means_none) is some(problem) { problems.push(problem) }
 
   var found = List<(Int, Word)>()
   for word in words {
-    if means_none(word) { continue }
-    match edition.find(word.text) {
-      some(at) => found.push((at, word))
-      none => problems.push(word.error(edition.explain_unknown(word.text, name)))
+    if not means_none(word) and codes.find(word, edit problems) is some(at) {
+      found.push((at, word))
     }
   }
 

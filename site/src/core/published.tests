@@ -1,8 +1,9 @@
-import ./helpers { branch_table, dry_and_wet, titled_table, two_branches }
+import ./helpers { branch_table, dotless_table, dry_and_wet, titled_table, two_branches }
 import ./outline
 import ./typed
 
 const plain = Format { old_column: 1, new_column: 2 }
+const dotless = Format { ..plain, separator: :spaces, ignores_dots: true }
 const titled = Format { has_heading: true, old_column: 4, new_column: 2 }
 
 // Returns the errors if there are any, and otherwise the links and then the warnings.
@@ -130,4 +131,30 @@ test "my own row doesn't stop a leaf from taking its branch's rows" {
 test "my own rows are typed ones, so they can't name a branch" {
   expect outcome(branch_table, own_rows: "A3 -> N2")
     == ["1: N2 is a branch. Link the codes under it."]
+}
+
+test "dots can be ignored, in the table and in the editions" {
+  expect outcome(dotless_table, dotless) == ["A1.0>N1.0", "A1.1>N1.1", "A2>N1.1", "A2>N2.0"]
+  expect outcome("A.2 N.10.", dotless) == ["A2>N1.0"]
+  expect outcome(dotless_table, Format { ..dotless, ignores_dots: false })[0]
+    == "1: “A10” isn’t a code in the old edition. Did you mean A1.0?"
+}
+
+test "a code that matches several without its dots is an error, even if one is spelled the same" {
+  expect outcome(dotless_table, dotless, old_tree: "{dry_and_wet}\nA10")
+    == ["1: Without dots, “A10” could be A1.0 or A10 in the old edition."]
+  expect outcome("A2 N1.0", dotless, new_tree: "{two_branches}\nN10\n  N10.1")
+    == ["1: Without dots, “N1.0” could be N1.0 or N10 in the new edition."]
+  expect outcome("A2 N10", dotless, old_tree: "{dry_and_wet}\nA10") == ["A2>N1.0"]
+}
+
+test "ignoring dots doesn't loosen capitals, headings, ranges or my own rows" {
+  expect outcome("a10 N10", dotless)
+    == ["1: “a10” isn’t a code in the old edition. Did you mean A1.0?"]
+  expect outcome(dotless_table, Format { ..dotless, has_heading: true })
+    == ["1: This line should be a heading, but A10 is an old code."]
+  expect outcome("1..3 N10", dotless, old_tree: "1\n  1.3\n2\n3")
+    == ["1: “1..3” looks like a range. To link one, write out its codes."]
+  expect outcome(dotless_table, dotless, own_rows: "A3 -> N21")
+    == ["1: “N21” isn’t a code in the new edition. Did you mean N2.1?"]
 }
