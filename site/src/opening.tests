@@ -1,5 +1,9 @@
 import test_tabs { BrowserTab, css, open_tab }
-import ./views/helpers { finish_example, statuses }
+import ./core/helpers as samples
+import ./views/helpers {
+  choose_columns, compact_list, finish_example, open_stage, paste_over, publish, statuses,
+  table_badge,
+}
 
 with test_tabs
 
@@ -84,4 +88,65 @@ test "Undo doesn't put one rule's old list in another rule" {
   tab.click("Rule: Lung clinic recall")
   tab.click("Isolation alert")
   expect statuses(tab)[1] == "12 old codes"
+}
+
+fn expect_published_work(tab: BrowserTab) {
+  expect ["Cells are parted by", "Old codes", "New codes", "My own rows"].map(
+    field => tab.value(field)
+  ) == ["spaces", "1", "2", "A3 -> N2.1"]
+  expect tab.is_checked("Ignore dots") and tab.value("Link table") == samples.dotless_table
+  expect compact_list(tab) == ["N1", "N2.1"]
+}
+
+test "the table's choices, my rows and a decision outlast a reload, a saved file and retyping" {
+  set_time_limit(2m)
+  tab = open_tab("/")
+  publish(tab, samples.dotless_table)
+  tab.type("Code list", "A1, A3")
+  tab.type("Cells are parted by", "Runs of spaces")
+  choose_columns(tab, 1, 2)
+  tab.click("Ignore dots")
+  open_stage(tab, "decide")
+  tab.click("Include N1.1")
+  open_stage(tab, "paste")
+  paste_over(tab, "My own rows", "A3 -> N2.1")
+  expect_published_work(tab)
+  tab.reload()
+  expect_published_work(tab)
+
+  tab.click("Save work")
+  start_over(tab, "With a blank page")
+  tab.click("Replace")
+  expect not tab.is_visible("Ignore dots") and tab.value("My own rows") == ""
+  choose_work(tab, tab.downloads()[0].text())
+  expect_published_work(tab)
+
+  tab.click("Typed")
+  paste_over(tab, "Link table", "A1.0 -> N1.0\nA1.1 -> N1.1\nA2 -> N1.1, N2.0")
+  expect compact_list(tab) == ["N1", "N2.1"]
+}
+
+test "work that was saved before there were choices opens as Typed, with no rows of my own" {
+  tab = open_tab("/")
+  tab.click("Published")
+  paste_over(tab, "My own rows", "A1 -> N2")
+  book = `"book":{"rules":[{"id":1,"name":"","list":"A1","decisions":[]}]}`
+  choose_work(tab, `{"old_tree":"A1\nA2","new_tree":"N1\nN2","link_table":"A1 -> N1",` + book + "}")
+  tab.click("Replace")
+  expect tab.attribute("Typed", "aria-pressed") == "true" and tab.value("My own rows") == ""
+  expect table_badge(tab) == "1 link" and compact_list(tab) == ["N1"]
+}
+
+test "a dropped table is kept byte for byte, whatever is chosen" {
+  text = "new;old\r\n4F1.A;\"FV10\" \r\n"
+  tab = open_tab("/")
+  tab.add_file("table.csv", "text/csv", text.bytes)
+  tab.drop_files(css("#input-link_table"), ["table.csv"])
+  tab.click("Published")
+  tab.type("Cells are parted by", "Semicolons")
+  tab.click("The first line is a heading")
+  choose_columns(tab, 2, 1)
+  expect table_badge(tab) == "7 links"
+  tab.click("Save work")
+  expect json.try_decode<Work>(tab.downloads()[0].text())?.link_table == text
 }

@@ -4,8 +4,9 @@ import storage
 import ./core/conversion { Conversion }
 import ./core/decisions { Choice, Question }
 import ./core/example
-import ./core/links
+import ./core/links { Written }
 import ./core/outline
+import ./core/published { Format }
 import ./core/rule { Rule }
 import ./core/shorthand
 import ./core/source { Problem }
@@ -28,13 +29,21 @@ live new_tree = @saved_texts.all.get(Input.new_tree.name) else example.new_tree
 live link_table = @saved_texts.all.get(Input.link_table.name) else example.link_table
 live own_rows = @saved_texts.all.get(Input.own_rows.name) else ""
 
+// This is a record too, so that it's kept as surely as the table that it describes.
+live saved_formats = storage.records<Format>("formats", shows_notice: false)
+pub live format = @saved_formats.all.get(Input.link_table.name) else Format {}
+
 live saved_rules = storage.slot("rules", example.book, shows_notice: false)
 
-pub live is_loading = @saved_texts.is_loading
-pub live has_save_failed = @saved_texts.has_failed or @saved_rules.has_failed
+pub live is_loading = @saved_texts.is_loading or @saved_formats.is_loading
+
+pub live has_save_failed =
+  @saved_texts.has_failed or @saved_formats.has_failed or @saved_rules.has_failed
 
 pub live has_load_failed = @saved_texts.is_unavailable
   or not @saved_texts.unreadable.is_empty()
+  or @saved_formats.is_unavailable
+  or not @saved_formats.unreadable.is_empty()
   or @saved_rules.is_unreadable
 
 // Each tab can be on a rule of its own.
@@ -53,9 +62,21 @@ live made_decisions = @rule.decisions
 pub live reading = shorthand.read(@old_edition, @list)
 pub live listed_count = @reading.is_listed.count(is_listed => is_listed)
 
-live written = typed.read(@old_edition, @new_edition, @link_table)
+live written: Written? = if @format.is_published {
+  published.read(@old_edition, @new_edition, @link_table, @format)
+} else {
+  typed.read(@old_edition, @new_edition, @link_table)
+}
+
+pub live needs_columns = @written is none
 live own_written = typed.read(@old_edition, @new_edition, @own_rows)
-live table = links.settle(@old_edition, @new_edition, @written, @own_written)
+
+// Until the table can be read, the author's own rows mustn't pass for the whole of it.
+live table = if @written is some(written) {
+  links.settle(@old_edition, @new_edition, written, @own_written)
+} else {
+  links.Table { has_rows: false, links: [], problems: [], own_problems: @own_written.problems }
+}
 
 pub live crosswalk = Crosswalk {
   old_edition: @old_edition,
@@ -98,6 +119,8 @@ pub fn set_text_for(rule_id: Int, input: Input, text: Str) {
     :old_tree | :new_tree | :link_table | :own_rows => @saved_texts.set(input.name, text)
   }
 }
+
+pub fn set_format(format: Format) { @saved_formats.set(Input.link_table.name, format) }
 
 // Returns an edition that this input's codes are looked up in, if that isn't ready yet.
 pub fn waits_for(input: Input) -> Input? {
@@ -145,6 +168,7 @@ pub fn all_work() -> Work {
     old_tree: @old_tree,
     new_tree: @new_tree,
     link_table: @link_table,
+    format: @format,
     own_rows: @own_rows,
     book: @saved_rules.value,
   }
@@ -154,6 +178,7 @@ pub fn replace_all(next: Work) {
   set_text(:old_tree, next.old_tree)
   set_text(:new_tree, next.new_tree)
   set_text(:link_table, next.link_table)
+  set_format(next.format)
   set_text(:own_rows, next.own_rows)
   @saved_rules.set(next.book)
   switch_to(next.book.rules[0].id)

@@ -128,3 +128,23 @@ test "an edition of 30,000 codes carries on through a table of one row" {
   expect statuses(tab)
     == ["4 inputs read", "1,000 old codes", "1,000 new codes", "1 blend waiting", "Held back"]
 }
+
+test "saved choices that can't be read aren't passed off as the author's" {
+  tab = open_tab("/")
+  tab.store_file("formats/link_table", each("not JSON", `{"old_column":0}`).bytes)
+  tab.reload()
+  expect tab.has_text(css(".app > .alert"), "Some of your earlier work couldn’t be read")
+}
+
+test "two tabs on different rules take turns at the same table's choices" {
+  (tab, other) = (open_tab("/"), open_tab("/"))
+  choose_from_menu(other, "Lung clinic recall")
+  tab.click("Published")
+  other.type("Old codes", "1")
+  tab.type("Cells are parted by", "Tabs")
+  other.click("Ignore dots")
+  for each_tab in [tab, other] {
+    expect each_tab.value("Old codes") == "1" and each_tab.value("Cells are parted by") == "tabs"
+    expect each_tab.is_checked("Ignore dots")
+  }
+}

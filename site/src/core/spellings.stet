@@ -33,12 +33,17 @@ pub fn Spellings.find(self, word: Word, edit problems: List<Problem>) -> Int? {
 
   if matches.size > 1 {
     codes = matches.map(at => "{@edition.code(at)}").join(" or ")
-    problems.push(word.error("Without dots, “{word.text}” could be {codes} in the {@edition_name} edition."))
+    problems.push(
+      word.error("Without dots, “{word.text}” could be {codes} in the {@edition_name} edition.")
+    )
     return none
   }
 
   // Without its dots, the range 1..3 would pass for the code 1.3.
-  if @ignores_dots and word.text.cut_text("..") is (first, some(last)) and @has(first) and @has(last) {
+  if @ignores_dots
+      and word.text.cut_text("..") is (first, some(last))
+      and @has(first)
+      and @has(last) {
     problems.push(word.error("“{word.text}” looks like a range. To link one, write out its codes."))
     return none
   }

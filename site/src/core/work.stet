@@ -1,12 +1,14 @@
 // Everything that an author has pasted and decided, as one file to keep or to pass on.
 import json { Json }
 import ./example
+import ./published { Format }
 import ./rulebook { Rulebook }
 
 pub data Work {
   old_tree: Text,
   new_tree: Text,
   link_table: Text,
+  format: Format = Format {},
   own_rows: Text = "",
   book: Rulebook,
 }

@@ -5,6 +5,7 @@ import extra/code_view { CodeField, Mark }
 import ../core/source { Problem }
 import ../opening
 import ../workspace { Input }
+import ./columns { ReadingSwitch }
 
 const most_problems_shown = 8
 
@@ -46,6 +47,7 @@ pub view Editor(input: Input, children: view()) {
         on.input={workspace.rename_rule(value)}
       />
     }
+    if input == :link_table { <ReadingSwitch/> }
     if @is_large and not @wants_to_edit {
       <Preview input={input} on.open={@wants_to_edit = true}/>
     } else {
@@ -83,6 +85,8 @@ view Status(input: Input, problems: [Problem]) {
 
   if workspace.waits_for(input) is some(needed) {
     <span class="badge">"Needs the {needed.title.lower_ascii()}"</span>
+  } else if input == :link_table and workspace.needs_columns {
+    <span class="badge warning">"Needs its columns"</span>
   } else if @errors > 0 {
     <span class="badge danger">{@errors.with_noun("error", "errors")}</span>
   } else if workspace.is_empty(input) {

@@ -1,5 +1,6 @@
 // Steps that the page's tests share.
 import test_tabs { BrowserTab, css }
+import ../core/helpers as samples
 
 pub fn open_stage(tab: BrowserTab, name: Str) { tab.click(css(".stage-{name}")) }
 pub fn statuses(tab: BrowserTab) -> List<Text> { tab.texts(css(".stage-label small")) }
@@ -18,4 +19,33 @@ pub fn finish_example(tab: BrowserTab) {
 pub fn paste_over(tab: BrowserTab, field: Str, text: Str) {
   tab.type(field, "")
   tab.paste(field, text)
+}
+
+// Pastes both editions and a table, and switches to Published.
+pub fn publish(tab: BrowserTab, table: Str, new_tree: Str = samples.two_branches) {
+  paste_over(tab, "Old edition", samples.dry_and_wet)
+  paste_over(tab, "New edition", new_tree)
+  paste_over(tab, "Link table", table)
+  tab.click("Published")
+}
+
+pub fn choose_columns(tab: BrowserTab, old_column: Int, new_column: Int) {
+  tab.type("Old codes", "{old_column}")
+  tab.type("New codes", "{new_column}")
+}
+
+pub fn table_badge(tab: BrowserTab) -> Text { tab.texts(css("#input-link_table .badge")).join("") }
+
+pub fn problems_in(tab: BrowserTab, id: Str) -> List<Text> {
+  tab.texts(css("#input-{id} .problems li"))
+}
+
+// Returns the lines of the compact list, without their comments, and goes back to Paste.
+pub fn compact_list(tab: BrowserTab) -> List<Text> {
+  open_stage(tab, "result")
+  tab.click("Copy list")
+  open_stage(tab, "paste")
+  (tab.copied() else "").lines()
+    .map(line => "{line.cut('#').0.trim()}")
+    .filter(line => not line.is_empty())
 }

@@ -1,4 +1,6 @@
 // The first stage, where the list, both trees and the links are pasted.
+import ../workspace
+import ./columns { Columns }
 import ./editor { Editor }
 import ./overview_map { OverviewMap }
 import ./stage_bar { StageHeader }
@@ -24,13 +26,18 @@ pub view PasteStage() {
       "One code to a line, and then its label. Indent a code to put it under another."
     </Editor>
     <Editor input={:link_table}>
-      "An old code, and then its successors. Columns from a spreadsheet work too. "
+      if workspace.format.is_published {
+        "The file as it was published. Choose its columns below. "
+      } else {
+        "An old code, and then its successors. Columns from a spreadsheet work too. "
+      }
       "A code with no row carries on, if its label is the same in the new edition."
     </Editor>
     <Editor input={:new_tree}>
       "If nothing is indented, in either tree, a code goes under the longest one that begins it."
     </Editor>
   </div>
+  if workspace.format.is_published { <Columns/> }
   <div class="additions">
     <Editor input={:own_rows}>
       "Optional rows, such as "<code>"FV12.2 -> 4F3.B"</code>". "
