@@ -4,7 +4,7 @@ import storage
 import ./core/conversion { Conversion }
 import ./core/decisions { Choice, Question }
 import ./core/example
-import ./core/links { Written }
+import ./core/links { Candidate, Written }
 import ./core/outline
 import ./core/published { Format }
 import ./core/rule { Rule }
@@ -75,7 +75,19 @@ live own_written = typed.read(@old_edition, @new_edition, @own_rows)
 live table = if @written is some(written) {
   links.settle(@old_edition, @new_edition, written, @own_written)
 } else {
-  links.Table { has_rows: false, links: [], problems: [], own_problems: @own_written.problems }
+  links.Table {
+    has_rows: false,
+    links: [],
+    problems: [],
+    own_problems: @own_written.problems,
+    candidates: [],
+  }
+}
+
+pub live candidates: List<Candidate> = if waits_for(:link_table) is none {
+  @table.candidates
+} else {
+  []
 }
 
 pub live crosswalk = Crosswalk {
@@ -121,6 +133,8 @@ pub fn set_text_for(rule_id: Int, input: Input, text: Str) {
 }
 
 pub fn set_format(format: Format) { @saved_formats.set(Input.link_table.name, format) }
+
+pub fn carry_on(codes: [Text]) { set_text(:own_rows, typed.with_self_links(@own_rows, codes)) }
 
 // Returns an edition that this input's codes are looked up in, if that isn't ready yet.
 pub fn waits_for(input: Input) -> Input? {

@@ -2,6 +2,7 @@
 import ./helpers { converted, crosswalk, last_year, this_year }
 import ./outline
 import ./report
+import ./typed
 
 fn approved(table: Str, list: Str, new_tree: Str = this_year) -> Text {
   walk = crosswalk(last_year, new_tree, table)
@@ -101,6 +102,7 @@ test "whatever becomes of each code, the table gives just the links and problems
 ) {
   var old_tree = "top", new_tree = "top\n N", table = ""
   var meant = List<Text>(), errors = List<Text>(), warnings = List<Text>()
+  var offered = List<Text>()
   for number, (fate, told) in drawn {
     (code, label) = ("A{number}", if number == 0 { "" } else { "Fever" })
     old_tree += "\n {code} {label}"
@@ -115,20 +117,24 @@ test "whatever becomes of each code, the table gives just the links and problems
     if told == :no_row {
       if fate == :unchanged { meant.push("{code}>{code}") }
       if fate is :relabeled | :made_a_branch { errors.push(code) }
+      if fate == :relabeled { offered.push(code) }
     } else if told == :to_itself and fate is :unchanged | :relabeled {
       table += "{code} -> {code}\n"
       meant.push("{code}>{code}")
     } else {
       table += "{code} -> {if told == :to_none { "none" } else { "N" }}\n"
       if told != :to_none { meant.push("{code}>N") }
-      if fate == :unchanged { warnings.push(code) }
+      if fate == :unchanged {
+        warnings.push(code)
+        offered.push(code)
+      }
     }
   }
 
   (old_edition, new_edition) = (outline.read(old_tree).edition, outline.read(new_tree).edition)
   found = helpers.typed_table(old_edition, new_edition, table)
   if table.is_empty() {
-    expect found.links == [] and found.problems == []
+    expect found.links == [] and found.problems == [] and found.candidates == []
     return
   }
 
@@ -139,4 +145,11 @@ test "whatever becomes of each code, the table gives just the links and problems
     expect found.problems[index].message.contains("“{code} -> ")
     expect (found.problems[index].severity == :error) == (index < errors.size)
   }
+
+  // Taking up every offer leaves only the errors for codes that have become branches.
+  expect found.candidates.map(candidate => candidate.code) == offered
+  after = helpers.typed_table(old_edition, new_edition, table, typed.with_self_links("", offered))
+  expect after.candidates == [] and after.own_problems == []
+  expect after.links.size == found.links.size + offered.size
+  expect after.problems == found.problems.filter(problem => problem.message.contains("is a branch"))
 }

@@ -1,5 +1,6 @@
 // Settles the links from old codes to new ones, once the table and the author's own rows have been
 // read. A code that hasn't changed needs no row.
+import fields
 import ./edition { Edition, Node }
 import ./source { Problem, Word }
 
@@ -21,12 +22,17 @@ pub data Written {
   problems: List<Problem> = [],
 }
 
+// An old leaf that the new edition has too, and that isn't linked to it unless the author says so.
+pub data Candidate { code: Text, old_label: Text, new_label: Text }
+pub Candidate is fields.Fields
+
 // The links are sorted and all different, so the order of the rows never shows.
 pub data Table {
   has_rows: Bool,
   links: List<Link>,
   problems: List<Problem>,
   own_problems: List<Problem>,
+  candidates: List<Candidate>,
 }
 
 pub fn settle(old_edition: Edition, new_edition: Edition, table: Written, own: Written) -> Table {
@@ -46,11 +52,13 @@ pub fn settle(old_edition: Edition, new_edition: Edition, table: Written, own: W
     }
   }
 
+  candidates = find_candidates(old_edition, new_edition, table, own, links)
   Table {
     has_rows: table.row_count > 0 or own.row_count > 0,
     links: links.into_list().sorted_by(link => (link.from, link.to)),
     problems,
     own_problems,
+    candidates,
   }
 }
 
@@ -123,6 +131,35 @@ fn is_unchanged(old_edition: Edition, new_edition: Edition, link: Link) -> Bool 
 fn is_left_behind(old_edition: Edition, new_edition: Edition, links: Set<Link>, from: Int) -> Bool {
   link = Link { from, to: new_edition.find(old_edition.code(from)) else return false }
   is_unchanged(old_edition, new_edition, link) and not links.has(link)
+}
+
+// Returns the old leaves that have the error for a changed label, or the warning of being left
+// behind.
+fn find_candidates(
+  old_edition: Edition,
+  new_edition: Edition,
+  table: Written,
+  own: Written,
+  links: Set<Link>,
+) -> List<Candidate> {
+  var candidates = List<Candidate>()
+  if table.row_count == 0 and own.row_count == 0 { return candidates }
+  for from, node in old_edition.nodes {
+    link = Link { from, to: new_edition.find(node.code) else continue }
+    if not link.joins_leaves(old_edition, new_edition) or links.has(link) { continue }
+    new_label = new_edition.nodes[link.to].label
+    is_asked_about = if node.label == new_label {
+      table.first_words.has(from) or own.first_words.has(from)
+    } else {
+      not table.named.has(from) and not own.named.has(from)
+    }
+
+    if is_asked_about {
+      candidates.push(Candidate { code: node.code, old_label: node.label, new_label })
+    }
+  }
+
+  candidates
 }
 
 fn ask_to_link(code: Str) -> Text {

@@ -276,3 +276,11 @@ fn find_leaves(
 
   leaves
 }
+
+// Returns the rows with one more for each code, which links it to itself.
+pub fn with_self_links(rows: Str, codes: [Text]) -> Text {
+  var text: Text = rows
+  if not text.is_empty() and not text.ends_with("\n") { text.add("\n") }
+  for code in codes { text.add("{code} -> {code}\n") }
+  text
+}

@@ -169,3 +169,9 @@ test "a row with no arrow is refused just when its gaps suggest several old code
     expect found == outcome("AA -> {codes.join(" ")}", old_text, new_text)
   }
 }
+
+test with_self_links {
+  "", ["A1", "B2"]             => "A1 -> A1\nB2 -> B2\n"
+  "A2 -> N1\n", ["B2"]         => "A2 -> N1\nB2 -> B2\n"
+  "A2 -> N1 # Checked", ["B2"] => "A2 -> N1 # Checked\nB2 -> B2\n"
+}

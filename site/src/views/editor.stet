@@ -47,12 +47,12 @@ pub view Editor(input: Input, children: view()) {
         on.input={workspace.rename_rule(value)}
       />
     }
-    if input == :link_table { <ReadingSwitch/> }
     if @is_large and not @wants_to_edit {
       <Preview input={input} on.open={@wants_to_edit = true}/>
     } else {
       <Field input={input} marks={@shown.filter_map(to_mark)}/>
     }
+    if input == :link_table { <ReadingSwitch/> }
     if not @shown.is_empty() {
       <ul class="problems">
         for index, problem in @shown key index {

@@ -8,4 +8,5 @@
 @media (min-width: 60rem) {
   .list-and-map { grid-template-columns: 25rem minmax(0, 1fr) }
   .editions { grid-template-columns: repeat(3, minmax(0, 1fr)) }
+  .additions.with-candidates { grid-template-columns: 25rem minmax(0, 1fr); align-items: start }
 }

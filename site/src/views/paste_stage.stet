@@ -1,5 +1,6 @@
 // The first stage, where the list, both trees and the links are pasted.
 import ../workspace
+import ./candidates { Candidates }
 import ./columns { Columns }
 import ./editor { Editor }
 import ./overview_map { OverviewMap }
@@ -38,10 +39,11 @@ pub view PasteStage() {
     </Editor>
   </div>
   if workspace.format.is_published { <Columns/> }
-  <div class="additions">
+  <div class="additions" class.with-candidates={not workspace.candidates.is_empty()}>
     <Editor input={:own_rows}>
       "Optional rows, such as "<code>"FV12.2 -> 4F3.B"</code>". "
       "They add links, and never take away one that the table gives."
     </Editor>
+    if not workspace.candidates.is_empty() { <Candidates/> }
   </div>
 }

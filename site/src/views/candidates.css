@@ -1,0 +1,2 @@
+#candidates { --background: var(--card) }
+#candidates .hint { margin: 0 }
