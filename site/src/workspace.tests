@@ -1,7 +1,7 @@
 import json
 import test_tabs { BrowserTab, css, open_blank_tab, open_tab }
 import ./core/rulebook { Rulebook }
-import ./views/helpers { statuses }
+import ./views/helpers { choose_columns, statuses, table_badge }
 
 with test_tabs
 
@@ -147,4 +147,36 @@ test "two tabs on different rules take turns at the same table's choices" {
     expect each_tab.value("Old codes") == "1" and each_tab.value("Cells are parted by") == "tabs"
     expect each_tab.is_checked("Ignore dots")
   }
+}
+
+test "300 reworded codes among 70,000 can be looked through, and carried on with one press" {
+  set_time_limit(5m)
+  tab = open_tab("/")
+  drop_text(
+    tab,
+    :old_tree,
+    numbered(70_000, number => "A{number[..3]}.{number[3..]} Fever {number}"),
+  )
+  drop_text(tab, :new_tree, numbered(70_000, number => {
+    "A{number[..3]}.{number[3..]} {if number < "69700" { "Fever" } else { "Chill" }} {number}"
+  }))
+
+  tab.click("Published")
+  tab.click("Ignore dots")
+  drop_text(tab, :link_table, numbered(69_700, number => {
+    "{number},A{number},\"Fever, old {number}\",A{number},\"Fever, new {number}\",10000"
+  }))
+
+  choose_columns(tab, 2, 4)
+  expect table_badge(tab) == "300 errors" and tab.texts(css("#candidates .badge")) == ["300 codes"]
+  expect tab.texts(css("#candidates td.wrap"))[..2] == ["Fever 69700", "Chill 69700"]
+  tab.scroll_by(css("#candidates [style*=max-height]"), 0.0, 100_000.0)
+  expect tab.is_visible("Chill 69999")
+
+  tab.click("Select all rows shown")
+  tab.click("Add ticked codes to my own rows")
+  expect table_badge(tab) == "70,000 links"
+    and tab.texts(css("#input-own_rows .badge")) == ["300 rows"]
+  tab.type("Code list", "A699*")
+  expect statuses(tab)[4] == "100 codes approved"
 }
