@@ -1,7 +1,7 @@
 // Splits the lines of a published table into cells. Stet's csv doesn't do this, since it has no
 // runs of spaces, lets a cell run over lines, and doesn't say where in a line a cell is.
 import json { Json }
-import ./source { Problem, Word }
+import ./source { Word }
 
 pub table Separator | title: Str       | byte: Ascii {
   tabs              | "Tabs"           | '\t'
@@ -22,7 +22,7 @@ pub fn Cell.text(self) -> Text {
 }
 
 // A line has a flaw if its quotation marks leave a doubt about where its cells end.
-pub data Line { whole: Word, cells: List<Cell>, flaw: Problem? }
+pub data Line { whole: Word, cells: List<Cell>, flaw: Flaw? }
 
 // Returns the lines that aren't blank, or the first so many of them.
 pub fn read(text: Str, separator: Separator, most_lines: Int? = none) -> List<Line> {
@@ -44,7 +44,7 @@ fn split(line: Str, line_number: Size, separator: Separator) -> Line {
     start = line.skip(start, padding)
     (cell, rest) = first_cell(line[start..], start, separator) catch e {
       cells.push(Cell { inside: line[start..], start })
-      return Line { whole, cells, flaw: whole.error(e.message) }
+      return Line { whole, cells, flaw: e }
     }
 
     cells.push(cell)
@@ -52,9 +52,9 @@ fn split(line: Str, line_number: Size, separator: Separator) -> Line {
   }
 }
 
-table Flaw | message: Str {
-  unclosed | "A cell has an open quotation mark. Keep each cell on one line."
-  overrun  | "A cell goes on after its closing quotation mark, so it isn’t clear where it ends."
+pub table Flaw | message: Str {
+  unclosed     | "A cell has an open quotation mark. Keep each cell on one line."
+  overrun      | "A cell goes on after its closing quotation mark, so it isn’t clear where it ends."
 }
 
 // Returns the cell that the text begins with, and what follows its separator, if it has one.

@@ -32,8 +32,7 @@ test "a quotation mark that can't move the end of a cell is just a character" {
 
 test "a quotation mark that leaves a doubt is a flaw of its own line" {
   (line, flaw) = each((`a,"b`, Flaw.unclosed), (`a,"b""`, :unclosed), (`"a,b" c,d`, :overrun))
-  expect read("{line}\ne,f", :commas).map(each => each.flaw?.message)
-    == [some("{flaw.message}"), none]
+  expect read("{line}\ne,f", :commas).map(each => each.flaw) == [some(flaw), none]
 }
 
 const pieces: List<Text> = ["a", "é", " ", "\t", ",", ";", "\"", "#", "->"]

@@ -97,6 +97,19 @@ pub fn Edition.leaves(self) -> List<Int> {
   leaves
 }
 
+// A leaf counts as being under itself.
+pub fn Edition.leaves_under(self, top: Int) -> List<Int> {
+  require 0 <= top < @size()
+  claim every at: Int { result.has(at) == (top <= at < @end(top) and @is_leaf(at)) }
+
+  var leaves = List<Int>()
+  for at in top..@end(top) {
+    if @is_leaf(at) { leaves.push(at) }
+  }
+
+  leaves
+}
+
 // Says that a code is unknown, and offers one that differs only in its capitals or its dots.
 pub fn Edition.explain_unknown(self, code: Str, edition_name: Str) -> Text {
   message = "“{code}” isn’t a code in the {edition_name} edition."

@@ -11,6 +11,17 @@ pub fn Link.joins_leaves(self, old_edition: Edition, new_edition: Edition) -> Bo
   old_edition.has_leaf_at(@from) and new_edition.has_leaf_at(@to)
 }
 
+pub fn link_each(edit links: Set<Link>, old_leaves: [Int], new_leaves: [Int]) {
+  claim every link: Link {
+    links.has(link)
+      == ((old links).has(link) or (old_leaves.has(link.from) and new_leaves.has(link.to)))
+  }
+
+  for to in new_leaves {
+    for from in old_leaves { links.add(Link { from, to }) }
+  }
+}
+
 // What some rows say, before any code carries on without one.
 pub data Written {
   row_count: Size = 0,
@@ -36,6 +47,14 @@ pub data Table {
 }
 
 pub fn settle(old_edition: Edition, new_edition: Edition, table: Written, own: Written) -> Table {
+  // Neither box takes away a link that the other gives, or hides an error in it.
+  claim every link: Link {
+    result.links.has(link) == is_due(old_edition, new_edition, table, own, link)
+  }
+
+  claim if source.has_errors(table.problems) { source.has_errors(result.problems) }
+  claim if source.has_errors(own.problems) { source.has_errors(result.own_problems) }
+
   var problems = table.problems, own_problems = own.problems
   links = link_up(old_edition, new_edition, table, own, edit problems)
 
@@ -74,6 +93,18 @@ spec fn is_same_leaf(old_edition: Edition, new_edition: Edition, link: Link) -> 
     and new_edition.nodes[link.to].label == old_edition.nodes[link.from].label
 }
 
+spec fn is_due(
+  old_edition: Edition,
+  new_edition: Edition,
+  table: Written,
+  own: Written,
+  link: Link,
+) -> Bool {
+  table.links.has(link)
+    or own.links.has(link)
+    or (lacks_row(table, own, link.from) and is_same_leaf(old_edition, new_edition, link))
+}
+
 // Joins what's written, and links each old leaf that has no row to itself, or asks for a row if the
 // new edition has changed it.
 fn link_up(
@@ -86,10 +117,7 @@ fn link_up(
   // The page adds no link for a code that has a row, or between codes that differ at all. And a
   // link that's missing could hide a blend, so none is.
   claim every link: Link {
-    result.has(link)
-      == (table.links.has(link)
-        or own.links.has(link)
-        or (lacks_row(table, own, link.from) and is_same_leaf(old_edition, new_edition, link)))
+    result.has(link) == is_due(old_edition, new_edition, table, own, link)
   }
 
   // A code that the new edition still has, in any form, isn't dropped just for want of a row.

@@ -1,7 +1,7 @@
 // Reads links as an author types them. A row is an old code and then its successors, as a
 // spreadsheet would copy them, or any number of old codes, an arrow and their successors.
 import ./edition { Edition, Node }
-import ./links { Link, Written }
+import ./links { Link, Written, link_each }
 import ./source { Problem, Word }
 
 const separators = ascii_set(" \t,;|\"")
@@ -118,24 +118,22 @@ spec fn is_followed(
   }
 }
 
-fn link_each(edit links: Set<Link>, old_leaves: [Int], new_leaves: [Int]) {
-  claim every link: Link {
-    links.has(link)
-      == ((old links).has(link) or (old_leaves.has(link.from) and new_leaves.has(link.to)))
-  }
-
-  for to in new_leaves {
-    for from in old_leaves { links.add(Link { from, to }) }
-  }
-}
-
 // A row counts even if it's refused.
 fn codes_with_rows(old_edition: Edition, rows: [Row]) -> Set<Int> {
   claim every at, node in old_edition.nodes { result.has(at) == has_row(rows, node.code) }
 
   var named = Set<Int>()
-  for row in rows {
-    for word in row.old_codes {
+  for done, row in rows {
+    invariant every at, node in old_edition.nodes {
+      named.has(at) == has_row(rows[..done], node.code)
+    }
+
+    for seen, word in row.old_codes {
+      invariant every at, node in old_edition.nodes {
+        named.has(at)
+          == (has_row(rows[..done], node.code) or names(row.old_codes[..seen], node.code))
+      }
+
       if not means_none(word) and old_edition.find(word.text) is some(at) { named.add(at) }
     }
   }
