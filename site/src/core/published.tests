@@ -1,3 +1,4 @@
+import ./example
 import ./helpers { branch_table, dotless_table, dry_and_wet, titled_table, two_branches }
 import ./outline
 import ./typed
@@ -98,6 +99,18 @@ test "an error is marked at its own code" {
   written = read(edition, edition, `é,A2,"A3, A9"`, Format { old_column: 2, new_column: 3 })
   expect written?.problems.map(problem => problem.word)
     == some([some(Word { text: "A9", line: 1, start: 11, end: 13 })])
+}
+
+test "the example in README.md links what it says" {
+  table = """
+    title,new,old,flags
+    "Lantern fever, with rash","4F1.C, 4F1.D",FV10.2,10000
+    Marsh ague,4F2.A,FV11,10000
+    Healthy carrier,NoDx,FV11.3,11000
+    """
+
+  expect outcome(table, Format { ..titled, old_column: 3 }, "", example.old_tree, example.new_tree)
+    == ["FV10.2>4F1.C", "FV10.2>4F1.D", "FV11.0>4F2.A", "FV11.1>4F2.A", "FV11.2>4F2.A"]
 }
 
 test "any text can be read" (text: Text, format: Format) { _ = outcome(text, format) }

@@ -73,3 +73,8 @@ test "the columns and the offered codes fit a phone" {
   tab.resize(360, 740)
   expect not tab.overflows_horizontally(css("html"))
 }
+
+test "random use of a published table doesn't break the page" {
+  set_time_limit(3m)
+  open_revision().run_random_steps(60)
+}

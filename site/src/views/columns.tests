@@ -127,3 +127,12 @@ test "my own rows add to what a branch gives, and can make a blend" {
   expect problems_in(tab, "own_rows") == ["Line 2: “A9” isn’t a code in the old edition."]
   expect statuses(tab)[4] == "Not ready"
 }
+
+test "a file with a byte-order mark and accents is read, and its errors are shown" {
+  tab = open_tab("/")
+  publish(tab, "")
+  tab.add_file("table.csv", "text/csv", "\u{feff}A2,éé,éé\r\nA3,N2,é\r\n".bytes)
+  tab.drop_files(css("#input-link_table"), ["table.csv"])
+  choose_columns(tab, 1, 2)
+  expect problems_in(tab, "link_table") == ["Line 1: “éé” isn’t a code in the new edition."]
+}
