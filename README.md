@@ -114,12 +114,22 @@ that a code waits just when it's an undecided blend, that there's no compact lis
 and that every blend is among the codes for the Decide stage to ask about.
 
 **That holds even when one of them carries on without a row. The page never adds a link for an old
-code that has a row, or between codes that differ in spelling or label.** Once the table has been
-split into rows and codes, it's proved that each link is either written or that of an unchanged leaf
-with no row. Unless the table has an error, it's proved that all such links are there, and that each
-old leaf whose code is still in the new edition has a row or a link to itself. Skipping a
-heading, sorting the links for the conversion, the warning, the errors' wording, and that a sound
-table has no error are only tested.
+code that has a row, or between codes that differ in spelling or label.** Once the table and your own
+rows have been read, it's proved that the links are exactly theirs and those of the unchanged leaves
+with no row, so your own rows take away none that the table's rows give. Unless there's an error, it's
+proved that each old leaf whose code is still in the new edition has a row or a link to itself. Once
+typed text has been split into rows and codes, it's proved that it gives only the links that are
+written, and all of them unless it has an error. Skipping a typed heading, the warning, the codes that
+are offered to carry on, the errors' wording, and that a sound table has no error are only tested.
+
+**Unless a published table has an error, it gives every link that its two chosen columns call for, and
+the other columns never add, remove or change one.** For a table with no error, whose lines have been
+split into cells, it's proved that each line but the heading has as many cells as the first, and is
+read from its two chosen cells alone. It's also proved that the words in those give exactly the links
+described above, with or without dots and through branches, and that a branch's rows count as its
+leaves' own. Splitting lines into cells and cells into words, which words mean no code, refusing a
+range or a false heading, and passing your choices from one of these steps to the next are only
+tested.
 
 **A decision counts just when it answers the question as it stands.** The question is the new code
 and its listed and excluded sources, with all their labels. It's proved that the author's last answer
@@ -179,13 +189,15 @@ site/src/core/conversion.stet, and the rest are beside the functions that feed i
 
 They don't say that the pasted text is read as its author meant it. So how deep each line of a tree
 is, its label, noticing a stray heading or indent, refusing a doubtful line, what a range takes in,
-and which of a row's codes are old ones are only tested. So are saving, holding the result back while
+and which of a typed row's codes are old ones are only tested. So are saving, holding the result back while
 an input has an error, and everything that's drawn.
 
 The tests are examples, runs of the page in Chromium, and comparisons with plain models on generated
 input. The widest, in end_to_end.tests, pastes drawn trees of ten codes, flat or indented, with lists
 of ranges, wildcards and exceptions. It then compares the compact list, the report and its CSV with a
-model, before and after decisions are made, and once some of them have lapsed.
+model, before and after decisions are made, and once some of them have lapsed. Another, in
+published_model.tests, draws published tables in every format, with rows of the author's own, and
+compares their links, blends and codes with no successor.
 
 ## Where the brief was silent
 
@@ -201,7 +213,8 @@ model, before and after decisions are made, and once some of them have lapsed.
 - Your own row for an unchanged code that has no other row stops it carrying on by itself, with the
   usual warning. That link was the page's and not the table's, and the page adds none for a code that
   has a row.
-- In a published cell, as in a typed row, no code can follow a word that means no code.
+- In a published cell, as in a typed row, no code can follow a word that means no code. And `1..3` is
+  a range, and so an error, if 1 and 3 are codes, though without dots it matches 1.3.
 - A quotation mark in the middle of a published cell is just a character. One that opens a cell has to
   be closed on its line. If more text follows, as in `"Grey" fever`, the cell is read as it stands,
   unless there's a separator between the marks, which is an error.
@@ -225,13 +238,20 @@ model, before and after decisions are made, and once some of them have lapsed.
 - Saved work is read by the current rules. So text that an earlier version accepted can now have an
   error, and a code that now carries on can make a new blend, or make a decision lapse.
 - Each input shows its first eight problems, and counts the rest. The table's errors come before its
-  warnings.
+  warnings. Codes that may carry on are all listed, but a code that has become a branch isn't one.
+- A published table's first line sets its number of columns, so a title above the heading is an error.
+  With runs of spaces, an empty cell or one with a space in it has to be quoted. A no-break space counts
+  as a space. `NoDx` means no code even if an edition has a code of that name.
+- A row from one branch to another makes a link for every pair of their leaves. A million links took
+  a few seconds, and many millions freeze the tab, as can happen if you choose two columns of chapters.
+  When that was tried, the choice wasn't saved, so closing the tab undid it.
 - The page isn't meant for editing a whole classification. It shows only the first lines of one until
   you press Edit, which can take a few seconds. With two trees of 70,000 codes, loading took under
   2 seconds on the author's machine, and moving between stages or typing in the list 0.3 or less.
   Typing took about 0.5 in a list of 100 wildcards, or one that excepts 7,000 scattered codes. A
   line's time grows with its codes times its exceptions, so excepting 12,000 scattered codes from a
-  branch of 30,000 added over 10 seconds to a pass through the stages.
+  branch of 30,000 added over 10 seconds to a pass through the stages. Reading a published table of
+  70,000 rows and six columns took about 0.4 seconds.
 
 ## The code
 
@@ -240,4 +260,5 @@ stage from it, and site/src/views draws them.
 
 It uses Stet's look, data_table, tree_view, code_view, uploads, icons, tabs, menus, dialog and toasts.
 It leaves out diff_view, since the old and new lists share no text to compare, and panes, since the
-inputs have to stack on a phone.
+inputs have to stack on a phone. It splits a published table itself, since Stet's csv has no runs of
+spaces, lets a cell run over lines, and doesn't say where in a line a cell is.
