@@ -102,6 +102,24 @@ give, with a warning if they leave out a new leaf with its own code and label.
 label, with its old and new labels. Tick some or all, and its button adds `X -> X` to your own rows for
 each.
 
+**Stars for branches**, a tick box on the compact list, is for a rule engine that has no tree, where a
+plain term has to equal a patient's code and `*` stands for any ending. When it's ticked, every term
+is a leaf or a branch with a star, so the example's `4F except 4F1.G, 4F2.C` becomes
+`4F* except 4F1.G, 4F2.C`. The list that's shown, copied, downloaded or in the downloaded report
+follows the box, and no decision, count or row of the report changes. All rules share the choice, and
+it's saved with the rest. It's off at first, after Start over, and in work that was saved without it.
+
+A star goes by spelling alone, so **a branch whose star would catch the wrong codes is written as its
+parts**, which get stars in their turn. Such a list needn't be the shortest.
+
+| Without stars | With them | Because |
+|-|-|-|
+| `N except N4` | `N* except N4*` | Each star catches just its branch |
+| `K1` | `K1.0` and `K1.1` | `K1*` would catch K10, which isn't approved |
+| `K except K1` | `K* except K1.0, K1.1` | `K1*` would take out K10, which is approved |
+| `K1` and `K10` | `K1*` and `K10` | `K1*` catches K10 too, but that's approved |
+| `D10-D14` | `D10*`, `D11*` and `D14` | `D10-D14*` would miss the codes under it |
+
 ## The rules that it keeps
 
 **The compact list expands to exactly the approved codes.** That's proved for the list's branches and
@@ -220,6 +238,8 @@ compares their links, blends and codes with no successor.
   unless there's a separator between the marks, which is an error.
 - If a file of saved work holds two answers to one question, the later one counts.
 - An exception in the compact list is never put back by another line.
+- Stars are judged against the leaves of the new edition as it's pasted, and capitals matter. A star
+  also catches any code that begins the same way and isn't in that tree, so paste the whole edition.
 
 ## Limits
 
