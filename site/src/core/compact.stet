@@ -79,7 +79,7 @@ fn has_approved_leaf(edition: Edition, is_approved: [Bool], span: Span) -> Bool 
 data Cost { exceptions: Int = 0, by_children: Int = 0 }
 
 // A branch is chosen only if that's strictly shorter, since plain codes are easier to check.
-fn choose_branches(edition: Edition, is_approved: [Bool]) -> List<Bool> {
+pub fn choose_branches(edition: Edition, is_approved: [Bool]) -> List<Bool> {
   var costs = List.filled(edition.size(), Cost {}), is_chosen = List.filled(edition.size(), false)
 
   // Going backward reaches a node's children before the node.
