@@ -81,3 +81,46 @@ test "a lapsed decision from a file of saved work can't add a code to the list" 
     # The decision to include Z1 P1 no longer counts. It was about “Gone P2”.
     """
 }
+
+test "with stars, a branch gets one and a leaf doesn't, and the comments stay" {
+  walk = helpers.crosswalk()
+  list = "K, L2"
+  expect write("Fevers", walk, helpers.converted(walk, list), has_stars: true) is none
+
+  made = [helpers.decision(walk, list, "N5", :leave_out)]
+  expect write("Fevers", walk, helpers.converted(walk, list, made), has_stars: true) == """
+    # Fevers
+    N* except N5, N6  # Fevers
+    P1                # Plain chill
+    # No successor, so not covered: K6 Forgotten fever
+    """
+}
+
+test "a starred text doesn't read back if it needs the tree, or catches other codes" {
+  walk = helpers.crosswalk()
+  outcome = helpers.converted(walk, "K1, K2")
+  expect reads_back(walk.new_edition, "N* except N4, N5, N6", outcome, has_stars: true)
+  text = each("N except N4, N5, N6", "N* except N4, N5", "N* except N*", "N1\nN2", "")
+  expect not reads_back(walk.new_edition, text, outcome, has_stars: true)
+}
+
+// Converts between two copies of a tree, so that the list's own codes are the approved ones.
+fn starred(tree_text: Str, list: Str) -> List<Text> {
+  walk = helpers.crosswalk("{tree_text}\nZ", "{tree_text}\nZ", "Z -> Z")
+  text = write("", walk, helpers.converted(walk, list), has_stars: true) else panic("no blends")
+  text.lines()[1..].map(line => "{line}")
+}
+
+test "README.md's examples of stars" {
+  tens = "K\n K1\n  K1.0\n  K1.1\n K2\n K3\n K4\n K10"
+  expect starred("N\n N1\n N2\n N3\n N4\n  N4.0\n  N4.1", "N except N4") == ["N* except N4*"]
+  expect starred(tens, "K1") == ["K1.0", "K1.1"]
+  expect starred(tens, "K except K1") == ["K* except K1.0, K1.1"]
+  expect starred(tens, "K1, K10") == ["K1*", "K10"]
+  expect starred(helpers.old_blood_tree, "D10-D14")
+    == ["D10*  # Young", "D11*  # Old", "D14   # Unspecified"]
+}
+
+test "a starred branch that the page would take for a range is still read as the engine reads it" {
+  expect starred("5\n8\n5-8.\n 5-8.1\n 5-8.2", "5-8.") == ["5-8.*"]
+}
