@@ -165,6 +165,10 @@ fn plain_lines(text: Str) -> List<Text> {
   text.lines().map(line => "{line.trim()}").filter(line => not line.is_empty())
 }
 
+fn comment_lines(text: Str) -> List<Text> {
+  plain_lines(text).filter(line => line.starts_with("#"))
+}
+
 fn check_downloads(world: World, walk: Crosswalk, rule: Rule) {
   outcome = helpers.converted(walk, rule.list, rule.decisions)
   cells = csv.rows(report.to_csv(report.rows(walk, outcome)), ',') catch _ { panic("it isn't CSV") }
@@ -174,11 +178,15 @@ fn check_downloads(world: World, walk: Crosswalk, rule: Rule) {
   new_codes = world.new_tree.leaves().map(leaf => leaf.code)
   written = list_text.write(rule.name, walk, outcome)
   expect (written is none) == new_codes.any(to => world.is_waiting(to))
-  list = written else return
+  with_stars = list_text.write(rule.name, walk, outcome, has_stars: true)
+  expect (with_stars is none) == (written is none)
+  (some(list), some(starred)) = (written, with_stars) else return
+  expect world.new_tree.caught_by_list(starred) == new_codes.filter(to => world.is_approved(to))
+  expect comment_lines(starred) == comment_lines(list)
   expect expand_plainly(world.new_tree, list) == new_codes.filter(to => world.is_approved(to))
 
   orphans = world.findings().filter(finding => finding.heading == "No successor")
-  expect plain_lines(list).filter(line => line.starts_with("#"))[1..]
+  expect comment_lines(list)[1..]
     == orphans.map(orphan => "# No successor, so not covered: {orphan.about.title()}")
       + world.lapse_notices()
 

@@ -1,6 +1,8 @@
+import random
 import ./decisions { Choice, Decision, Question }
 import ./edition { Concept }
 import ./helpers
+import ./model { TreeDraw }
 
 test "the list is written with its labels, and warns of what it can't cover" {
   walk = helpers.crosswalk()
@@ -123,4 +125,38 @@ test "README.md's examples of stars" {
 
 test "a starred branch that the page would take for a range is still read as the engine reads it" {
   expect starred("5\n8\n5-8.\n 5-8.1\n 5-8.2", "5-8.") == ["5-8.*"]
+}
+
+// A drawn tree has codes such as B1, B10 and B2-1, under one another in any order. Most of its
+// leaves are approved, since only then are there branches and exceptions to write.
+test "with stars, any leaves of any tree are caught exactly, by the engine and by this page" (
+  shape: TreeDraw,
+  seed: u64,
+) {
+  drawn = model.grow("B", shape)
+  leaves = drawn.leaves().map(leaf => leaf.code)
+  walk = helpers.crosswalk(drawn.text, drawn.text, "{leaves[0]} -> {leaves[0]}")
+  var rng = random.new(seed)
+  for _ in 0..10 {
+    approved = leaves.filter(_ => rng.below(4) > 0)
+    outcome = helpers.converted(walk, approved.join(", "))
+    text = write("", walk, outcome, has_stars: true) else panic("no blends")
+    expect drawn.caught_by_list(text) == approved
+    expect helpers.listed_codes(drawn.text, text) == approved.join(" ")
+
+    lines = model.terms_by_line(text)
+    for terms in lines {
+      expect terms.all(term => leaves.has(term.trim_suffix("*")) != term.ends_with("*"))
+      expect not terms[1..].flat_map(term => drawn.caught_by(term)).any(code => approved.has(code))
+    }
+
+    // Where each star would catch just its own branch, the stars are all that changes.
+    by_hand = model.terms_by_line(write("", walk, outcome) else panic("no blends"))
+      .map(terms => terms.map(code => if leaves.has(code) { code } else { "{code}*" }))
+    is_sound = by_hand.all(terms => {
+      terms.all(term => drawn.caught_by(term) == drawn.leaves_under(term.trim_suffix("*")))
+    })
+
+    if is_sound { expect lines == by_hand }
+  }
 }

@@ -133,3 +133,25 @@ pub fn write_list(tree: Tree, lines: [LineDraw]) -> Written {
 
   Written { text, codes: tree.leaves().map(leaf => leaf.code).filter(code => listed.has(code)) }
 }
+
+// The leaves that one term catches in a rule engine that has no tree.
+pub fn Tree.caught_by(self, term: Str) -> List<Text> {
+  codes = @leaves().map(leaf => leaf.code)
+  stem = term.strip_suffix("*") else return codes.filter(code => code == term)
+  codes.filter(code => code.starts_with(stem))
+}
+
+// Returns the terms on each line of a compact list. All but a line's first are its exceptions.
+pub fn terms_by_line(list: Str) -> List<List<Text>> {
+  list.lines()
+    .map(line => line.cut('#').0.replace(" except ", " ").replace(",", ""))
+    .map(line => line.words().list().map(word => "{word}"))
+    .filter(terms => not terms.is_empty())
+}
+
+// The leaves that such an engine catches with a whole list.
+pub fn Tree.caught_by_list(self, list: Str) -> List<Text> {
+  @leaves().map(leaf => leaf.code).filter(code => terms_by_line(list).any(terms => {
+    @caught_by(terms[0]).has(code) and not terms[1..].any(term => @caught_by(term).has(code))
+  }))
+}
