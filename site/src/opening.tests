@@ -1,8 +1,8 @@
 import test_tabs { BrowserTab, css, open_tab }
 import ./core/helpers as samples
 import ./views/helpers {
-  choose_columns, compact_list, finish_example, open_stage, paste_over, publish, statuses,
-  table_badge,
+  choose_columns, compact_list, convert_to_branches, finish_example, open_stage, paste_over,
+  publish, stars_box, statuses, table_badge,
 }
 
 with test_tabs
@@ -149,4 +149,34 @@ test "a dropped table is kept byte for byte, whatever is chosen" {
   expect table_badge(tab) == "7 links"
   tab.click("Save work")
   expect json.try_decode<Work>(tab.downloads()[0].text())?.link_table == text
+}
+
+fn expect_stars(tab: BrowserTab, is_ticked: Bool, list: [Text]) {
+  open_stage(tab, "result")
+  expect tab.is_checked(stars_box) == is_ticked and compact_list(tab) == list
+}
+
+test "stars outlast a reload and a saved file, but not starting over or opening older work" {
+  set_time_limit(2m)
+  tab = open_tab("/")
+  convert_to_branches(tab, "A except A4")
+  tab.click(stars_box)
+  tab.reload()
+  expect_stars(tab, true, ["N* except N4*", "P5"])
+
+  tab.click("Save work")
+  saved = tab.downloads()[0].text()
+  start_over(tab, each("With a blank page", "With the example"))
+  tab.click("Replace")
+  convert_to_branches(tab, "A1")
+  expect_stars(tab, false, ["N1"])
+  choose_work(tab, saved)
+  tab.click("Replace")
+  expect_stars(tab, true, ["N* except N4*", "P5"])
+
+  trees = `"old_tree":"A1","new_tree":"N\nN1\nN2","link_table":"A1 -> N1, N2"`
+  book = `"book":{"rules":[{"id":1,"name":"","list":"A1","decisions":[]}]}`
+  choose_work(tab, "\{{trees},{book}}")
+  tab.click("Replace")
+  expect_stars(tab, false, ["N"])
 }

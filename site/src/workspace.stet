@@ -35,16 +35,23 @@ pub live format = @saved_formats.all.get(Input.link_table.name) else Format {}
 
 live saved_rules = storage.slot("rules", example.book, shows_notice: false)
 
+// The author has one rule engine, so all rules share this.
+live saved_stars = storage.slot("stars", false, shows_notice: false)
+pub live has_stars = @saved_stars.value
+
 pub live is_loading = @saved_texts.is_loading or @saved_formats.is_loading
 
-pub live has_save_failed =
-  @saved_texts.has_failed or @saved_formats.has_failed or @saved_rules.has_failed
+pub live has_save_failed = @saved_texts.has_failed
+  or @saved_formats.has_failed
+  or @saved_rules.has_failed
+  or @saved_stars.has_failed
 
 pub live has_load_failed = @saved_texts.is_unavailable
   or not @saved_texts.unreadable.is_empty()
   or @saved_formats.is_unavailable
   or not @saved_formats.unreadable.is_empty()
   or @saved_rules.is_unreadable
+  or @saved_stars.is_unreadable
 
 // Each tab can be on a rule of its own.
 live chosen_id = storage.slot("chosen-rule", 1, area: :session)
@@ -133,6 +140,7 @@ pub fn set_text_for(rule_id: Int, input: Input, text: Str) {
 }
 
 pub fn set_format(format: Format) { @saved_formats.set(Input.link_table.name, format) }
+pub fn set_stars(has_stars: Bool) { @saved_stars.set(has_stars) }
 
 pub fn carry_on(codes: [Text]) { set_text(:own_rows, typed.with_self_links(@own_rows, codes)) }
 
@@ -184,6 +192,7 @@ pub fn all_work() -> Work {
     link_table: @link_table,
     format: @format,
     own_rows: @own_rows,
+    has_stars: @has_stars,
     book: @saved_rules.value,
   }
 }
@@ -194,6 +203,7 @@ pub fn replace_all(next: Work) {
   set_text(:link_table, next.link_table)
   set_format(next.format)
   set_text(:own_rows, next.own_rows)
+  set_stars(next.has_stars)
   @saved_rules.set(next.book)
   switch_to(next.book.rules[0].id)
 }

@@ -1,7 +1,9 @@
 import json
 import test_tabs { BrowserTab, css, open_blank_tab, open_tab }
 import ./core/rulebook { Rulebook }
-import ./views/helpers { choose_columns, statuses, table_badge }
+import ./views/helpers {
+  choose_columns, compact_list, finish_example, open_stage, stars_box, statuses, table_badge,
+}
 
 with test_tabs
 
@@ -179,4 +181,28 @@ test "300 reworded codes among 70,000 can be looked through, and carried on with
     and tab.texts(css("#input-own_rows .badge")) == ["300 rows"]
   tab.type("Code list", "A699*")
   expect statuses(tab)[4] == "100 codes approved"
+}
+
+test "two tabs on different rules take turns at the one box for stars" {
+  (tab, other) = (open_tab("/"), open_tab("/"))
+  finish_example(tab)
+  choose_from_menu(other, "Lung clinic recall")
+  open_stage(other, "result")
+  tab.click(stars_box)
+  expect other.is_checked(stars_box) and other.has_text(css(".list-text"), "6L*")
+  other.click(stars_box)
+  expect not tab.is_checked(stars_box) and compact_list(tab) == ["4F except 4F1.G, 4F2.C"]
+}
+
+test "the page says so if the choice of stars can't be kept, or read" {
+  tab = open_tab("/")
+  finish_example(tab)
+  tab.set_storage_full(true)
+  tab.click(stars_box)
+  expect tab.has_text(css(".app > .alert"), "couldn’t keep your latest change")
+
+  tab.set_storage_full(false)
+  tab.store(:local, "stars", "not JSON")
+  tab.reload()
+  expect tab.has_text(css(".app > .alert"), "Some of your earlier work couldn’t be read")
 }

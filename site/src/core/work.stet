@@ -10,6 +10,7 @@ pub data Work {
   link_table: Text,
   format: Format = Format {},
   own_rows: Text = "",
+  has_stars: Bool = false,
   book: Rulebook,
 }
 

@@ -40,6 +40,21 @@ pub fn problems_in(tab: BrowserTab, id: Str) -> List<Text> {
   tab.texts(css("#input-{id} .problems li"))
 }
 
+pub const stars_box = "Stars for branches"
+
+// Pastes a pair of editions in which four old codes each become a branch, and opens the result.
+pub fn convert_to_branches(tab: BrowserTab, list: Str, last_row: Str = "A5 -> P5") {
+  numbers = [1, 2, 3, 4]
+  branches = numbers.map(n => "  N{n}\n    N{n}.0\n    N{n}.1\n").join("")
+  rows = numbers.map(n => "A{n} -> N{n}.0, N{n}.1\n").join("")
+  open_stage(tab, "paste")
+  paste_over(tab, "Old edition", "A\n  A1\n  A2\n  A3\n  A4\n  A5")
+  paste_over(tab, "New edition", "N\n{branches}P5")
+  paste_over(tab, "Link table", "{rows}{last_row}")
+  tab.type("Code list", list)
+  open_stage(tab, "result")
+}
+
 // Returns the lines of the compact list, without their comments, and goes back to Paste.
 pub fn compact_list(tab: BrowserTab) -> List<Text> {
   open_stage(tab, "result")

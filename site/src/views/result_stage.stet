@@ -14,7 +14,12 @@ import ./report_table { ReportTable }
 import ./stage_bar { StageHeader }
 
 pub view ResultStage(outcome: Conversion) {
-  live list = list_text.write(workspace.rule.title(), workspace.crosswalk, outcome)
+  live list = list_text.write(
+    workspace.rule.title(),
+    workspace.crosswalk,
+    outcome,
+    has_stars: workspace.has_stars,
+  )
 
   if @list is some(text) {
     <StageHeader title="{workspace.rule.title()}, in the new edition">
@@ -64,6 +69,17 @@ view CompactList(text: Str, approved: Int) {
         </button>
       </div>
     </header>
+    <label>
+      <input
+        type="checkbox"
+        checked={workspace.has_stars}
+        on.change={workspace.set_stars(checked)}
+      />
+      "Stars for branches"
+    </label>
+    if workspace.has_stars {
+      <p class="hint">"A branch whose star would catch the wrong codes is written as its parts."</p>
+    }
     <div class="list-text"><code_view.Lines text={text} language="sh" wrap={true}/></div>
     if approved == 0 {
       <p class="alert warning">"No code is approved, so this rule would catch nobody."</p>

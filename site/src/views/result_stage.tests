@@ -1,5 +1,7 @@
-import test_tabs { css, open_tab }
-import ./helpers { finish_example, open_stage, paste_over, statuses }
+import test_tabs { BrowserTab, css, open_tab }
+import ./helpers {
+  compact_list, convert_to_branches, finish_example, open_stage, paste_over, stars_box, statuses,
+}
 
 with test_tabs
 
@@ -112,4 +114,105 @@ test "a decision that no longer counts is named wherever the list goes, until it
   for button in ["Copy list", "Download list", "Download report"] { tab.click(button) }
   expect tab.copied() == list and not tab.has_text(css(".list-text"), notice)
   expect tab.downloads().map(file => file.text().contains(notice)) == [true, true, false, false]
+}
+
+// All that Result shows and gives out. `counts` has the figures, the tree and the report's rows.
+data Answers { shown: Text, copied: Text?, list: Text, report: Text, csv: Text, counts: List<Text> }
+
+fn answers(tab: BrowserTab) -> Answers {
+  for button in ["Copy list", "Download list", "Download report", "Download CSV"] {
+    tab.click(button)
+  }
+
+  [.., list, report, csv] = tab.downloads() else panic("a download is missing")
+  Answers {
+    shown: tab.texts(css(".list-text")).join(""),
+    copied: tab.copied(),
+    list: list.text(),
+    report: report.text(),
+    csv: csv.text(),
+    counts: statuses(tab)
+      + tab.texts(css(".stage-header p, .checked, .figure dd, .node.taken, td")),
+  }
+}
+
+test "the box stars the list wherever it goes, and changes nothing else" {
+  set_time_limit(2m)
+  tab = open_tab("/")
+  finish_example(tab)
+  plain = answers(tab)
+  expect not tab.is_checked(stars_box) and plain.copied == example_list
+
+  tab.click(stars_box)
+  starred = example_list.replace("4F except", "4F* except")
+  expect tab.has_text(css(".list-text"), "4F* except 4F1.G, 4F2.C")
+  expect statuses(tab)[4] == "10 codes approved"
+  expect answers(tab) == Answers {
+    ..plain,
+    shown: plain.shown.replace("4F except", "4F* except"),
+    copied: starred,
+    list: "{starred}\n",
+    report: plain.report.replace("4F except", "4F* except"),
+  }
+
+  tab.click(stars_box)
+  expect answers(tab) == plain
+}
+
+test "all rules share the box, and a starred list waits for decisions too" {
+  set_time_limit(2m)
+  tab = open_tab("/")
+  finish_example(tab)
+  tab.click(stars_box)
+  tab.click("Rule: Isolation alert")
+  tab.click("Lung clinic recall")
+  expect tab.is_checked(stars_box) and compact_list(tab) == ["6L*"]
+
+  tab.click("Rule: Lung clinic recall")
+  tab.click("Isolation alert")
+  open_stage(tab, "decide")
+  tab.click("Take back the decision on 5T3")
+  open_stage(tab, "result")
+  expect tab.is_visible("1 blend still needs a decision.") and tab.count(css(".list-text")) == 0
+  expect not tab.is_visible("Copy list") and not tab.is_visible("Download report")
+
+  open_stage(tab, "decide")
+  tab.click("Leave out 5T3")
+  expect compact_list(tab) == ["4F* except 4F1.G, 4F2.C"]
+}
+
+test "a branch gets a star after except too, and a leaf gets none" {
+  set_time_limit(2m)
+  tab = open_tab("/")
+  convert_to_branches(tab, "A except A4")
+  tab.click(stars_box)
+  expect compact_list(tab) == ["N* except N4*", "P5"]
+  tab.type("Code list", "A1, A5")
+  expect compact_list(tab) == ["N1*", "P5"]
+  open_stage(tab, "decide")
+  tab.click("N1.1")
+  expect compact_list(tab) == ["N1.0", "P5"]
+}
+
+test "a starred list that has lost every code says so" {
+  tab = open_tab("/")
+  convert_to_branches(tab, "A5", last_row: "A5 -> none")
+  tab.click(stars_box)
+  expect tab.is_visible("No code is approved, so this rule would catch nobody.")
+  tab.click("Copy list")
+  expect tab.copied() == "# Isolation alert\n# No successor, so not covered: A5"
+}
+
+test "a branch whose star would catch an excluded code is written as its parts" {
+  tab = open_tab("/")
+  paste_over(tab, "Old edition", "A1\nA2")
+  paste_over(tab, "New edition", "N1 Fever\n  N1.0 Dry\n  N1.1 Wet\nN10 Rash")
+  paste_over(tab, "Link table", "A1 -> N1.0, N1.1\nA2 -> N10")
+  tab.type("Code list", "A1")
+  expect compact_list(tab) == ["N1"]
+  open_stage(tab, "result")
+  tab.click(stars_box)
+  tab.click("Copy list")
+  expect tab.copied() == "# Isolation alert\nN1.0  # Dry\nN1.1  # Wet"
+  expect tab.is_visible("A branch whose star would catch the wrong codes is written as its parts.")
 }
