@@ -1,6 +1,7 @@
 .stack { --gap: 1rem; min-width: 0 }
 .pair :global(.code-tree) { max-height: 21rem }
 
+.compact-list .hint { margin: 0 }
 .list-text { --code-max-height: 20rem; overflow: hidden; border: 1px solid var(--border); border-radius: var(--radius) }
 .checked { display: flex; gap: 0.5rem; align-items: center; margin: 0; font-size: 0.9rem; color: var(--primary-text) }
 .checked :global(svg) { flex: none }
