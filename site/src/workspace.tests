@@ -206,3 +206,22 @@ test "the page says so if the choice of stars can't be kept, or read" {
   tab.reload()
   expect tab.has_text(css(".app > .alert"), "Some of your earlier work couldn’t be read")
 }
+
+// The heading's star would catch nothing, so each branch under it needs a line.
+test "a heading over 70,000 codes is written as its 7,000 starred branches" {
+  set_time_limit(5m)
+  tree = "A0-A6\n" + numbered(7_000, number => {
+    " A{number}\n" + List.filled_by(10, last => "  A{number}.{last} Fever").join("\n")
+  })
+
+  tab = open_tab("/")
+  drop_text(tab, :old_tree, tree)
+  drop_text(tab, :new_tree, tree)
+  drop_text(tab, :link_table, "A00000.0 -> A00000.0")
+  tab.type("Code list", "A0-A6 except A06999.9")
+  open_stage(tab, "result")
+  tab.click(stars_box)
+  tab.click("Copy list")
+  expect tab.copied()
+    == "# Isolation alert\n{numbered(6_999, number => "A{number}*")}\nA06999* except A06999.9"
+}
