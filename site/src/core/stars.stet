@@ -133,13 +133,6 @@ fn caught_leaves(edition: Edition) -> List<List<Int>> {
 
   var caught = List.filled(edition.size(), List<Int>())
   for leaf, node in edition.nodes {
-    invariant caught.size == edition.size() and every term in 0..edition.size() {
-      every other: Int {
-        caught[term].has(other)
-          == (other < leaf and edition.has_leaf_at(other) and catches(edition, term, other))
-      }
-    }
-
     if not edition.is_leaf(leaf) { continue }
     for size in 0..=node.code.size {
       invariant caught.size == edition.size() and every term in 0..edition.size() {
