@@ -125,7 +125,14 @@ parts**, which get stars in their turn. Such a list needn't be the shortest.
 **The compact list expands to exactly the approved codes.** That's proved for the list's branches and
 exceptions, as is that only a leaf is ever approved. Writing them as text isn't proved, so the text
 is read back and checked on every call, and isn't shown if it differs. That no list of branches and
-exceptions is shorter is only tested, on small trees.
+exceptions is shorter, with stars off, is only tested, on small trees.
+
+**With stars, an engine that has no tree catches exactly the approved codes.** Of the new edition's
+leaves, it's proved that the chosen terms catch just the approved ones, when a leaf has to equal the
+code and a branch has to begin it. It's also proved that no exception catches an approved code. The
+text is read back as that engine would read it, and checked on every call. That it never names a
+branch plainly, that only the stars are added if each catches just its own branch, and that the
+box changes no decision, count or row of the report are only tested.
 
 **A new code that combines included and excluded old codes always requires a decision.** It's proved
 that a code waits just when it's an undecided blend, that there's no compact list while one waits,
@@ -215,7 +222,8 @@ input. The widest, in end_to_end.tests, pastes drawn trees of ten codes, flat or
 of ranges, wildcards and exceptions. It then compares the compact list, the report and its CSV with a
 model, before and after decisions are made, and once some of them have lapsed. Another, in
 published_model.tests, draws published tables in every format, with rows of the author's own, and
-compares their links, blends and codes with no successor.
+compares their links, blends and codes with no successor. Starred lists are compared with a model of
+the engine, in end_to_end.tests and list_text.tests.
 
 ## Where the brief was silent
 
@@ -253,6 +261,8 @@ compares their links, blends and codes with no successor.
 - A decision lapses if its new code's label or sources, their being on the list, or any of their
   labels change, or if the code becomes a branch. It also lapses if two listed sources, or two excluded
   ones, change places in the old tree. Only a blend then holds the list back.
+- A starred list can be pasted back in as a list, with one exception. If a branch's code ends in a dot
+  and joins two other codes, as `5-8.` does 5 and 8, this page reads `5-8.*` as a range.
 - The CSV marks a code as text only if it looks like a number or a formula. Excel may turn one such as
   MAR1 into a date.
 - Saved work is read by the current rules. So text that an earlier version accepted can now have an
@@ -271,7 +281,8 @@ compares their links, blends and codes with no successor.
   Typing took about 0.5 in a list of 100 wildcards, or one that excepts 7,000 scattered codes. A
   line's time grows with its codes times its exceptions, so excepting 12,000 scattered codes from a
   branch of 30,000 added over 10 seconds to a pass through the stages. Reading a published table of
-  70,000 rows and six columns took about 0.4 seconds.
+  70,000 rows and six columns took about 0.4 seconds, and ticking Stars for branches about 0.5, even
+  where that made 70,000 lines.
 
 ## The code
 
