@@ -122,62 +122,66 @@ parts**, which get stars in their turn. Such a list needn't be the shortest.
 
 ## The rules that it keeps
 
-**The compact list expands to exactly the approved codes.** That's proved for the list's branches and
-exceptions, as is that only a leaf is ever approved. Writing them as text isn't proved, so the text
-is read back and checked on every call, and isn't shown if it differs. That no list of branches and
-exceptions is shorter, with stars off, is only tested, on small trees.
+A new code's *sources* are the old codes that lead to it, and a *newcomer* has none. A new code is
+*approved* if you included it, or if it comes only from listed codes and you haven't left it out.
 
-**With stars, an engine that has no tree catches exactly the approved codes.** Of the new edition's
-leaves, it's proved that the chosen terms catch just the approved ones, when a leaf has to equal the
-code and a branch has to begin it. It's also proved that no exception catches an approved code. The
-text is read back as that engine would read it, and checked on every call. That it never names a
-branch plainly, that only the stars are added if each catches just its own branch, and that the
-box changes no decision, count or row of the report are only tested.
+**The proofs start from your text as the page has read it.** If it misreads a tree, a list or a row,
+the result can be wrong though every proof holds. [Where the proofs stop](#where-the-proofs-stop) has
+the gaps that all these rules share.
+
+**The compact list expands to exactly the approved codes.** That's proved of its branches and
+exceptions, and so is that only a leaf is ever approved. Its text is read back and checked on every
+call, and isn't shown if it's wrong. That it's the shortest such list, with stars off, is only tested,
+on small trees.
+
+**With stars, an engine that has no tree catches exactly the approved codes.** That's proved of the
+list's terms, for the leaves of the new edition that you pasted, and so is that no exception catches an
+approved code. The text is read back as the engine would read it, and checked on every call. It's only
+tested that no branch is named plainly, that the list keeps its terms if each star catches just its own
+branch, and that the box changes no decision, count or row of the report.
 
 **A new code that combines included and excluded old codes always requires a decision.** It's proved
-that a code waits just when it's an undecided blend, that there's no compact list while one waits,
-and that every blend is among the codes for the Decide stage to ask about.
+that every undecided blend waits, that nothing else does, and that there's no compact list while one
+is waiting. It's also proved that Decide is given every blend to ask about.
 
-**That holds even when one of them carries on without a row. The page never adds a link for an old
-code that has a row, or between codes that differ in spelling or label.** Once the table and your own
-rows have been read, it's proved that the links are exactly theirs and those of the unchanged leaves
-with no row, so your own rows take away none that the table's rows give. Unless there's an error, it's
-proved that each old leaf whose code is still in the new edition has a row or a link to itself. Once
-typed text has been split into rows and codes, it's proved that it gives only the links that are
-written, and all of them unless it has an error. Skipping a typed heading, the warning, the codes that
-are offered to carry on, the errors' wording, and that a sound table has no error are only tested.
+**The rule never widens or narrows unless you chose that, or a code has no successor.** It's proved
+that a newcomer, or a code with an excluded source, is approved only if you included it. A successor
+of a listed code is left out only if you left it out.
 
-**Unless a published table has an error, it gives every link that its two chosen columns call for, and
-the other columns never add, remove or change one.** For a table with no error, whose lines have been
-split into cells, it's proved that each line but the heading has as many cells as the first, and is
-read from its two chosen cells alone. It's also proved that the words in those give exactly the links
-described above, with or without dots and through branches, and that a branch's rows count as its
-leaves' own. Splitting lines into cells and cells into words, which words mean no code, refusing a
-range or a false heading, and passing your choices from one of these steps to the next are only
-tested.
+**An unchanged code with no row carries on, and the page adds no other link.** It's proved that the
+links are just the table's, your own rows', and one from each old leaf with no row to a new leaf with
+the same code and label. So such a code can make a blend, and your rows take away no link that the
+table's rows give. If a leaf with no row has a new label, or has become a branch, it's proved that
+there's an error. The warning that a code isn't linked to itself, and the box Codes that may carry on,
+are only tested.
 
-**A decision counts just when it answers the question as it stands.** The question is the new code
-and its listed and excluded sources, with all their labels. It's proved that the author's last answer
-to it counts, that no other decision does, and that each one that counts is carried out. A branch has
-no question, and nor does a code that comes only from excluded ones. It's also proved that deciding
-on one code, taking that back or giving a reason leaves the decisions on other codes alone. That the
-page's controls act on the right code of the right rule is only tested.
+**A typed table with no error gives just the links that are written.** That's proved once it has been
+split into rows, and each row into old and new codes.
 
-**The list never goes against a decision unannounced.** A blend whose decision has lapsed waits
-again, but a part of a split goes back in, and a newcomer drops out. It's proved that each decision
-is either respected by the list, asked about again, or among those that are overturned. That Decide
-and Result show those as no longer counting, and that the compact list names each with its choice in
-a comment, until the author decides again or forgets them, is only tested. A lapsed decision that
-the list agrees with anyway isn't among them.
+**A published table with no error gives just the links that its two chosen columns call for.** That's
+proved once it has been split into cells and words, with or without dots, and through branches. It's
+also proved that each row has as many cells as the first line, that no other column gives a link, and
+that a branch's rows count as its leaves' own.
 
-**An old code with no successor is reported, and never silently dropped.** It's proved that each one
-has a row in the report, as does every code on the list. The comments that name such codes in the
-list itself are only tested.
+**A decision counts only while its question is the same.** The question is the new code and its listed
+and excluded sources, with all their labels. If any of that changes, the decision *lapses*. It's proved
+that your last answer to the current question is carried out, and that no other counts. A branch has no
+question, and nor does a code that comes only from excluded ones. It's also proved that deciding on one
+code, taking that back or giving a reason leaves your decisions on other codes alone.
 
-**The report says what really becomes of each old code.** It's proved that an old code has at most
-one change, which is the one that this table gives, and that each change has a row with that code
-and its label. Each newcomer that the author added has a row too, and there's none about anything
-else.
+**The list never goes against a decision without telling you.** When a decision lapses, a blend waits
+again, but a part of a split goes back in, and a newcomer drops out. It's proved that the page finds
+every decision that the list goes against, unless it has asked you about that code again. Showing
+those in Decide, in Result and in the list's comments, until you decide again or forget them, is only
+tested. The CSV doesn't name them.
+
+**An old code with no successor is reported, and never silently dropped.** It's proved that each such
+leaf has a row in the report, and so does every leaf on the list. The comments that name them in the
+compact list are only tested.
+
+**The report says what really becomes of each old code.** It's proved that each old leaf has the row
+that this table gives, with its code and label. Each newcomer that you added has a row too, and no row
+is about anything else.
 
 | Its successors | On the list | Excluded |
 |-|-|-|
@@ -187,35 +191,44 @@ else.
 | Some are approved, and the rest left out | Partly lost | Now partly caught |
 | All are left out | No longer caught | (no row) |
 
-It's also proved of the finished list that it holds every successor of a code that's called carried
-over, and that wherever it catches an excluded code or misses a successor of a listed one, the
-changes say so. The wording of the headings, the rows' order, their successors and reasons, and
-writing the rows as a table, a document or a CSV are only tested.
+It's also proved that the compact list holds every successor of a code that's called carried over.
+Wherever it catches an excluded code, or misses a successor of a listed one, the report says so. The
+rows' order, their successors and reasons, and writing them as a table, a document or a CSV are only
+tested.
 
 **A wildcard never takes a code in, or out, just because of how a heading above it is named.** It's
-proved that a pattern takes in exactly the leaves described above, that it matches a beginning of
-each one's code, and that it's an error just when there are none. Telling a wildcard from a code or a
-range, and reading `%` and `.x` as patterns, are only tested.
+proved that a wildcard takes in just the leaves that [Using it](#using-it) describes, and is an error
+just when there are none.
 
 These are proved too:
 
-- A new code with an excluded source, or with no source, is approved only if the author included it.
-  And a successor of a listed code is left out only if they chose that.
-- Once a line has been split into terms and those have been looked up, its exceptions come out of
-  just the lines described above.
-- Whatever is pasted, no two codes of the tree that's read are the same, and every link that's read
-  joins two leaves. The links are checked again at run time, on their way to the conversion.
-- Removing a rule leaves the others alone, and is refused just when that rule is no longer as it was.
+- Exceptions come out of their own line, or out of all the lines above if theirs begins with `except`,
+  and out of no other.
+- Whatever is pasted, no two codes of a tree are the same once it's read, and every link joins two
+  leaves.
+- Deleting a rule leaves the others alone, and is refused just when that rule has changed or gone
+  since you were asked.
 
 ### Where the proofs stop
 
-The proofs are about calls that return. Most are the claims on `convert` in
-site/src/core/conversion.stet, and the rest are beside the functions that feed it or use its answer.
+All of this is only tested:
 
-They don't say that the pasted text is read as its author meant it. So how deep each line of a tree
-is, its label, noticing a stray heading or indent, refusing a doubtful line, what a range takes in,
-and which of a typed row's codes are old ones are only tested. So are saving, holding the result back while
-an input has an error, and everything that's drawn.
+- **Reading a tree:** each line's code and label, what's under what, and noticing a stray heading or
+  indent. So it isn't proved which codes are leaves. A heading that's taken for a leaf counts as a
+  patient's code, and a patient's code that's taken for a branch is never reported.
+- **Reading a list:** splitting it into terms, telling codes, ranges and wildcards apart, reading `%`
+  and `.x`, and what a plain code, a branch or a range takes in. Expand shows what was read.
+- **Reading a table:** splitting it into rows, cells and codes, which codes are the old ones, which
+  words mean no code, and skipping a typed heading. A link that's missed here can hide a blend.
+- **Errors:** that a doubtful line is refused, that a sound one isn't, and that an error holds the
+  result back.
+- **The page:** passing your choices and each step's answer on to the next, that a control acts on
+  the right code of the right rule, saving, and everything that's drawn.
+
+[Limits](#limits) and REVIEWS.md have cases where text is misread without a warning.
+
+The proofs don't rule out a crash or a freeze. Most are the claims on `convert` in
+site/src/core/conversion.stet, and the rest are beside the functions that feed it or use its answer.
 
 The tests are examples, runs of the page in Chromium, and comparisons with plain models on generated
 input. The widest, in end_to_end.tests, pastes drawn trees of ten codes, flat or indented, with lists
