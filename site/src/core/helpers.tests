@@ -62,6 +62,12 @@ pub fn converted(walk: Crosswalk, list: Str, made: [Decision] = []) -> Conversio
   conversion.convert(walk, shorthand.read(walk.old_edition, list).is_listed, made)
 }
 
+pub fn waiting_codes(walk: Crosswalk, list: Str) -> List<Text> {
+  verdicts = converted(walk, list).verdicts
+  waiting = walk.new_edition.leaves().filter(at => verdicts[at] == :waiting)
+  waiting.map(at => "{walk.new_edition.code(at)}")
+}
+
 // Returns the decision that an author would make about a new code while looking at this list.
 pub fn decision(walk: Crosswalk, list: Str, code: Str, choice: Choice) -> Decision {
   at = walk.new_edition.find(code) else panic("a test names a code that isn't there")
@@ -122,4 +128,14 @@ pub const dotless_table = """
   A2  N11  10000
   A2  N20  10000
   A3  NoDx  11000
+  """
+
+// Only the dotted codes are indented, so nothing is under the heading.
+pub const bare_heading_tree = """
+  D10-D11 Honey blood
+  D10 Young
+    D10.0 Mild
+  D11 Old
+    D11.0 Mild
+  D20 Sharp
   """

@@ -45,6 +45,22 @@ test "with no indentation, two of the tree's codes joined by a hyphen are an err
   expect problems("  5-820\n  5-820-5-821\n  5-821") == ["2: 5-820-5-821 {advice}"]
 }
 
+test "in an indented tree, a leaf that's two of its codes joined by a hyphen is an error" {
+  advice = "looks like a heading. Either indent its codes under it or remove the line."
+  expect problems(helpers.bare_heading_tree) == ["1: D10-D11 {advice}"]
+  expect problems("5\n  5-820\n  5-821\n  5-820-5-821") == ["4: 5-820-5-821 {advice}"]
+}
+
+test "a heading with its codes under it is no error, and nor is any other leaf with a hyphen" {
+  tree = "D10-D11\n  D10\n    D10.0\n  D11\n    D11.0\nD20"
+  expect problems(tree) == [] and helpers.listed_codes(tree, "D10-D11") == "D10.0 D11.0"
+  walk = helpers.crosswalk(tree, tree, "D20 -> D20, D10.0")
+  expect helpers.waiting_codes(walk, "D10-D11") == ["D10.0"]
+
+  numbered = "5\n  5-820\n  5-821"
+  expect problems(numbered) == [] and helpers.listed_codes(numbered, "5-82*") == "5-820 5-821"
+}
+
 test "any other code with a hyphen is an ordinary one" {
   expect problems(each("5\n5-820\n5-821", "D10-D14\nD10\nD11", "D10-D11\n  D10\n  D11")) == []
   expect helpers.listed_codes("5\n5-820\n5-821", "5-82*") == "5-820 5-821"

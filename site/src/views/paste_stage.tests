@@ -1,6 +1,6 @@
 import test_tabs { css, open_tab }
 import ../core/helpers as samples
-import ./helpers { paste_over, statuses }
+import ./helpers { paste_over, problems_in, statuses }
 
 with test_tabs
 
@@ -91,6 +91,30 @@ test "a stray indent in either tree stops the conversion" {
   expect tab.texts(css("#input-{id} .problems li"))
     == ["Line 2: K1.1 isn’t under K1. Indent it there, or else indent nothing in this tree."]
   expect statuses(tab)[4] == "Not ready"
+}
+
+test "a heading with nothing under it, in either tree, stops the conversion until it's removed" {
+  bare = samples.bare_heading_tree
+  mended = bare.trim_prefix("D10-D11 Honey blood\n")
+  tab = open_tab("/")
+  paste_over(tab, "Link table", "D20 -> D20, D10.0")
+  for (old_tree, new_tree) in [(bare, bare), (bare, mended), (mended, bare)] {
+    paste_over(tab, "Old edition", old_tree)
+    paste_over(tab, "New edition", new_tree)
+    for (id, tree) in [("old_tree", old_tree), ("new_tree", new_tree)] {
+      expect problems_in(tab, id).count(problem => problem.starts_with("Line 1: D10-D11 looks"))
+        == if tree == bare { 1 } else { 0 }
+    }
+
+    for list in ["D* except D10-D11", "D10-D11"] {
+      paste_over(tab, "Code list", list)
+      expect statuses(tab)[4] == "Not ready"
+    }
+  }
+
+  paste_over(tab, "New edition", mended)
+  expect statuses(tab)[1] == "2 old codes"
+    and statuses(tab)[3..] == ["1 blend waiting", "Held back"]
 }
 
 test "my own rows add links, and an error in them shows there and holds the result back" {
