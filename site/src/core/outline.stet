@@ -16,7 +16,18 @@ pub data Outline { edition: Edition, problems: List<Problem> }
 
 data Entry { word: Word, label: Text, indent: Int }
 
+spec fn is_named_as_range(edition: Edition, at: Int) -> Bool {
+  any first in edition.nodes {
+    any last in edition.nodes { edition.code(at) == "{first.code}-{last.code}" }
+  }
+}
+
 pub fn read(text: Str) -> Outline {
+  // However a tree is laid out, a range of its codes never passes for one patient's code.
+  claim source.has_errors(result.problems) or every at in 0..result.edition.size() {
+    not (result.edition.is_leaf(at) and is_named_as_range(result.edition, at))
+  }
+
   var problems = List<Problem>()
   entries = usable_entries(text, edit problems)
   is_flat = entries.all(entry => entry.indent == entries[0].indent)

@@ -102,7 +102,27 @@ test "a flat tree's errors are on just the lines that join two of its codes" (dr
 
   found = read(codes.join("\n")).problems
   expect found.map(problem => (problem.word?.line, problem.severity)) == expected
-  expect problems("top\n {codes.join("\n ")}") == []
+}
+
+test "an indented tree's errors are on just the leaves that join two of its codes" (
+  drawn: Drawn,
+  steps_back: [u8; 12],
+) {
+  codes = distinct_codes(drawn)
+  var text = "top", depths = List<Int>()
+  for index, code in codes {
+    depths.push(max(1, (depths.last() else 0) + 1 - Int(steps_back[index] % 3)))
+    text.add("\n{" ".repeat(depths[index])}{code}")
+  }
+
+  joined = codes.flat_map(from => codes.map(to => "{from}-{to}"))
+  var expected = List<(Size?, source.Severity)>()
+  for index, code in codes {
+    is_branch = depths.get(index + 1) is some(next) and next > depths[index]
+    if joined.has(code) and not is_branch { expected.push((index + 2, :error)) }
+  }
+
+  expect read(text).problems.map(problem => (problem.word?.line, problem.severity)) == expected
 }
 
 test "no line of an accepted flat tree changes what a range of its codes means" (drawn: Drawn) {
