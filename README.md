@@ -48,8 +48,10 @@ stop at every fourth column, as the page shows them, and empty cells in a CSV in
 nothing is indented, a code goes under the longest other code that begins it. In such a tree, old or
 new, two of its own codes joined by a hyphen, as in D10-D14, look like a heading. That's an error:
 indent the tree, or remove the line. Any other code with a hyphen, such as 5-820, is an ordinary code.
-In an indented tree, a code that's another of its codes, a dot and more, as K1.1 is to K1, is an error
-unless it's somewhere under that code.
+
+In an indented tree, old or new, such a heading is an error if it's a leaf: indent its codes under it,
+or remove the line. And a code that's another of its codes, a dot and more, as K1.1 is to K1, is an
+error unless it's somewhere under that code.
 
 A label can be quoted as in a CSV, but has to stay on one line. A first line that begins with the word
 "code" is skipped, and any other title is read as a code.
@@ -206,6 +208,7 @@ These are proved too:
   and out of no other.
 - Whatever is pasted, no two codes of a tree are the same once it's read, and every link joins two
   leaves.
+- In a tree with no error, no leaf is two of that tree's codes joined by a hyphen.
 - Deleting a rule leaves the others alone, and is refused just when that rule has changed or gone
   since you were asked.
 
@@ -213,9 +216,9 @@ These are proved too:
 
 All of this is only tested:
 
-- **Reading a tree:** each line's code and label, what's under what, and noticing a stray heading or
-  indent. So it isn't proved which codes are leaves. A heading that's taken for a leaf counts as a
-  patient's code, and a patient's code that's taken for a branch is never reported.
+- **Reading a tree:** each line's code and label, what's under what, and noticing a stray indent.
+  So it isn't proved which codes are leaves. A heading that's taken for a leaf counts as a patient's
+  code, and a patient's code that's taken for a branch is never reported.
 - **Reading a list:** splitting it into terms, telling codes, ranges and wildcards apart, reading `%`
   and `.x`, and what a plain code, a branch or a range takes in. Expand shows what was read.
 - **Reading a table:** splitting it into rows, cells and codes, which codes are the old ones, which
@@ -264,9 +267,9 @@ the engine, in end_to_end.tests and list_text.tests.
 
 ## Limits
 
-- In a tree with no indentation, a heading isn't noticed if either of its ends is missing, or if it's
+- A heading with nothing indented under it isn't noticed if either of its ends is missing, or if it's
   a numeral such as IX. With no D14, D10-D14 is an ordinary code, so `D* except D10-D14` still takes
-  in D10.0. Indent such a tree.
+  in D10.0. Indent its codes under it.
 - A tree with no indentation is sorted and nested by spelling. So in A8, A9, A10, A11, B1 the range
   `A9-B1` misses A10 and A11. And K10 goes under K1, so listing K1 takes it in, and K1 is never
   reported as having no successor. Codes such as K1, K2 and K10 keep their order, and stay leaves,

@@ -16,16 +16,16 @@ pub data Outline { edition: Edition, problems: List<Problem> }
 
 data Entry { word: Word, label: Text, indent: Int }
 
-spec fn is_named_as_range(edition: Edition, at: Int) -> Bool {
+spec fn is_named_as_range(edition: Edition, code: Str) -> Bool {
   any first in edition.nodes {
-    any last in edition.nodes { edition.code(at) == "{first.code}-{last.code}" }
+    any last in edition.nodes { code == "{first.code}-{last.code}" }
   }
 }
 
 pub fn read(text: Str) -> Outline {
   // However a tree is laid out, a range of its codes never passes for one patient's code.
   claim source.has_errors(result.problems) or every at in 0..result.edition.size() {
-    not (result.edition.is_leaf(at) and is_named_as_range(result.edition, at))
+    not (result.edition.is_leaf(at) and is_named_as_range(result.edition, result.edition.code(at)))
   }
 
   var problems = List<Problem>()
@@ -33,9 +33,8 @@ pub fn read(text: Str) -> Outline {
   is_flat = entries.all(entry => entry.indent == entries[0].indent)
   rows = if is_flat { nest_by_prefix(entries) } else { nest_by_indent(entries, edit problems) }
   edition = Edition(rows)
-  problems.append(
-    if is_flat { stray_headings(edition, entries) } else { stray_codes(edition, entries) }
-  )
+  problems.append(stray_headings(edition, entries, is_flat))
+  if not is_flat { problems.append(stray_codes(edition, entries)) }
 
   problems.sort_by(problem => problem.word?.line else 0)
   Outline { edition, problems }
@@ -113,6 +112,7 @@ fn nest_by_indent(entries: [Entry], edit problems: List<Problem>) -> List<Row> {
 // Sorting puts each code just before those that it begins.
 fn nest_by_prefix(entries: [Entry]) -> List<Row> {
   claim if entries.all_distinct(entry => entry.word.text) { result.all_distinct(row => row.code) }
+  claim every row in result { entries.any(entry => entry.word.text == row.code) }
 
   var rows = List<Row>(), open_codes = List<Text>()
   sorted = entries.sorted_by(entry => entry.word.text[..])
@@ -128,16 +128,33 @@ fn nest_by_prefix(entries: [Entry]) -> List<Row> {
   rows
 }
 
-// Without indentation, nothing says what's under a heading such as K10-K14. It would pass for a
-// patient's code, and hide the range of the same name.
-fn stray_headings(edition: Edition, entries: [Entry]) -> List<Problem> {
-  advice = "Either indent the tree or remove the line."
-  entries
-    .filter(entry => joins_two_codes(edition, entry.word.text))
-    .map(entry => entry.word.error("{entry.word.text} looks like a heading. {advice}"))
+// Only indentation says what's under a heading such as K10-K14. With nothing indented under it, it
+// would pass for a patient's code, and hide the range of the same name.
+fn stray_headings(edition: Edition, entries: [Entry], is_flat: Bool) -> List<Problem> {
+  claim source.has_errors(result) or every entry in entries {
+    not (is_leaf(edition, entry.word.text) and is_named_as_range(edition, entry.word.text))
+  }
+
+  remedy = if is_flat { "indent the tree" } else { "indent its codes under it" }
+  advice = "Either {remedy} or remove the line."
+  var problems = List<Problem>()
+  for entry in entries {
+    code = entry.word.text
+    if joins_two_codes(edition, code) and (is_flat or is_leaf(edition, code)) {
+      problems.push(entry.word.error("{code} looks like a heading. {advice}"))
+    }
+  }
+
+  problems
+}
+
+fn is_leaf(edition: Edition, code: Str) -> Bool {
+  edition.find(code) is some(at) and edition.is_leaf(at)
 }
 
 fn joins_two_codes(edition: Edition, code: Str) -> Bool {
+  claim result == is_named_as_range(edition, code)
+
   for at, byte in code.bytes {
     if byte == '-' and edition.has(code[..at]) and edition.has(code[at + 1..]) { return true }
   }
