@@ -50,6 +50,12 @@ test "a code that has gone has no successor, with a row or without" {
   expect findings(table, "A1, A3") == ["A1: No successor", "A3: Carried over"]
 }
 
+test "a code that's alone in its row has no successor, however the row above ends" {
+  table = each("A1,A4,,\nA2,,,", "A1 -> A4\nA2", "A1 -> A4\nA2 ->")
+  expect approved(table, "A1, A2") == "A4"
+  expect findings(table, "A1, A2") == ["A2: No successor", "A1: Carried over"]
+}
+
 test "a code with no row whose label has changed is an error, until it has one" {
   label = each("Pox", "rash", "")
   tree = this_year.replace("Rash", label)

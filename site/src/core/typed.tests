@@ -170,6 +170,29 @@ test "a row with no arrow is refused just when its gaps suggest several old code
   }
 }
 
+const open_end =
+  "This row ends as if it had more codes, but can’t run on. Keep each row on one line."
+
+const doubtful_indent = "It isn’t clear whether this indented line carries on the row above. "
+  + "Keep each row on one line. If this is a row of its own, remove its indent."
+
+test "a row that wraps doesn't lose a link" {
+  expect yearly("A1 -> A4,\n      A2\nA2 -> A2") == ["1: {open_end}", "2: {doubtful_indent}"]
+  expect yearly("A1 -> A4,\nA2\nA2 -> A2") == ["1: {open_end}"]
+  expect yearly("A1 -> A4\n      A2\nA2 -> A2") == ["2: {doubtful_indent}"]
+  expect yearly("A1 ->\n      A2\nA2 -> A2") == ["2: {doubtful_indent}"]
+}
+
+test "a row with no arrow can end in empty cells, and one with an arrow can be indented" {
+  table = each("A1,A4,,\nA2,,,", "A1 -> A4\nA2", "A1 -> A4\nA2 ->")
+  expect yearly(table)[..2] == ["A1>A4", "A3>A3"]
+  expect yearly("A1 -> A4\n  A1 -> A2") == ["A1>A2", "A1>A4", "A2>A2", "A3>A3"]
+}
+
+test "a heading isn't a row, so it can't wrap" {
+  expect yearly("old -> new,\n  A1 A4") == ["A1>A4", "A2>A2", "A3>A3"]
+}
+
 test with_self_links {
   "", ["A1", "B2"]             => "A1 -> A1\nB2 -> B2\n"
   "A2 -> N1\n", ["B2"]         => "A2 -> N1\nB2 -> B2\n"

@@ -132,6 +132,25 @@ test "my own rows add links, and an error in them shows there and holds the resu
   expect tab.is_visible("The picture appears once both editions and the links have been read.")
 }
 
+test "a row that wraps, in either box, stops the conversion until it's on one line" {
+  (field, id) = each(("Link table", "link_table"), ("My own rows", "own_rows"))
+  tab = open_tab("/")
+  paste_over(tab, "Old edition", samples.last_year)
+  paste_over(tab, "New edition", samples.this_year)
+  paste_over(tab, "Link table", "A3 -> A3")
+  tab.type("Code list", "A1")
+  for wrapped in ["A4,\n      A2", "A4,\nA2", "A4\n      A2", "\n      A2"] {
+    paste_over(tab, field, "A1 -> {wrapped}\nA2 -> A2")
+    expect problems_in(tab, id).any(problem => problem.contains("Keep each row on one line."))
+    expect statuses(tab)[4] == "Not ready"
+  }
+
+  for rows in ["A1 -> A4, A2\nA2 -> A2", "A1 -> A4\n  A1 -> A2"] {
+    paste_over(tab, field, rows)
+    expect statuses(tab)[3..] == ["1 blend waiting", "Held back"]
+  }
+}
+
 test "my own rows are shared by every rule and tab, and outlast a reload" {
   (tab, other) = (open_tab("/"), open_tab("/"))
   other.click("Rule: Isolation alert")
