@@ -193,6 +193,64 @@ test "a heading isn't a row, so it can't wrap" {
   expect yearly("old -> new,\n  A1 A4") == ["A1>A4", "A2>A2", "A3>A3"]
 }
 
+test "wherever a row with an arrow wraps, a mark before the break or an indent after it is refused" {
+  (arrow, line_break) = (each("->", "=>", "→"), each("\n", "\r\n", " # and\n\n# also\n"))
+  for (before, after) in [("", "A2 A3"), (" A4", "A2 A3"), (" A4 A2", "A3")] {
+    for wrap in [",{line_break}", ";{line_break}", " | {line_break}", "{line_break}\u{a0}"] {
+      expect yearly("A1 {arrow}{before}{wrap}{after}")[0].contains("Keep each row on one line.")
+    }
+  }
+}
+
+// Each margin, with the columns that it takes up.
+const margins: List<(Text, Int)> = [("", 0), (" ", 1), ("\u{a0}", 1), ("  ", 2), ("     ", 5)]
+
+// Each ending, with whether it leaves a row open.
+const endings: List<(Text, Bool)> = [
+  ("", false),
+  ("\t", false),
+  (" # and,", false),
+  (",", true),
+  (" ;\t", true),
+  ("|\u{a0}", true),
+  (",, # and", true),
+]
+
+type Form = with_arrow | with_tab_and_arrow | without_arrow | comment | blank
+type Page = List<(u8, Form, u8)> where it.size <= 5
+
+test "a line is refused just when its ending or its indent makes it look like part of a row" (
+  page: Page,
+) {
+  var lines = List<Text>(), expected = List<Text>(), arrow_at: Int? = none
+  for index, (margin_number, form, ending_number) in page {
+    (margin, columns) = model.pick(margins, margin_number)
+    (ending, is_open) = model.pick(endings, ending_number)
+    lines.push(match form {
+      :with_arrow => "{margin}A1 -> A4{ending}"
+      :with_tab_and_arrow => "\tA1 -> A4{ending}"
+      :without_arrow => "{margin}A1{ending}"
+      :comment => "{margin}# A1 -> A4{ending}"
+      :blank => margin
+    })
+
+    if form is :with_arrow | :with_tab_and_arrow {
+      if is_open { expected.push("{index + 1}: {open_end}") }
+      arrow_at = if form == :with_arrow { columns } else { 4 }
+    } else if form == :without_arrow {
+      if arrow_at is some(above) and columns > above {
+        expected.push("{index + 1}: {doubtful_indent}")
+      }
+
+      arrow_at = none
+    }
+  }
+
+  unwrapped = lines.map(line => "{line.cut('#').0.replace("\u{a0}", "").trim_chars(separators)}")
+  expect yearly(lines.join("\n"))
+    == if expected.is_empty() { yearly(unwrapped.join("\n")) } else { expected }
+}
+
 test with_self_links {
   "", ["A1", "B2"]             => "A1 -> A1\nB2 -> B2\n"
   "A2 -> N1\n", ["B2"]         => "A2 -> N1\nB2 -> B2\n"
