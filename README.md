@@ -64,6 +64,10 @@ heading could be a mistyped link, so it needs a `#` before it. A row such as `A1
 arrow too, if its second code is another old one: it has only spaces between the first two, but a
 comma, semicolon, tab or bar later.
 
+A typed row has to stay on one line. So it's an error if a row with an arrow ends in a comma,
+semicolon or bar, comments aside, or if the next line of codes is indented further and has no arrow.
+A row with no arrow can end in empty cells, as a CSV's does.
+
 A **published** table is used untouched. You choose what parts its cells (tabs, commas, semicolons or
 runs of spaces), whether its first line is a heading, and two different columns for the old and the
 new codes. It isn't ready until both are chosen. With commas, a heading, and the old codes in column 3
@@ -250,6 +254,8 @@ the engine, in end_to_end.tests and list_text.tests.
   read in two ways stops the conversion. Capitals matter, and so do dots, unless a published table
   ignores them.
 - An old code with no successor doesn't hold the list back.
+- A typed heading isn't a row, so it can end in a comma and have rows indented under it, even if it
+  has an arrow. Blank lines and comments between two lines of codes don't hide a wrap.
 - A table with only a heading or comments is empty. One with a row is ready even if it links nothing,
   and one of your own rows is enough. A published row counts unless both its chosen cells are empty.
 - Your own row for an unchanged code that has no other row stops it carrying on by itself, with the
@@ -274,6 +280,8 @@ the engine, in end_to_end.tests and list_text.tests.
   `A9-B1` misses A10 and A11. And K10 goes under K1, so listing K1 takes it in, and K1 is never
   reported as having no successor. Codes such as K1, K2 and K10 keep their order, and stay leaves,
   when they're indented under one top line.
+- Other wraps in typed rows aren't noticed. `A1 -> A4` and then `A2` at the same indent are two rows,
+  and so are `A1, A4,` and then an indented `A2`. Both say that A2 has no successor.
 - A decision lapses if its new code's label or sources, their being on the list, or any of their
   labels change, or if the code becomes a branch. It also lapses if two listed sources, or two excluded
   ones, change places in the old tree. Only a blend then holds the list back.

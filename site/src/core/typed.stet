@@ -6,6 +6,8 @@ import ./source { Problem, Word }
 
 const separators = ascii_set(" \t,;|\"")
 const stronger_separators = ascii_set("\t,;|")
+const marks = ascii_set(",;|")
+const blanks = ascii_set(" \t")
 const arrows: List<Text> = ["->", "=>", "→"]
 
 // `spaced_codes` are the new codes that only spaces part from the old one, in a row that has no
@@ -15,19 +17,28 @@ data Row {
   new_codes: List<Word>,
   spaced_codes: List<Word>,
   has_crowded_cell: Bool,
+  has_arrow: Bool,
+  ends_in_mark: Bool,
+  indent: Int,
+  is_indented_under_arrow: Bool = false,
 }
 
 pub fn read(old_edition: Edition, new_edition: Edition, text: Str) -> Written {
   claim every link in result.links { link.joins_leaves(old_edition, new_edition) }
 
   var rows = List<Row>(), problems = List<Problem>()
-  for index, line in source.lines(text) {
+  for index, line in source.pasted_lines(text) {
     if read_row(line, index + 1) is some(row) { rows.push(row) }
   }
 
   if not rows.is_empty() and rows[0].is_heading(old_edition, new_edition) {
     heading = rows.remove(0)
     if has_plain_leaf(old_edition) { problems.push(heading.first_word().error(doubtful_heading)) }
+  }
+
+  for at in 1..rows.size {
+    above = rows[at - 1]
+    rows[at].is_indented_under_arrow = above.has_arrow and rows[at].indent > above.indent
   }
 
   link_up(old_edition, new_edition, rows, problems)
@@ -153,7 +164,8 @@ fn first_words(old_edition: Edition, rows: [Row]) -> Map<Int, Word> {
   found
 }
 
-fn read_row(line: Str, line_number: Size) -> Row? {
+fn read_row(pasted: Str, line_number: Size) -> Row? {
+  line = source.with_plain_spaces(pasted)
   (content, _) = line.cut('#')
   arrow = arrows.first_where(arrow => content.contains(arrow)) else "->"
   words =
@@ -168,11 +180,15 @@ fn read_row(line: Str, line_number: Size) -> Row? {
     1
   }
 
+  has_arrow = content.contains(arrow)
   Row {
     old_codes: words[..old_count],
     new_codes: words[old_count..],
-    spaced_codes: if content.contains(arrow) { [] } else { spaced_codes(content, words) },
-    has_crowded_cell: not content.contains(arrow) and has_crowded_first_cell(content, words),
+    spaced_codes: if has_arrow { [] } else { spaced_codes(content, words) },
+    has_crowded_cell: not has_arrow and has_crowded_first_cell(content, words),
+    has_arrow,
+    ends_in_mark: content.trim_end_chars(blanks).bytes is [.., last] and marks.has(last),
+    indent: source.width(pasted[..line.skip(0, blanks)]),
   }
 }
 
@@ -191,9 +207,11 @@ fn has_crowded_first_cell(content: Str, words: [Word]) -> Bool {
 }
 
 fn Row.first_word(self) -> Word { @old_codes.first() else @new_codes[0] }
+fn Row.last_word(self) -> Word { @new_codes.last() else @old_codes[@old_codes.size - 1] }
 
 // A link that's misread can hide a blend, so any doubt about what a row links is refused.
 fn Row.doubt(self, old_edition: Edition) -> Problem? {
+  if @doubt_about_wrap() is some(problem) { return problem }
   if @old_codes.is_empty() {
     return @first_word().error("This row has no old code. If it has none, write “none”.")
   }
@@ -216,6 +234,21 @@ fn Row.doubt(self, old_edition: Edition) -> Problem? {
   }
 
   source.code_after_none(@old_codes, means_none) else source.code_after_none(@new_codes, means_none)
+}
+
+// The rest of a wrapped row would be read as a row of its own. One with no arrow may come from a
+// CSV, and end in empty cells.
+fn Row.doubt_about_wrap(self) -> Problem? {
+  if @has_arrow and @ends_in_mark {
+    @last_word()
+      .error("This row ends as if it had more codes, but can’t run on. Keep each row on one line.")
+  } else if not @has_arrow and @is_indented_under_arrow {
+    advice = "Keep each row on one line. If this is a row of its own, remove its indent."
+    @first_word()
+      .error("It isn’t clear whether this indented line carries on the row above. {advice}")
+  } else {
+    none
+  }
 }
 
 fn with_arrow(old_codes: [Word], new_codes: [Word]) -> Text {
