@@ -56,6 +56,12 @@ test "a code that's alone in its row has no successor, however the row above end
   expect findings(table, "A1, A2") == ["A2: No successor", "A1: Carried over"]
 }
 
+test "two old codes before an arrow are retired together, or make a blend" {
+  expect approved("A1, A2 -> none", "A1, A2") == ""
+  expect findings("A1, A2 -> none", "A1, A2") == ["A1: No successor", "A2: No successor"]
+  expect helpers.waiting_codes(crosswalk(last_year, this_year, "A1, A2 -> A4"), "A1") == ["A4"]
+}
+
 test "a code with no row whose label has changed is an error, until it has one" {
   label = each("Pox", "rash", "")
   tree = this_year.replace("Rash", label)

@@ -28,6 +28,12 @@ test "only the two chosen columns are read" {
   expect outcome(titled_table, titled) == ["A1.0>N1.0", "A2>N2.0", "A2>N2.1"]
 }
 
+test "a first cell can have several old codes, which a typed row's can't" {
+  format = Format { ..plain, separator: :semicolons }
+  found = outcome("A1, A2;A4", format, old_tree: helpers.last_year, new_tree: helpers.this_year)
+  expect found[..3] == ["A1>A4", "A2>A4", "A3>A3"]
+}
+
 test "a table isn't read without two different columns" {
   (old_column, new_column): (Column?, Column?) = each((4, none), (none, 2), (none, none), (2, 2))
   expect outcome(titled_table, Format { ..titled, old_column, new_column }) == ["no columns"]

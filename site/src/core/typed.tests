@@ -135,6 +135,33 @@ test "an old code after a space isn't taken for a successor, if the row has othe
   expect yearly("A1 A2,") == ["{doubt} Write either “A1 A2 -> none” or “A1 -> A2”."]
 }
 
+test "two old codes in the first cell aren't taken for a code and its successor" {
+  doubt = "1: It isn’t clear whether A2 is an old code or a successor."
+  expect yearly(each(`"A1, A2",`, "A1, A2\t", "A1, A2;", `"A1 A2"`, `"A1;A2`))
+    == ["{doubt} Write either “A1 A2 -> none” or “A1 -> A2”."]
+  expect yearly(each("A1, A2;A4", "A1; A2,A4", "A1, A2|A4"))
+    == ["{doubt} Write either “A1 A2 -> A4” or “A1 -> A2, A4”."]
+  expect yearly(each(`"A1 A2, A3",A4`, "A1|A2|A3,A4"))
+    == ["{doubt} Write either “A1 A2 A3 -> A4” or “A1 -> A2, A3, A4”."]
+}
+
+test "an old code is a successor if nothing puts it in the first cell" {
+  text = each(
+    "A1, A2, A4",
+    "A1;A2;A4",
+    "A1,A2,A4,,",
+    "A1 A2 A4",
+    `A1,"A2; A4"`,
+    "A1;A4, A2",
+    "A1\tA2, A4",
+    `A1,A2,"A2; A4"`,
+    `"A1","A2";A4`,
+    "A1,A2,A4 # a; b",
+  )
+
+  expect yearly(text) == ["A1>A2", "A1>A4", "A2>A2", "A3>A3"]
+}
+
 test "a row that has only one meaning is read, though it names other old codes" {
   text =
     each("A1 -> A2, A4", "A1, A2, A4", "A1 A2 A4", "A1 A4, A2", "A1 \"A2, A4\"", "A1 A2 A4 # a, b")

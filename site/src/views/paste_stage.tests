@@ -151,6 +151,23 @@ test "a row that wraps, in either box, stops the conversion until it's on one li
   }
 }
 
+test "two old codes in a first cell, in either box, stop the conversion until they have an arrow" {
+  (field, id) = each(("Link table", "link_table"), ("My own rows", "own_rows"))
+  tab = open_tab("/")
+  paste_over(tab, "Old edition", samples.last_year)
+  paste_over(tab, "New edition", samples.this_year)
+  paste_over(tab, "Link table", "A3 -> A3")
+  tab.type("Code list", "A1")
+  for row in [`"A1, A2",`, "A1, A2\t", "A1, A2;", "A1, A2;A4", "A1; A2,A4", "A1, A2|A4"] {
+    paste_over(tab, field, row)
+    expect problems_in(tab, id).any(problem => problem.contains("“A1 A2 -> "))
+    expect statuses(tab)[4] == "Not ready"
+  }
+
+  paste_over(tab, field, "A1, A2 -> A4")
+  expect statuses(tab)[3..] == ["1 blend waiting", "Held back"]
+}
+
 test "my own rows are shared by every rule and tab, and outlast a reload" {
   (tab, other) = (open_tab("/"), open_tab("/"))
   other.click("Rule: Isolation alert")
