@@ -1,3 +1,4 @@
+import csv
 import ./helpers
 import ./model
 import ./outline
@@ -65,7 +66,10 @@ test "a range isn't read as just its two ends" {
 }
 
 test "an old code in the first cell isn't taken for a successor" {
+  doubt = "1: It isn’t clear whether B2 is an old code or a successor."
   expect outcome(each("A1, B2\tN1", "\"A1, B2\",N1"))
+    == ["{doubt} Write either “A1 B2 -> N1” or “A1 -> B2, N1”."]
+  expect outcome(each("A1, N2\tN1", "\"A1, N2\",N1"))
     == ["1: The first cell has several codes. If they’re all old ones, put an arrow after them."]
 }
 
@@ -170,30 +174,79 @@ test "a row that has only one meaning is read, though it names other old codes" 
   expect yearly("A2 A2, A4") == ["A2>A2", "A2>A4", "A3>A3"]
 }
 
-const gaps: List<Text> = [" ", "  ", "\u{a0}", ",", ", ", " ;", "\t", " | "]
+test "however a spreadsheet saves a first cell of several old codes, both meanings are shown" {
+  (separator, gap) = (each(",;|\t".bytes), each(" ", ",", ", ", "; ", " | "))
+  for old_codes in ["A1 A2", "A2 A1", "A1 A2 A3"] {
+    for new_codes in ["", "none", "A4", "A3 A4"] {
+      var out = csv.Writer.for_programs(separator)
+      out.write_row([old_codes.replace(" ", gap), new_codes.replace(" ", gap)])
+      meant = if new_codes.is_empty() { "none" } else { new_codes.replace(" ", ", ") }
+      expect yearly(out.take_text())[0].contains("Write either “{old_codes} -> {meant}” or")
+    }
+  }
+}
+
+// Each gap, with what it has besides spaces.
+const gaps: List<(Text, Text)> = [
+  (" ", ""),
+  ("  ", ""),
+  ("\u{a0}", ""),
+  (",", ","),
+  (", ", ","),
+  (" ;", ";"),
+  ("\t", "\t"),
+  (" | ", "|"),
+  (",,", ",,"),
+  (",\t", ",\t"),
+]
 
 // Each successor comes with the gap before it.
 type Successors = List<(u8, u8)> where 1 <= it.size <= 3
 
-test "a row with no arrow is refused just when its gaps suggest several old codes" (
+test "a row with no arrow is refused just when its gaps or quotes suggest several old codes" (
   drawn: Successors,
+  last_gap: u8?,
+  quoted_ends: (u8, u8)?,
 ) {
   // AA and AB are in both editions, and the rest only in the new one.
   (old_text, new_text) = ("AA\nAB", kept_codes.join("\n"))
-  between = drawn.map(((gap, _)) => model.pick(gaps, gap))
-  codes = drawn.map(((_, code)) => model.pick(kept_codes, code))
-  row = "AA" + List.filled_by(drawn.size, at => between[at] + codes[at]).join("")
+  successors = drawn.map(((_, code)) => model.pick(["AB", "AB", "AA", "AC", "AD"], code))
+  codes = ["AA"] + successors
+  var between = drawn.map(((gap, _)) => model.pick(gaps, gap))
+  between.push(if last_gap is some(gap) { model.pick(gaps, gap) } else { ("", "") })
 
-  is_spaces = between.map(gap => gaps[..3].has(gap))
-  is_mixed = is_spaces[0] and codes[0] == "AB" and is_spaces.has(false)
-  is_crowded = between.find("\t") is some(at) and at > 0
+  // The codes from `open` to `close` are in quotation marks, and so are the gaps between them.
+  ends = if quoted_ends is some((one, other)) {
+    [Int(one) % codes.size, Int(other) % codes.size].sorted()
+  } else {
+    [-1, -1]
+  }
+
+  (open, close) = (ends[0], ends[1])
+  var row = "", unquoted = ""
+  for at, code in codes {
+    row.add(if at == open { "\"{code}" } else { code })
+    row.add(if at == close { "\"{between[at].0}" } else { between[at].0 })
+    if not (open <= at < close) { unquoted.add(between[at].1) }
+  }
+
+  first_gap = between[0].1
+  is_mixed = if open == 0 or open == 1 {
+    open == 0 and close > 0
+  } else if first_gap == "" {
+    between.any(gap => gap.1 != "")
+  } else {
+    first_gap is "," | ";" | "|" and unquoted.replace(first_gap, "") != ""
+  }
+
+  first_cell_end = if open == 0 { close } else { between.find_where(gap => gap.1.has('\t')) else 0 }
   found = outcome(row, old_text, new_text)
-  if is_mixed {
-    expect found.size == 1 and found[0].contains("“AA -> {codes.join(", ")}”")
-  } else if is_crowded {
+  if is_mixed and successors[0] == "AB" {
+    expect found.size == 1 and found[0].contains("“AA -> {successors.join(", ")}”")
+  } else if 0 < first_cell_end < successors.size {
     expect found.size == 1 and found[0].starts_with("1: The first cell has several codes.")
   } else {
-    expect found == outcome("AA -> {codes.join(" ")}", old_text, new_text)
+    expect found == outcome("AA -> {successors.join(" ")}", old_text, new_text)
   }
 }
 
