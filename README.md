@@ -60,9 +60,16 @@ The link table is read as Typed or as Published. In a **typed** one, a row is an
 successors, with commas, tabs, spaces or an arrow between them. Several old codes need an arrow after
 them, and there are no ranges. `none` or `-` means no code, and no code can follow it on its side. The
 table can have a heading, but no other columns. If any of the old edition's leaves is a plain word, a
-heading could be a mistyped link, so it needs a `#` before it. A row such as `A1 A2, A4` needs an
-arrow too, if its second code is another old one: it has only spaces between the first two, but a
-comma, semicolon, tab or bar later.
+heading could be a mistyped link, so it needs a `#` before it.
+
+A row needs an arrow too if its second code is another old one, and the first two seem to share a
+cell. The error shows both meanings.
+
+| A row such as | Has its first two codes |
+|-|-|
+| `"A1, A2",` | In one quoted cell |
+| `A1 A2, A4` | Parted by just spaces, with a comma, semicolon, bar or tab later |
+| `A1, A2;A4` | Parted by just a comma, semicolon or bar and any spaces, with a different one, or a tab, later and outside quotation marks |
 
 A typed row has to stay on one line. So it's an error if a row with an arrow ends in a comma,
 semicolon or bar, comments aside, or if the next line of codes is indented further and has no arrow.
@@ -256,6 +263,7 @@ the engine, in end_to_end.tests and list_text.tests.
 - An old code with no successor doesn't hold the list back.
 - A typed heading isn't a row, so it can end in a comma and have rows indented under it, even if it
   has an arrow. Blank lines and comments between two lines of codes don't hide a wrap.
+- A tab before a typed row's comment counts as a later tab, so `A1, A2` needs an arrow if one follows.
 - A table with only a heading or comments is empty. One with a row is ready even if it links nothing,
   and one of your own rows is enough. A published row counts unless both its chosen cells are empty.
 - Your own row for an unchanged code that has no other row stops it carrying on by itself, with the
@@ -282,6 +290,7 @@ the engine, in end_to_end.tests and list_text.tests.
   when they're indented under one top line.
 - Other wraps in typed rows aren't noticed. `A1 -> A4` and then `A2` at the same indent are two rows,
   and so are `A1, A4,` and then an indented `A2`. Both say that A2 has no successor.
+- The typed row `A1,A2,A4` always means one old code and two successors, even if A2 is an old code too.
 - A decision lapses if its new code's label or sources, their being on the list, or any of their
   labels change, or if the code becomes a branch. It also lapses if two listed sources, or two excluded
   ones, change places in the old tree. Only a blend then holds the list back.

@@ -7,15 +7,16 @@ import ./source { Problem, Word }
 const separators = ascii_set(" \t,;|\"")
 const stronger_separators = ascii_set("\t,;|")
 const marks = ascii_set(",;|")
+const spaces = ascii_set(" ")
 const blanks = ascii_set(" \t")
 const arrows: List<Text> = ["->", "=>", "→"]
 
-// `spaced_codes` are the new codes that only spaces part from the old one, in a row that has no
-// arrow and goes on with another separator.
+// `first_cell_codes` are the new codes that seem to share the old one's cell, in a row that has no
+// arrow.
 data Row {
   old_codes: List<Word>,
   new_codes: List<Word>,
-  spaced_codes: List<Word>,
+  first_cell_codes: List<Word>,
   has_crowded_cell: Bool,
   has_arrow: Bool,
   ends_in_mark: Bool,
@@ -184,7 +185,7 @@ fn read_row(pasted: Str, line_number: Size) -> Row? {
   Row {
     old_codes: words[..old_count],
     new_codes: words[old_count..],
-    spaced_codes: if has_arrow { [] } else { spaced_codes(content, words) },
+    first_cell_codes: if has_arrow { [] } else { first_cell_codes(content, words) },
     has_crowded_cell: not has_arrow and has_crowded_first_cell(content, words),
     has_arrow,
     ends_in_mark: content.trim_end_chars(blanks).bytes is [.., last] and marks.has(last),
@@ -192,11 +193,39 @@ fn read_row(pasted: Str, line_number: Size) -> Row? {
   }
 }
 
-fn spaced_codes(content: Str, words: [Word]) -> List<Word> {
+fn first_cell_codes(content: Str, words: [Word]) -> List<Word> {
   [first, second, ..] = words else return []
-  (run, some(_)) = content[first.end..].cut_in(stronger_separators) else return []
-  if content[first.end..second.start].has('"') { return [] }
-  words[1..].filter(word => word.start < first.end + run.size)
+  end = first_cell_end(content, first, second) else return []
+  words[1..].filter(word => word.start < end)
+}
+
+// Returns none unless the first two words seem to share a cell. They do if they're quoted together,
+// or if what's between them isn't what parts the rest of the row.
+fn first_cell_end(content: Str, first: Word, second: Word) -> Int? {
+  quoted_end = find_unquoted(content, first.start, _ => true) else content.size
+  if second.start < quoted_end { return quoted_end }
+
+  match content[first.end..second.start].trim_chars(spaces).bytes {
+    [] => second.start + try content[second.start..].find_in(stronger_separators)
+    [mark] if marks.has(mark) => {
+      find_unquoted(content, second.end, byte => byte != mark and stronger_separators.has(byte))
+    }
+    else => none
+  }
+}
+
+// Finds a byte that's outside quotation marks, at `start` or later.
+fn find_unquoted(content: Str, start: Int, is_wanted: fn(u8) -> Bool) -> Int? {
+  var is_quoted = false
+  for at, byte in content.bytes {
+    if byte == '"' {
+      is_quoted = not is_quoted
+    } else if at >= start and not is_quoted and is_wanted(byte) {
+      return at
+    }
+  }
+
+  none
 }
 
 // Whether quotation marks or a tab set several words apart from the rest of the row.
@@ -217,11 +246,11 @@ fn Row.doubt(self, old_edition: Edition) -> Problem? {
   }
 
   first = @old_codes[0]
-  if @spaced_codes.first() is some(second)
+  if @first_cell_codes.first() is some(second)
       and second.text != first.text
       and old_edition.has(first.text)
       and old_edition.has(second.text) {
-    as_old = with_arrow(@old_codes + @spaced_codes, @new_codes[@spaced_codes.size..])
+    as_old = with_arrow(@old_codes + @first_cell_codes, @new_codes[@first_cell_codes.size..])
     advice = "Write either “{as_old}” or “{with_arrow(@old_codes, @new_codes)}”."
     return second.error(
       "It isn’t clear whether {second.text} is an old code or a successor. {advice}"
