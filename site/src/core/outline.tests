@@ -230,6 +230,16 @@ test "codes that are indented under one top line keep their order, and stay leav
   expect problems(tree) == [] and helpers.listed_codes(tree, "K") == "K1 K2 K10"
 }
 
+test "codes that are indented under a heading that begins with Code stay leaves too" {
+  text = each("Code Label\n  K1 Ague\n  K2 Fever\n  K10 Rash", "code,label\n,K1\n,K2\n,K10")
+  expect problems(text) == [] and shape(text) == ["K1", "K2", "K10"]
+}
+
+test "codes that aren't indented further than such a heading are nested by spelling" {
+  text = each("Code\nK1\nK2\nK10", "  Code\n  K1\n  K2\n  K10", "  Code\nK1\nK2\nK10")
+  expect problems(text) == [] and shape(text) == ["K1", "K10<K1", "K2"]
+}
+
 // Each code, with those that it's a dot and more beyond, worked out by hand.
 const dotted_codes: List<(Text, List<Text>)> = [
   ("K1", []),

@@ -1,6 +1,6 @@
 import test_tabs { css, open_tab }
 import ../core/helpers as samples
-import ./helpers { paste_over, problems_in, statuses }
+import ./helpers { compact_list, paste_over, problems_in, statuses }
 
 with test_tabs
 
@@ -115,6 +115,26 @@ test "a heading with nothing under it, in either tree, stops the conversion unti
   paste_over(tab, "New edition", mended)
   expect statuses(tab)[1] == "2 old codes"
     and statuses(tab)[3..] == ["1 blend waiting", "Held back"]
+}
+
+test "a code that's indented under the line Code Label, in either tree, is a patient's code" {
+  tree = "Code Label\n  K1 Ague\n  K2 Fever\n  K10 Rash"
+  tab = open_tab("/")
+  paste_over(tab, "Old edition", tree)
+  paste_over(tab, "New edition", "N\n  N1\n  N2\n  N10")
+  paste_over(tab, "Link table", "K2 -> N2\nK10 -> N10")
+  tab.type("Code list", "K1")
+  expect statuses(tab)[4] == "0 codes approved" and compact_list(tab) == []
+  expect tab.copied() == "# Isolation alert\n# No successor, so not covered: K1 Ague"
+
+  paste_over(tab, "Old edition", tree.replace("  ", ""))
+  expect compact_list(tab) == ["N10"]
+
+  paste_over(tab, "Old edition", samples.last_year)
+  paste_over(tab, "New edition", tree)
+  paste_over(tab, "Link table", "A1 -> K1")
+  tab.type("Code list", "A1")
+  expect tab.count(css(".problems li")) == 0 and compact_list(tab) == ["K1"]
 }
 
 test "my own rows add links, and an error in them shows there and holds the result back" {
