@@ -240,6 +240,25 @@ test "codes that aren't indented further than such a heading are nested by spell
   expect problems(text) == [] and shape(text) == ["K1", "K10<K1", "K2"]
 }
 
+const headings: List<Text> = ["Code", "code\tlabel", `"CODE","Label"`, "# Last year\n\nCode Label"]
+
+test "a skipped heading changes nothing, unless it's a top line that codes are indented under" (
+  draw: TreeDraw,
+  heading: u8,
+  step: u8,
+) {
+  lines = model.grow("A", draw).text.lines().map(line => "{line}")
+  (top, margin) = (model.pick(headings, heading), model.pick(steps, step))
+  indented = lines.map(line => margin + line).join("\n")
+  expect shape("{top}\n{lines.join("\n")}") == shape(lines.join("\n"))
+  expect shape("{margin}Code\n{indented}") == shape(lines.join("\n"))
+
+  // Then it's like any other top line, but for not being a code.
+  expect shape("{top}\n{indented}")
+    == shape("Z\n{indented}")[1..].map(node => node.replace("<Z", ""))
+  expect problems("{top}\n{indented}") == problems("{"\n".repeat(top.count("\n"))}Z\n{indented}")
+}
+
 // Each code, with those that it's a dot and more beyond, worked out by hand.
 const dotted_codes: List<(Text, List<Text>)> = [
   ("K1", []),
