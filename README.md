@@ -54,7 +54,8 @@ or remove the line. And a code that's another of its codes, a dot and more, as K
 error unless it's somewhere under that code.
 
 A label can be quoted as in a CSV, but has to stay on one line. A first line that begins with the word
-"code" is skipped, and any other title is read as a code.
+"code" is skipped, and any other title is read as a code. If codes are indented further than that
+skipped line, the tree counts as indented.
 
 The link table is read as Typed or as Published. In a **typed** one, a row is an old code and then its
 successors, with commas, tabs, spaces or an arrow between them. Several old codes need an arrow after

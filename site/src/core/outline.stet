@@ -29,8 +29,9 @@ pub fn read(text: Str) -> Outline {
   }
 
   var problems = List<Problem>()
-  entries = usable_entries(text, edit problems)
+  (heading_indent, entries) = usable_entries(text, edit problems)
   is_flat = entries.all(entry => entry.indent == entries[0].indent)
+    and not (heading_indent is some(top) and entries.any(entry => entry.indent > top))
   rows = if is_flat { nest_by_prefix(entries) } else { nest_by_indent(entries, edit problems) }
   edition = Edition(rows)
   problems.append(stray_headings(edition, entries, is_flat))
@@ -40,10 +41,11 @@ pub fn read(text: Str) -> Outline {
   Outline { edition, problems }
 }
 
-fn usable_entries(text: Str, edit problems: List<Problem>) -> List<Entry> {
-  claim result.all_distinct(entry => entry.word.text)
+// A heading that begins with "Code" is skipped, so this returns its indent as well as the entries.
+fn usable_entries(text: Str, edit problems: List<Problem>) -> (Int?, List<Entry>) {
+  claim result.1.all_distinct(entry => entry.word.text)
 
-  var entries = List<Entry>(), first_lines = Map<Text, Int>()
+  var entries = List<Entry>(), first_lines = Map<Text, Int>(), heading_indent: Int? = none
   for index, line in source.pasted_lines(text) {
     invariant every entry in entries { first_lines.has(entry.word.text) }
 
@@ -57,9 +59,9 @@ fn usable_entries(text: Str, edit problems: List<Problem>) -> List<Entry> {
     }
 
     is_heading = entries.is_empty() and word.text.lower_ascii() == "code"
-    if is_heading { continue }
-
-    if not is_code(word.text) {
+    if is_heading {
+      heading_indent = heading_indent else entry.indent
+    } else if not is_code(word.text) {
       problems.push(word.error("“{word.text}” can’t be a code. {code_advice}"))
     } else if first_lines.get(word.text) is some(first) {
       problems.push(word.error("{word.text} is already on line {first}."))
@@ -69,7 +71,7 @@ fn usable_entries(text: Str, edit problems: List<Problem>) -> List<Entry> {
     }
   }
 
-  entries
+  (heading_indent, entries)
 }
 
 const code_advice = "Use letters, digits, dots and hyphens, and not the words except, to or none."
