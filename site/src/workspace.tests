@@ -1,5 +1,6 @@
 import json
 import test_tabs { BrowserTab, css, open_blank_tab, open_tab }
+import ./core/helpers as samples
 import ./core/rulebook { Rulebook }
 import ./views/helpers {
   choose_columns, compact_list, finish_example, open_stage, stars_box, statuses, table_badge,
@@ -224,4 +225,25 @@ test "a heading over 70,000 codes is written as its 7,000 starred branches" {
   tab.click("Copy list")
   expect tab.copied()
     == "# Isolation alert\n{numbered(6_999, number => "A{number}*")}\nA06999* except A06999.9"
+}
+
+test "a list of 3,500 starred branches is opened, reloaded and typed in, as a plain one is" {
+  set_time_limit(2m)
+  star = each("", "*")
+  (branches, tree) = samples.large_edition()
+  lines = List.filled_by(3_500, at => "{branches[2 * at]}{star}\n").join("")
+  book = Rulebook { rules: [Rule { id: 1, list: lines }] }
+  saved = Work { old_tree: tree, new_tree: tree, link_table: "A000.0 -> A000.0", book }
+
+  tab = open_tab("/")
+  tab.add_file("work.json", "application/json", json.encode(saved).bytes)
+  tab.type(css(".masthead input[type=file]"), "work.json")
+  open_stage(tab, "result")
+  expect statuses(tab)[1] == "35,000 old codes" and statuses(tab)[4] == "35,000 codes approved"
+
+  tab.reload()
+  open_stage(tab, "paste")
+  tab.press_in("Code list", "control+end")
+  for key in "A001.1".chars { tab.press("{key}") }
+  expect statuses(tab)[1] == "35,001 old codes" and statuses(tab)[4] == "35,001 codes approved"
 }

@@ -109,6 +109,21 @@ pub const blood_links = "D10.0 5A0\nD10.9 5A1\nD11.0 5A0\nD11.9 5A2\nD14 5A3\nD2
 pub const last_year = "A\n  A1 Ague\n  A2 Fever\n  A3 Rash"
 pub const this_year = "A\n  A2 Fever\n  A3 Rash\n  A4 Chill"
 
+// Returns 7,000 branches such as A001, in 26 chapters, and a tree that has ten leaves under each.
+pub fn large_edition() -> (List<Text>, Text) {
+  var branches = List<Text>(), tree = ""
+  for number in 0..7_000 {
+    chapter = Char(u8('A' + number / 270))
+    branch = "{chapter}{(number % 270).zero_pad(3)}"
+    if number % 270 == 0 { tree.add("{chapter} Chapter\n") }
+    tree.add("  {branch} Fevers\n")
+    for last in 0..10 { tree.add("    {branch}.{last} Fever\n") }
+    branches.push(branch)
+  }
+
+  (branches, tree)
+}
+
 // A pair for published tables, with branches on both sides.
 pub const dry_and_wet = "A1\n  A1.0 Dry\n  A1.1 Wet\nA2 Fever\nA3 Rash"
 pub const two_branches = "N1\n  N1.0\n  N1.1\nN2\n  N2.0\n  N2.1"
