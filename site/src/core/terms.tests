@@ -97,6 +97,34 @@ test "in any tree, a wildcard takes in or out just what a plain model says" (
   }
 }
 
+test "in any tree, a code's beginning and a star take in or out just the leaves that begin so" (
+  places: [(u8, u8); 10],
+  number: u8,
+  is_percent: Bool,
+) {
+  (tree, paths) = grow_tree(places)
+  leaves = paths.map(path => path[path.size - 1])
+  code = model.pick(codes + ["0", "I11", "Z"], number)
+  for size in 0..=code.size {
+    (stem, star) = (code[..size], if is_percent { "%" } else { "*" })
+    taken = leaves.filter(leaf => leaf.starts_with(stem))
+    if taken.is_empty() {
+      heading = paths.flat_map(path => path).first_where(above => above.starts_with(stem))
+      advice = if heading is some(name) { "write {name} plainly." } else { "“{stem}{star}”." }
+      problems = shorthand.read(outline.read(tree).edition, stem + star).problems
+      expect source.has_errors(problems) and problems[0].message.ends_with(advice)
+    } else {
+      expect listed_codes(tree, stem + star) == taken.join(" ")
+      expect listed_codes(tree, "root except {stem}{star}")
+        == leaves.filter(leaf => not taken.has(leaf)).join(" ")
+    }
+  }
+}
+
+test "what comes before a final star can be a pattern too" {
+  expect listed_codes(old_blood_tree, each("D?0.*", "*0.*", `D\10*`)) == "D10.0 D10.9"
+}
+
 test "a percent sign is a wildcard before .x too" {
   tree = "K10\n  K10.1\n  K10.2\n  K10.8\n  K10.9\nK11"
   expect listed_codes(tree, each("K1*.x", "K1%.x")) == "K10.1 K10.2 K10.8 K10.9"
