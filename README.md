@@ -9,6 +9,7 @@ It's written in Stet, whose pages are experimental. It has only been tried in Ch
     stet run --watch    # serves it at http://127.0.0.1:8080
     stet prove          # proves the claims
     stet test           # runs the tests, which need Node 22.15 or later and Chromium
+    stet test --scripts # also times long starred lists
     stet release        # writes the site to site/dist
 
 ## Using it
@@ -212,7 +213,8 @@ tested.
 
 **A wildcard never takes a code in, or out, just because of how a heading above it is named.** It's
 proved that a wildcard takes in just the leaves that [Using it](#using-it) describes, and is an error
-just when there are none.
+just when there are none. That covers the quick search for a code's beginning and a star, whose speed
+is only tested.
 
 These are proved too:
 
@@ -251,7 +253,8 @@ of ranges, wildcards and exceptions. It then compares the compact list, the repo
 model, before and after decisions are made, and once some of them have lapsed. Another, in
 published_model.tests, draws published tables in every format, with rows of the author's own, and
 compares their links, blends and codes with no successor. Starred lists are compared with a model of
-the engine, in end_to_end.tests and list_text.tests.
+the engine, in end_to_end.tests and list_text.tests. test/starred_speed.stet times the reading of long
+starred lists against plain ones, without the page's drawing.
 
 ## Where the brief was silent
 
@@ -312,11 +315,14 @@ the engine, in end_to_end.tests and list_text.tests.
 - The page isn't meant for editing a whole classification. It shows only the first lines of one until
   you press Edit, which can take a few seconds. With two trees of 70,000 codes, loading took under
   2 seconds on the author's machine, and moving between stages or typing in the list 0.3 or less.
-  Typing took about 0.5 in a list of 100 wildcards, or one that excepts 7,000 scattered codes. A
-  line's time grows with its codes times its exceptions, so excepting 12,000 scattered codes from a
-  branch of 30,000 added over 10 seconds to a pass through the stages. Reading a published table of
-  70,000 rows and six columns took about 0.4 seconds, and ticking Stars for branches about 0.5, even
-  where that made 70,000 lines.
+  Typing took about 0.5 in a list that excepts 7,000 scattered codes. A line's time grows with its
+  codes times its exceptions, so excepting 12,000 scattered codes from a branch of 30,000 added over
+  10 seconds to a pass through the stages. Reading a published table of 70,000 rows and six columns
+  took about 0.4 seconds, and ticking Stars for branches about 0.5, even where that made 70,000 lines.
+- Only a wildcard that's the beginning of a code and then one `*` or `%`, or `.x`, is about as quick as
+  a plain name, before `except` or after it. With 70,000 codes, a list of 3,500 opened in a second and
+  took 0.2 for a key. Any other, such as `*.9` or `FV1?.0`, is tried on every code at every key. There
+  100 took about 0.5 seconds a key, and thousands freeze the page.
 
 ## The code
 

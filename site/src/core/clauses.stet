@@ -52,32 +52,31 @@ pub fn leaves_in(edition: Edition, spans: [Span]) -> List<Int> {
 
 // Returns a span for each run of taken leaves, whatever branches come between them. A span for each
 // leaf would mean the same, but every leaf of a line is compared with every span that it excepts.
-pub fn leaf_runs(edition: Edition, is_taken: [Bool]) -> List<Span> {
-  require is_taken.size == edition.size()
+pub fn leaf_runs(edition: Edition, taken: [Int]) -> List<Span> {
+  proved require every at in taken { 0 <= at < edition.size() }
   claim every at in 0..edition.size() {
-    if edition.is_leaf(at) { result.any(span => span.has(at)) == is_taken[at] }
+    if edition.is_leaf(at) { result.any(span => span.has(at)) == taken.has(at) }
   }
 
-  claim result.is_empty()
-    == every at in 0..edition.size() { not (edition.is_leaf(at) and is_taken[at]) }
+  claim result.is_empty() == not taken.any(at => edition.is_leaf(at))
 
-  var runs = List<Span>(), is_in_run = false
-  for at, is_wanted in is_taken {
-    invariant if is_in_run {
-      runs.last() is some(run)
-        and 0 <= run.start < run.end <= at
-        and every between in run.end..at { not edition.is_leaf(between) }
-    }
-
+  var runs = List<Span>()
+  for at in taken {
     if not edition.is_leaf(at) { continue }
-    if is_wanted and is_in_run {
+    if runs.last() is some(run) and next_leaf(edition, run.end) == at {
       runs[runs.size - 1].end = at + 1
-    } else if is_wanted {
+    } else {
       runs.push(Span { start: at, end: at + 1 })
     }
-
-    is_in_run = is_wanted
   }
 
   runs
+}
+
+fn next_leaf(edition: Edition, start: Int) -> Int? {
+  for at in start..edition.size() {
+    if edition.is_leaf(at) { return at }
+  }
+
+  none
 }

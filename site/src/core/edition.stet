@@ -21,11 +21,19 @@ pub type Edition {
   pub readonly nodes: List<Node>,
   positions: Map<Text, Int>,
   spellings: Map<Text, Text>,
+  // Every position, sorted by its code, so that the codes that begin alike are together.
+  by_code: List<Int>,
 }
   claim every at, node in @nodes { at < node.end <= @nodes.size }
   // Looking a code up finds its own node, and never another.
   claim every at, node in @nodes { @positions.get(node.code) == at }
   claim every code, at in @positions { 0 <= at < @nodes.size and @nodes[at].code == code }
+  claim every at: Int { @by_code.has(at) == (0 <= at < @nodes.size) }
+  claim every later in 0..@by_code.size {
+    every earlier in 0..later {
+      @nodes[@by_code[earlier]].code <= @nodes[@by_code[later]].code
+    }
+  }
 
 spec fn ends_at(rows: [Row], at: Int, end: Int) -> Bool {
   0 <= at < end <= rows.size
@@ -54,7 +62,8 @@ pub fn Edition.new(rows: [Row]) -> Edition {
   }
 
   spellings = Map.of(rows, row => (loose_spelling(row.code), row.code))
-  Edition { nodes, positions, spellings }
+  by_code = List.filled_by(nodes.size, at => at).sorted_by(at => nodes[at].code[..])
+  Edition { nodes, positions, spellings, by_code }
 }
 
 fn find_end(rows: [Row], at: Int) -> Int {
@@ -108,6 +117,21 @@ pub fn Edition.leaves_under(self, top: Int) -> List<Int> {
   }
 
   leaves
+}
+
+// Returns the branches and leaves whose codes begin with the stem, in the edition's order.
+pub fn Edition.beginning_with(self, stem: Str) -> List<Int> {
+  claim every at: Int {
+    result.has(at) == (0 <= at < @size() and @code(at).starts_with(stem))
+  }
+
+  rest = @by_code[@by_code.partition_point(at => @code(at) < stem)..]
+  var found: List<Int> = rest[..rest.partition_point(at => @code(at).starts_with(stem))]
+  prove every at in found { @code(at).starts_with(stem) }
+
+  // Most trees are in the order of their codes, and sorting is slow even then.
+  if not found.is_sorted() { found.sort() }
+  found
 }
 
 // Says that a code is unknown, and offers one that differs only in its capitals or its dots.

@@ -77,11 +77,21 @@ fn wildcard_pattern(term: Str) -> Text? {
   if pattern.has('*') or pattern.has('?') { pattern } else { none }
 }
 
+// This is `matches_wildcard`, which glob proves equal to its spec if there's no question mark. The
+// spec can be used of codes that the page never tries.
+spec fn fits(pattern: Str, code: Str) -> Bool {
+  if pattern.has('?') {
+    glob.matches_wildcard(pattern, code)
+  } else {
+    glob.matches_bytewise(pattern, code)
+  }
+}
+
 // Whether the pattern matches the node at `above`, which is the leaf or a branch above it, and
 // whose code begins the leaf's.
 spec fn spells_by(edition: Edition, pattern: Str, leaf: Int, above: Int) -> Bool {
   above <= leaf < edition.end(above)
-    and glob.matches_wildcard(pattern, edition.code(above))
+    and fits(pattern, edition.code(above))
     and edition.code(leaf).starts_with(edition.code(above))
 }
 
@@ -104,38 +114,82 @@ fn matches(edition: Edition, term: Str, pattern: Str) -> List<Span> fails BadTer
   claim every at, node in edition.nodes {
     if succeeds and edition.is_leaf(at) and result.any(span => span.has(at)) {
       any beginning: Text {
-        node.code.starts_with(beginning) and glob.matches_wildcard(pattern, beginning)
+        node.code.starts_with(beginning) and fits(pattern, beginning)
       }
     }
   }
 
-  var is_taken = List.filled(edition.size(), false)
-  for at, node in edition.nodes {
-    invariant every leaf in 0..edition.size() {
-      is_taken[leaf] == any above in 0..at { spells_by(edition, pattern, leaf, above) }
-    }
-
-    if not glob.matches_wildcard(pattern, node.code) { continue }
-
-    // A heading such as K10-K14 or IX needn't begin the codes under it.
-    for under in at..node.end {
-      if edition.code(under).starts_with(node.code) { is_taken[under] = true }
-    }
+  // A starred list can have thousands of wildcards, too many to try each on every code.
+  spelled = if plain_stem(pattern) is some(stem) {
+    edition.beginning_with(stem)
+  } else {
+    spelled_codes(edition, pattern)
   }
 
-  spans = clauses.leaf_runs(edition, is_taken)
+  spans = clauses.leaf_runs(edition, spelled)
   if spans.is_empty() {
-    fail BadTerm { message: explain_no_leaves(edition, term, pattern) }
+    fail BadTerm { message: explain_no_leaves(edition, term, spelled) }
   }
 
   spans
 }
 
-// A leaf that matched would have been taken in, so any match is a heading.
-fn explain_no_leaves(edition: Edition, term: Str, pattern: Str) -> Text {
-  heading = edition.nodes.first_where(node => glob.matches_wildcard(pattern, node.code))
-    else return "No code in the old edition matches “{term}”."
+// Returns what comes before the pattern's final star, if that stands for just itself.
+fn plain_stem(pattern: Str) -> Str? {
+  claim if result is some(stem) {
+    every code: Text { fits(pattern, code) == code.starts_with(stem) }
+  }
 
-  "“{term}” matches only headings, such as {heading.code}. "
-    + "For all that’s under it, write {heading.code} plainly."
+  stem = try pattern.strip_suffix("*")
+  if stem.bytes.any(byte => byte is '*' | '?' | '\\') { return none }
+  prove every code: Text {
+    glob.matches_bytewise(pattern, code) == code.starts_with(stem)
+  } by {
+    star_matches_any_ending(pattern, code)
+  }
+
+  stem
+}
+
+proof fn star_matches_any_ending(pattern: [u8], code: [u8]) {
+  decreases code.size
+  require pattern.last() == '*'
+  require every at in 0..pattern.size - 1 { pattern[at] is not '*' | '?' | '\\' }
+  claim glob.matches_bytewise(pattern, code) == code.starts_with(pattern[..pattern.size - 1])
+
+  if code.size > 0 {
+    star_matches_any_ending(if pattern.size == 1 { pattern } else { pattern[1..] }, code[1..])
+  }
+}
+
+// Returns the branches and leaves that the pattern spells, in the edition's order.
+fn spelled_codes(edition: Edition, pattern: Str) -> List<Int> {
+  claim every at: Int {
+    result.has(at) == (0 <= at < edition.size() and spells(edition, pattern, at))
+  }
+
+  var is_taken = List.filled(edition.size(), false), spelled = List<Int>()
+  for at, node in edition.nodes {
+    invariant every leaf in 0..edition.size() {
+      is_taken[leaf] == any above in 0..at { spells_by(edition, pattern, leaf, above) }
+    }
+
+    // A heading such as K10-K14 or IX needn't begin the codes under it.
+    if glob.matches_wildcard(pattern, node.code) {
+      for under in at..node.end {
+        if edition.code(under).starts_with(node.code) { is_taken[under] = true }
+      }
+    }
+
+    if is_taken[at] { spelled.push(at) }
+  }
+
+  spelled
+}
+
+// None of the spelled codes is a leaf, and the first is one that the wildcard matches itself.
+fn explain_no_leaves(edition: Edition, term: Str, spelled: [Int]) -> Text {
+  heading = edition.code(spelled.first() else return "No code in the old edition matches “{term}”.")
+  "“{term}” matches only headings, such as {heading}. "
+    + "For all that’s under it, write {heading} plainly."
 }
