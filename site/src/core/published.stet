@@ -231,6 +231,7 @@ fn leaves_under(new_edition: Edition, successors: Set<Int>) -> List<Int> {
 
   var leaves = List<Int>()
   for successor in successors {
+    // So far, these are the leaves under the successors that are done.
     invariant every to: Int {
       leaves.has(to)
         == (new_edition.has_leaf_at(to)
@@ -260,8 +261,6 @@ fn gather(
 
   var words = Map<Int, Word>(), successors = List.filled(old_codes.edition.size(), Set<Int>())
   for done, row in rows {
-    invariant if source.has_errors(old problems) { source.has_errors(problems) }
-    invariant successors.size == old_codes.edition.size()
     invariant source.has_errors(problems) or every from in 0..successors.size {
       words.has(from) == has_row(rows[..done], old_codes, from) and every to: Int {
         successors[from].has(to) == is_paired(rows[..done], old_codes, new_codes, from, to)
