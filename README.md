@@ -242,7 +242,8 @@ All of this is only tested:
 - **The page:** passing your choices and each step's answer on to the next, that a control acts on
   the right code of the right rule, saving, and everything that's drawn.
 
-[Limits](#limits) and REVIEWS.md have cases where text is misread without a warning.
+[Limits](#limits) has cases where text is misread without a warning, and so do the lists in REVIEWS.md
+that are for the owner to decide.
 
 The proofs don't rule out a crash or a freeze. Most are the claims on `convert` in
 site/src/core/conversion.stet, and the rest are beside the functions that feed it or use its answer.
@@ -293,7 +294,7 @@ starred lists against plain ones, without the page's drawing.
   reported as having no successor. Codes such as K1, K2 and K10 keep their order, and stay leaves,
   when they're indented under one top line.
 - Other wraps in typed rows aren't noticed. `A1 -> A4` and then `A2` at the same indent are two rows,
-  and so are `A1, A4,` and then an indented `A2`. Both say that A2 has no successor.
+  and so are `A1, A4,` and then an indented `A2`. Neither links A1 to A2.
 - The typed row `A1,A2,A4` always means one old code and two successors, even if A2 is an old code too.
 - A decision lapses if its new code's label or sources, their being on the list, or any of their
   labels change, or if the code becomes a branch. It also lapses if two listed sources, or two excluded

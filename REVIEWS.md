@@ -1,5 +1,7 @@
 # Reviews
 
+The five numbered bugs below have been fixed. The cases for the owner to decide are still open.
+
 ## 2027-01-09, at 150cb5e
 
 I read all the code but its tests and styles, and used the built page in Chromium. It agreed with a
