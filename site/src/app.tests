@@ -1,6 +1,7 @@
 import test_tabs { css, open_tab }
 import ./core/helpers as samples
-import ./views/helpers { finish_example, open_stage, paste_over, statuses }
+import ./stages { Stage }
+import ./views/helpers { finish_example, open_stage, paste_over, status, statuses }
 
 with test_tabs
 
@@ -44,10 +45,10 @@ test "a wildcard under a heading such as D10-D14 converts only the codes that it
   tab.type("Code list", "D10*")
   expect statuses(tab)
     == ["4 inputs read", "2 old codes", "2 new codes", "1 blend waiting", "Held back"]
-  open_stage(tab, "expand")
+  open_stage(tab, :expand)
   expect tab.texts(css(".chip")) == ["D10.0", "D10.9"]
 
-  open_stage(tab, "decide")
+  open_stage(tab, :decide)
   tab.click("Leave out 5A0")
   tab.click("Next: Result")
   tab.click("Copy list")
@@ -62,20 +63,20 @@ test "a heading in a tree with no indentation stops the conversion until it's re
   paste_over(tab, "New edition", samples.new_blood_tree)
   paste_over(tab, "Link table", samples.blood_links.lines()[..4].join("\n"))
   tab.type("Code list", "D10-D11")
-  expect statuses(tab)[4] == "Not ready"
+  expect status(tab, :result) == "Not ready"
   expect tab.texts(css("#input-old_tree .problems li"))
     == ["Line 1: D10-D11 looks like a heading. Either indent the tree or remove the line."]
 
   paste_over(tab, "Old edition", flat_tree)
   expect statuses(tab)
     == ["4 inputs read", "4 old codes", "3 new codes", "None waiting", "3 codes approved"]
-  open_stage(tab, "result")
+  open_stage(tab, :result)
   tab.click("Copy list")
   expect tab.copied() == "# Isolation alert\n5A0\n5A1\n5A2"
 
-  open_stage(tab, "paste")
+  open_stage(tab, :paste)
   paste_over(tab, "New edition", "5A0\n5A0-5A2\n5A1\n5A2")
-  expect statuses(tab)[4] == "Not ready"
+  expect status(tab, :result) == "Not ready"
   expect tab.texts(css("#input-new_tree .problems li"))
     == ["Line 2: 5A0-5A2 looks like a heading. Either indent the tree or remove the line."]
 }
@@ -99,31 +100,31 @@ test "one bad line in any input takes the finished list away until it's mended" 
     ("Link table", "FV12.2 -> 4F3"),
     ("Link table", "FV13 -> 4F1.B"),
   ] {
-    open_stage(tab, "paste")
+    open_stage(tab, :paste)
     sound = tab.value(field)
     paste_over(tab, field, "{sound}\n{bad_line}")
-    open_stage(tab, "result")
-    expect statuses(tab)[4] == "Not ready" and not tab.is_visible("Copy list")
+    open_stage(tab, :result)
+    expect status(tab, :result) == "Not ready" and not tab.is_visible("Copy list")
 
-    open_stage(tab, "paste")
+    open_stage(tab, :paste)
     paste_over(tab, field, sound)
-    expect statuses(tab)[4] == "10 codes approved"
+    expect status(tab, :result) == "10 codes approved"
   }
 }
 
 test "a ticked newcomer that becomes a branch is neither counted nor reported as added" {
   tab = open_tab("/")
-  open_stage(tab, "decide")
+  open_stage(tab, :decide)
   tab.click("4F1.G Lantern fever, drug-resistant")
   finish_example(tab)
-  expect statuses(tab)[4] == "11 codes approved"
+  expect status(tab, :result) == "11 codes approved"
   expect tab.texts(css(".effect")).has("Added new code")
 
-  open_stage(tab, "paste")
+  open_stage(tab, :paste)
   tree = tab.value("New edition").replace("drug-resistant", "drug-resistant\n      4F1.G1 Mild")
   paste_over(tab, "New edition", tree)
-  open_stage(tab, "result")
-  expect statuses(tab)[4] == "10 codes approved"
+  open_stage(tab, :result)
+  expect status(tab, :result) == "10 codes approved"
   expect not tab.texts(css(".effect")).has("Added new code")
 }
 
@@ -131,8 +132,8 @@ test "every stage fits a phone" {
   tab = open_tab("/")
   tab.resize(360, 740)
   finish_example(tab)
-  for stage in stages.Stage.all {
-    open_stage(tab, stage.name)
+  for stage in Stage.all {
+    open_stage(tab, stage)
     expect not tab.overflows_horizontally(css("html"))
   }
 }
@@ -140,6 +141,6 @@ test "every stage fits a phone" {
 test "random use doesn't break the page" {
   set_time_limit(3m)
   tab = open_tab("/")
-  open_stage(tab, each("paste", "decide"))
+  open_stage(tab, each(Stage.paste, Stage.decide))
   tab.run_random_steps(60)
 }

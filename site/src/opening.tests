@@ -2,7 +2,7 @@ import test_tabs { BrowserTab, css, open_tab }
 import ./core/helpers as samples
 import ./views/helpers {
   choose_columns, compact_list, convert_to_branches, finish_example, open_stage, paste_over,
-  publish, stars_box, statuses, table_badge,
+  publish, stars_box, status, table_badge,
 }
 
 with test_tabs
@@ -25,9 +25,9 @@ fn start_over(tab: BrowserTab, choice: Str) {
 test "a dropped file replaces an input, and that can be undone" {
   tab = open_tab("/")
   drop_on_list(tab, "FV11\r\nFV12\r\n".bytes)
-  expect statuses(tab)[1] == "7 old codes"
+  expect status(tab, :expand) == "7 old codes"
   tab.click("Undo")
-  expect statuses(tab)[1] == "12 old codes"
+  expect status(tab, :expand) == "12 old codes"
 }
 
 test "Undo doesn't erase what was typed after the file" {
@@ -42,7 +42,7 @@ test "a file that isn't text changes nothing" {
   tab = open_tab("/")
   drop_on_list(tab, [0xff, 0xfe, 0x00])
   expect tab.is_visible("list.txt isn’t plain UTF-8 text, so it wasn’t opened.")
-  expect statuses(tab)[1] == "12 old codes"
+  expect status(tab, :expand) == "12 old codes"
 }
 
 test "saved work opens in another browser, with its decisions" {
@@ -52,9 +52,10 @@ test "saved work opens in another browser, with its decisions" {
 
   colleague = open_tab("/", browser: "colleague")
   start_over(colleague, "With a blank page")
-  expect statuses(colleague)[0] == "4 inputs not ready"
+  expect status(colleague, :paste) == "4 inputs not ready"
   choose_work(colleague, author.downloads()[0].text())
-  expect statuses(colleague)[3..] == ["None waiting", "10 codes approved"]
+  expect status(colleague, :decide) == "None waiting"
+    and status(colleague, :result) == "10 codes approved"
 }
 
 test "a file that isn't saved work changes nothing" {
@@ -62,7 +63,7 @@ test "a file that isn't saved work changes nothing" {
   rules = each(`[]`, `[{"id":1},{"id":1}]`, `7`)
   choose_work(tab, `{"old_tree":"","new_tree":"","link_table":"","book":{"rules":` + rules + `}}`)
   expect tab.is_visible("work.json isn’t a file that this page saved.")
-  expect statuses(tab)[1] == "12 old codes"
+  expect status(tab, :expand) == "12 old codes"
 }
 
 test "starting over asks first if there's work to lose" {
@@ -87,7 +88,7 @@ test "Undo doesn't put one rule's old list in another rule" {
 
   tab.click("Rule: Lung clinic recall")
   tab.click("Isolation alert")
-  expect statuses(tab)[1] == "12 old codes"
+  expect status(tab, :expand) == "12 old codes"
 }
 
 fn expect_published_work(tab: BrowserTab) {
@@ -106,9 +107,9 @@ test "the table's choices, my rows and a decision outlast a reload, a saved file
   tab.type("Cells are parted by", "Runs of spaces")
   choose_columns(tab, 1, 2)
   tab.click("Ignore dots")
-  open_stage(tab, "decide")
+  open_stage(tab, :decide)
   tab.click("Include N1.1")
-  open_stage(tab, "paste")
+  open_stage(tab, :paste)
   paste_over(tab, "My own rows", "A3 -> N2.1")
   expect_published_work(tab)
   tab.reload()
@@ -152,7 +153,7 @@ test "a dropped table is kept byte for byte, whatever is chosen" {
 }
 
 fn expect_stars(tab: BrowserTab, is_ticked: Bool, list: [Text]) {
-  open_stage(tab, "result")
+  open_stage(tab, :result)
   expect tab.is_checked(stars_box) == is_ticked and compact_list(tab) == list
 }
 

@@ -3,7 +3,8 @@ import test_tabs { BrowserTab, css, open_blank_tab, open_tab }
 import ./core/helpers as samples
 import ./core/rulebook { Rulebook }
 import ./views/helpers {
-  choose_columns, compact_list, finish_example, open_stage, stars_box, statuses, table_badge,
+  choose_columns, compact_list, finish_example, open_stage, stars_box, status, statuses,
+  table_badge,
 }
 
 with test_tabs
@@ -49,7 +50,7 @@ test "if the browser can't save, the page says so and goes on working" {
   tab.set_storage_full(true)
   tab.type("Code list", "FV13")
   expect tab.has_text(css(".app > .alert"), "couldn’t keep your latest change")
-  expect statuses(tab)[1] == "2 old codes"
+  expect status(tab, :expand) == "2 old codes"
 }
 
 test "saved rules that can't be read aren't passed off as the author's" {
@@ -181,14 +182,14 @@ test "300 reworded codes among 70,000 can be looked through, and carried on with
   expect table_badge(tab) == "70,000 links"
     and tab.texts(css("#input-own_rows .badge")) == ["300 rows"]
   tab.type("Code list", "A699*")
-  expect statuses(tab)[4] == "100 codes approved"
+  expect status(tab, :result) == "100 codes approved"
 }
 
 test "two tabs on different rules take turns at the one box for stars" {
   (tab, other) = (open_tab("/"), open_tab("/"))
   finish_example(tab)
   choose_from_menu(other, "Lung clinic recall")
-  open_stage(other, "result")
+  open_stage(other, :result)
   tab.click(stars_box)
   expect other.is_checked(stars_box) and other.has_text(css(".list-text"), "6L*")
   other.click(stars_box)
@@ -220,7 +221,7 @@ test "a heading over 70,000 codes is written as its 7,000 starred branches" {
   drop_text(tab, :new_tree, tree)
   drop_text(tab, :link_table, "A00000.0 -> A00000.0")
   tab.type("Code list", "A0-A6 except A06999.9")
-  open_stage(tab, "result")
+  open_stage(tab, :result)
   tab.click(stars_box)
   tab.click("Copy list")
   expect tab.copied()
@@ -238,12 +239,14 @@ test "a list of 3,500 starred branches is opened, reloaded and typed in, as a pl
   tab = open_tab("/")
   tab.add_file("work.json", "application/json", json.encode(saved).bytes)
   tab.type(css(".masthead input[type=file]"), "work.json")
-  open_stage(tab, "result")
-  expect statuses(tab)[1] == "35,000 old codes" and statuses(tab)[4] == "35,000 codes approved"
+  open_stage(tab, :result)
+  expect status(tab, :expand) == "35,000 old codes"
+    and status(tab, :result) == "35,000 codes approved"
 
   tab.reload()
-  open_stage(tab, "paste")
+  open_stage(tab, :paste)
   tab.press_in("Code list", "control+end")
   for key in "A001.1".chars { tab.press("{key}") }
-  expect statuses(tab)[1] == "35,001 old codes" and statuses(tab)[4] == "35,001 codes approved"
+  expect status(tab, :expand) == "35,001 old codes"
+    and status(tab, :result) == "35,001 codes approved"
 }

@@ -1,6 +1,6 @@
 import test_tabs { BrowserTab, becomes_true, css, open_tab }
 import ../core/helpers as samples
-import ./helpers { choose_columns, compact_list, paste_over, problems_in, publish, statuses }
+import ./helpers { choose_columns, compact_list, paste_over, problems_in, publish, status }
 
 with test_tabs
 
@@ -21,14 +21,14 @@ fn offered(tab: BrowserTab) -> List<Text> { tab.texts(css("#candidates td:is(.co
 
 test "each ticked code gets a row of my own that links it to itself" {
   tab = open_revision()
-  expect statuses(tab)[4] == "Not ready" and tab.is_disabled(button)
+  expect status(tab, :result) == "Not ready" and tab.is_disabled(button)
   expect offered(tab) == ["A1.1", "Wet", "Damp", "A3", "Rash", "Rash"]
 
   tab.click("Select A1.1")
   tab.click(button)
   expect tab.value("My own rows") == "A1.1 -> A1.1\n" and tab.is_disabled(button)
   expect offered(tab) == ["A3", "Rash", "Rash"] and problems_in(tab, "link_table").size == 1
-  expect statuses(tab)[4] == "3 codes approved" and compact_list(tab) == ["A1", "A4"]
+  expect status(tab, :result) == "3 codes approved" and compact_list(tab) == ["A1", "A4"]
 
   tab.click("Select A3")
   tab.click(button)

@@ -1,7 +1,7 @@
 import test_tabs { css, open_tab }
 import ../core/helpers as samples
 import ./helpers {
-  choose_columns, compact_list, open_stage, paste_over, problems_in, publish, statuses, table_badge,
+  choose_columns, compact_list, open_stage, paste_over, problems_in, publish, status, table_badge,
 }
 
 with test_tabs
@@ -14,11 +14,13 @@ test "a table of spaces, flags and codes without dots is used untouched" {
   choose_columns(tab, 1, 2)
   expect problems_in(tab, "link_table")[0].starts_with("Line 1: “A10” isn’t a code")
   tab.click("Ignore dots")
-  expect table_badge(tab) == "4 links" and statuses(tab)[3..] == ["1 blend waiting", "Held back"]
+  expect table_badge(tab) == "4 links"
+    and status(tab, :decide) == "1 blend waiting"
+    and status(tab, :result) == "Held back"
 
-  open_stage(tab, "decide")
+  open_stage(tab, :decide)
   tab.click("Include N1.1")
-  open_stage(tab, "result")
+  open_stage(tab, :result)
   expect tab.texts(css(".effect"))[..2] == ["No successor", "Now partly caught"]
   expect tab.texts(css("td.code"))[..2] == ["A3", "A2"]
   expect compact_list(tab) == ["N1"]
@@ -26,7 +28,7 @@ test "a table of spaces, flags and codes without dots is used untouched" {
   paste_over(tab, "Old edition", "{samples.dry_and_wet}\nA10")
   expect problems_in(tab, "link_table")
     == ["Line 1: Without dots, “A10” could be A1.0 or A10 in the old edition."]
-  expect statuses(tab)[4] == "Not ready" and tab.value("Link table") == samples.dotless_table
+  expect status(tab, :result) == "Not ready" and tab.value("Link table") == samples.dotless_table
 }
 
 test "a table with titles and a heading is previewed, and read from the two chosen columns" {
@@ -56,7 +58,7 @@ test "a table with titles and a heading is previewed, and read from the two chos
   paste_over(tab, "Link table", samples.titled_table.lines()[1..].join("\n"))
   expect problems_in(tab, "link_table")
     == ["Line 1: This line should be a heading, but A1.0 is an old code."]
-  expect statuses(tab)[4] == "Not ready"
+  expect status(tab, :result) == "Not ready"
 }
 
 test "there's no result without two different columns, even with rows of my own" {
@@ -68,9 +70,9 @@ test "there's no result without two different columns, even with rows of my own"
   expect table_badge(tab) == "Needs its columns" and tab.is_visible(advice)
   for unusable in ["Choose a column", "Column 1"] {
     choose_columns(tab, 1, 2)
-    expect statuses(tab)[4] == "2 codes approved" and not tab.is_visible(advice)
+    expect status(tab, :result) == "2 codes approved" and not tab.is_visible(advice)
     tab.type("New codes", unusable)
-    expect table_badge(tab) == "Needs its columns" and statuses(tab)[4] == "Not ready"
+    expect table_badge(tab) == "Needs its columns" and status(tab, :result) == "Not ready"
   }
 }
 
@@ -96,10 +98,10 @@ test "a published table can link branches, and a typed one still can't" {
   tab.type("Code list", "A2")
   expect table_badge(tab) == "5 links" and compact_list(tab) == ["N2"]
   tab.type("Code list", "A1.0")
-  open_stage(tab, "decide")
+  open_stage(tab, :decide)
   expect tab.is_visible("Include N1.0") and tab.has_text(css("#blends"), "A1.1")
 
-  open_stage(tab, "paste")
+  open_stage(tab, :paste)
   paste_over(tab, "Link table", "{samples.branch_table}\nA1.1,N1.1")
   expect table_badge(tab) == "4 links" and compact_list(tab) == ["N1.0"]
   tab.click("Typed")
@@ -117,15 +119,15 @@ test "my own rows add to what a branch gives, and can make a blend" {
   tab.type("Code list", "A2")
   for rows in ["A1.1 -> N2.0", "A1.1 -> N2.0\nA2 -> none"] {
     paste_over(tab, "My own rows", rows)
-    expect table_badge(tab) == "6 links" and statuses(tab)[3] == "1 blend waiting"
-    open_stage(tab, "decide")
+    expect table_badge(tab) == "6 links" and status(tab, :decide) == "1 blend waiting"
+    open_stage(tab, :decide)
     expect tab.is_visible("Include N2.0") and tab.has_text(css("#blends"), "A1.1")
-    open_stage(tab, "paste")
+    open_stage(tab, :paste)
   }
 
   paste_over(tab, "My own rows", "A1.1 -> N2.0\nA9 -> N1.0")
   expect problems_in(tab, "own_rows") == ["Line 2: “A9” isn’t a code in the old edition."]
-  expect statuses(tab)[4] == "Not ready"
+  expect status(tab, :result) == "Not ready"
 }
 
 test "a file with a byte-order mark and accents is read, and its errors are shown" {

@@ -1,11 +1,11 @@
 import test_tabs { css, open_tab }
-import ./helpers { open_stage, paste_over, statuses }
+import ./helpers { open_stage, paste_over, status }
 
 with test_tabs
 
 test "each blend says what either choice would cost" {
   tab = open_tab("/")
-  open_stage(tab, "decide")
+  open_stage(tab, :decide)
   expect tab.count(css(".option input:checked")) == 0
   expect tab.texts(css(".option small")) == [
     "The rule widens, and also catches “Lantern fever, suspected”.",
@@ -21,15 +21,15 @@ test "each blend says what either choice would cost" {
 
 test "a decision is drawn, saved, changed and taken back" {
   tab = open_tab("/")
-  open_stage(tab, "decide")
-  expect statuses(tab)[3] == "3 blends waiting"
+  open_stage(tab, :decide)
+  expect status(tab, :decide) == "3 blends waiting"
   tab.double_click("Include 4F1.A")
   tab.type("Reason for 4F1.A", "Safer to isolate")
   expect tab.texts(css(".code-card.tone-gained b")) == ["4F1.A"]
 
   tab.reload()
-  open_stage(tab, "decide")
-  expect statuses(tab)[3] == "2 blends waiting" and tab.is_checked("Include 4F1.A")
+  open_stage(tab, :decide)
+  expect status(tab, :decide) == "2 blends waiting" and tab.is_checked("Include 4F1.A")
   expect tab.value("Reason for 4F1.A") == "Safer to isolate"
 
   tab.click("Leave out 4F1.A")
@@ -37,36 +37,36 @@ test "a decision is drawn, saved, changed and taken back" {
   expect tab.texts(css(".code-card.tone-lost b")) == ["FV10.0"]
 
   tab.click("Take back the decision on 4F1.A")
-  expect statuses(tab)[3] == "3 blends waiting" and tab.count(css(".option input:checked")) == 0
+  expect status(tab, :decide) == "3 blends waiting" and tab.count(css(".option input:checked")) == 0
 }
 
 test "a blend that the list has turned around is asked about again" {
   tab = open_tab("/")
-  open_stage(tab, "decide")
+  open_stage(tab, :decide)
   tab.click("Include 4F1.A")
-  open_stage(tab, "paste")
+  open_stage(tab, :paste)
   tab.type("Code list", "FV10.8")
-  open_stage(tab, "decide")
-  expect statuses(tab)[3] == "1 blend waiting" and not tab.is_checked("Include 4F1.A")
+  open_stage(tab, :decide)
+  expect status(tab, :decide) == "1 blend waiting" and not tab.is_checked("Include 4F1.A")
   expect tab.is_visible("You decided on 4F1.A before, but what it stands for has changed since.")
 
-  open_stage(tab, "paste")
+  open_stage(tab, :paste)
   tab.type("Code list", "FV10.0")
-  expect statuses(tab)[3] == "None waiting"
+  expect status(tab, :decide) == "None waiting"
 }
 
 test "two tabs can decide different blends" {
   (first, second) = (open_tab("/"), open_tab("/"))
-  open_stage(first, "decide")
-  open_stage(second, "decide")
+  open_stage(first, :decide)
+  open_stage(second, :decide)
   first.click("Include 4F1.A")
   second.click("Leave out 5T3")
-  expect statuses(first)[3] == "1 blend waiting" and second.is_checked("Include 4F1.A")
+  expect status(first, :decide) == "1 blend waiting" and second.is_checked("Include 4F1.A")
 }
 
 test "ticking an optional code back leaves no decision behind" {
   tab = open_tab("/")
-  open_stage(tab, "decide")
+  open_stage(tab, :decide)
   for code in ["4F1.G Lantern fever, drug-resistant", "4F1.D Lantern fever with blisters"] {
     was_checked = tab.is_checked(code)
     tab.click(code)
@@ -79,17 +79,17 @@ test "ticking an optional code back leaves no decision behind" {
 test "a list with no blends has nothing to decide" {
   tab = open_tab("/")
   tab.type("Code list", "FV11")
-  open_stage(tab, "decide")
-  expect tab.is_visible("Nothing to decide") and statuses(tab)[3] == "None waiting"
+  open_stage(tab, :decide)
+  expect tab.is_visible("Nothing to decide") and status(tab, :decide) == "None waiting"
 }
 
 test "a lapsed decision on an optional code is pointed out too" {
   tab = open_tab("/")
-  open_stage(tab, "decide")
+  open_stage(tab, :decide)
   tab.click("4F1.D Lantern fever with blisters")
-  open_stage(tab, "paste")
+  open_stage(tab, :paste)
   paste_over(tab, "New edition", tab.value("New edition").replace("blisters", "boils"))
-  open_stage(tab, "decide")
+  open_stage(tab, :decide)
   expect tab.is_checked("4F1.D Lantern fever with boils")
   expect tab.is_visible("You decided on 4F1.D before, but what it stands for has changed since.")
 }
@@ -105,7 +105,7 @@ test "in a long run of blends, the first undecided one can be found again" {
     numbers.map(number => "A{number}, X{number} -> B{number}").join("\n"),
   )
   tab.type("Code list", "A*")
-  open_stage(tab, "decide")
+  open_stage(tab, :decide)
   for number in numbers[..12] {
     tab.click("Go to the first undecided")
     tab.click("Include B{number}")
@@ -118,7 +118,7 @@ test "in a long run of blends, the first undecided one can be found again" {
 
 test "each blend has its own reason, and its wires show its own choice" {
   tab = open_tab("/")
-  open_stage(tab, "decide")
+  open_stage(tab, :decide)
   tab.click("Include 4F1.A")
   tab.click("Leave out 5T3")
   tab.type("Reason for 5T3", "Too broad")

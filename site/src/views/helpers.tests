@@ -1,13 +1,17 @@
 // Steps that the page's tests share.
 import test_tabs { BrowserTab, css }
 import ../core/helpers as samples
+import ../stages { Stage }
 
-pub fn open_stage(tab: BrowserTab, name: Str) { tab.click(css(".stage-{name}")) }
+pub fn open_stage(tab: BrowserTab, stage: Stage) { tab.click(css(".stage-{stage.name}")) }
+
+// What the stage bar says under each stage's name, or under one.
 pub fn statuses(tab: BrowserTab) -> List<Text> { tab.texts(css(".stage-label small")) }
+pub fn status(tab: BrowserTab, stage: Stage) -> Text { statuses(tab)[Int(stage)] }
 
 // Settles the example's three blends, and goes on to the result.
 pub fn finish_example(tab: BrowserTab) {
-  open_stage(tab, "decide")
+  open_stage(tab, :decide)
   tab.click("Include 4F1.A")
   tab.type("Reason for 4F1.A", "Safer to isolate")
   tab.click("Leave out 5T3")
@@ -47,19 +51,19 @@ pub fn convert_to_branches(tab: BrowserTab, list: Str, last_row: Str = "A5 -> P5
   numbers = [1, 2, 3, 4]
   branches = numbers.map(n => "  N{n}\n    N{n}.0\n    N{n}.1\n").join("")
   rows = numbers.map(n => "A{n} -> N{n}.0, N{n}.1\n").join("")
-  open_stage(tab, "paste")
+  open_stage(tab, :paste)
   paste_over(tab, "Old edition", "A\n  A1\n  A2\n  A3\n  A4\n  A5")
   paste_over(tab, "New edition", "N\n{branches}P5")
   paste_over(tab, "Link table", "{rows}{last_row}")
   tab.type("Code list", list)
-  open_stage(tab, "result")
+  open_stage(tab, :result)
 }
 
 // Returns the lines of the compact list, without their comments, and goes back to Paste.
 pub fn compact_list(tab: BrowserTab) -> List<Text> {
-  open_stage(tab, "result")
+  open_stage(tab, :result)
   tab.click("Copy list")
-  open_stage(tab, "paste")
+  open_stage(tab, :paste)
   (tab.copied() else "").lines()
     .map(line => "{line.cut('#').0.trim()}")
     .filter(line => not line.is_empty())

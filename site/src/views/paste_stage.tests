@@ -1,6 +1,6 @@
 import test_tabs { css, open_tab }
 import ../core/helpers as samples
-import ./helpers { compact_list, paste_over, problems_in, statuses }
+import ./helpers { compact_list, paste_over, problems_in, status, statuses }
 
 with test_tabs
 
@@ -53,16 +53,16 @@ test "a table of changes only is enough, and is held back by an error but not by
   paste_over(tab, "New edition", samples.this_year)
   paste_over(tab, "Link table", "A1 -> A2")
   tab.type("Code list", "A1")
-  expect statuses(tab)[3..] == ["1 blend waiting", "Held back"]
+  expect status(tab, :decide) == "1 blend waiting" and status(tab, :result) == "Held back"
   expect tab.texts(css("#input-link_table .badge")) == ["3 links"]
 
   paste_over(tab, "Link table", "A1 -> A2\nA2 -> A4")
   expect tab.has_text(css(".problems .warning"), "Line 2: The new edition still has A2")
-  expect statuses(tab)[4] == "1 code approved"
+  expect status(tab, :result) == "1 code approved"
 
   paste_over(tab, "New edition", samples.this_year.replace("Rash", "Pox"))
   expect tab.texts(css("#input-link_table .problems .error"))[0].starts_with("A3 has no row")
-  expect statuses(tab)[4] == "Not ready"
+  expect status(tab, :result) == "Not ready"
 }
 
 test "a table is ready once it has a row, even one that links nothing" {
@@ -73,15 +73,15 @@ test "a table is ready once it has a row, even one that links nothing" {
   for empty in ["", "old,new\n# Nothing yet"] {
     paste_over(tab, "Link table", empty)
     expect tab.texts(css("#input-link_table .badge")) == ["No links yet"]
-    expect statuses(tab)[4] == "Not ready"
+    expect status(tab, :result) == "Not ready"
   }
 
   paste_over(tab, "Link table", "A1 -> none")
-  expect statuses(tab)[4] == "1 code approved"
+  expect status(tab, :result) == "1 code approved"
 
   paste_over(tab, "New edition", "N1")
   expect tab.texts(css("#input-link_table .badge")) == ["0 links"]
-  expect statuses(tab)[4] == "0 codes approved"
+  expect status(tab, :result) == "0 codes approved"
 }
 
 test "a stray indent in either tree stops the conversion" {
@@ -90,7 +90,7 @@ test "a stray indent in either tree stops the conversion" {
   paste_over(tab, field, "K1\nK1.1\nK2\n  K2.1")
   expect tab.texts(css("#input-{id} .problems li"))
     == ["Line 2: K1.1 isn’t under K1. Indent it there, or else indent nothing in this tree."]
-  expect statuses(tab)[4] == "Not ready"
+  expect status(tab, :result) == "Not ready"
 }
 
 test "a heading with nothing under it, in either tree, stops the conversion until it's removed" {
@@ -108,13 +108,14 @@ test "a heading with nothing under it, in either tree, stops the conversion unti
 
     for list in ["D* except D10-D11", "D10-D11"] {
       paste_over(tab, "Code list", list)
-      expect statuses(tab)[4] == "Not ready"
+      expect status(tab, :result) == "Not ready"
     }
   }
 
   paste_over(tab, "New edition", mended)
-  expect statuses(tab)[1] == "2 old codes"
-    and statuses(tab)[3..] == ["1 blend waiting", "Held back"]
+  expect status(tab, :expand) == "2 old codes"
+    and status(tab, :decide) == "1 blend waiting"
+    and status(tab, :result) == "Held back"
 }
 
 test "a code that's indented under the line Code Label, in either tree, is a patient's code" {
@@ -124,7 +125,7 @@ test "a code that's indented under the line Code Label, in either tree, is a pat
   paste_over(tab, "New edition", "N\n  N1\n  N2\n  N10")
   paste_over(tab, "Link table", "K2 -> N2\nK10 -> N10")
   tab.type("Code list", "K1")
-  expect statuses(tab)[4] == "0 codes approved" and compact_list(tab) == []
+  expect status(tab, :result) == "0 codes approved" and compact_list(tab) == []
   expect tab.copied() == "# Isolation alert\n# No successor, so not covered: K1 Ague"
 
   paste_over(tab, "Old edition", tree.replace("  ", ""))
@@ -148,7 +149,7 @@ test "my own rows add links, and an error in them shows there and holds the resu
   expect tab.texts(css("#input-own_rows .problems li"))
     == ["Line 2: “FV99” isn’t a code in the old edition."]
   expect tab.count(css("#input-link_table .problems li")) == 0
-  expect statuses(tab)[0] == "1 input not ready" and statuses(tab)[4] == "Not ready"
+  expect status(tab, :paste) == "1 input not ready" and status(tab, :result) == "Not ready"
   expect tab.is_visible("The picture appears once both editions and the links have been read.")
 }
 
@@ -162,12 +163,12 @@ test "a row that wraps, in either box, stops the conversion until it's on one li
   for wrapped in ["A4,\n      A2", "A4,\nA2", "A4\n      A2", "\n      A2"] {
     paste_over(tab, field, "A1 -> {wrapped}\nA2 -> A2")
     expect problems_in(tab, id).any(problem => problem.contains("Keep each row on one line."))
-    expect statuses(tab)[4] == "Not ready"
+    expect status(tab, :result) == "Not ready"
   }
 
   for rows in ["A1 -> A4, A2\nA2 -> A2", "A1 -> A4\n  A1 -> A2"] {
     paste_over(tab, field, rows)
-    expect statuses(tab)[3..] == ["1 blend waiting", "Held back"]
+    expect status(tab, :decide) == "1 blend waiting" and status(tab, :result) == "Held back"
   }
 }
 
@@ -181,11 +182,11 @@ test "two old codes in a first cell, in either box, stop the conversion until th
   for row in [`"A1, A2",`, "A1, A2\t", "A1, A2;", "A1, A2;A4", "A1; A2,A4", "A1, A2|A4"] {
     paste_over(tab, field, row)
     expect problems_in(tab, id).any(problem => problem.contains("“A1 A2 -> "))
-    expect statuses(tab)[4] == "Not ready"
+    expect status(tab, :result) == "Not ready"
   }
 
   paste_over(tab, field, "A1, A2 -> A4")
-  expect statuses(tab)[3..] == ["1 blend waiting", "Held back"]
+  expect status(tab, :decide) == "1 blend waiting" and status(tab, :result) == "Held back"
 }
 
 test "my own rows are shared by every rule and tab, and outlast a reload" {
@@ -193,7 +194,8 @@ test "my own rows are shared by every rule and tab, and outlast a reload" {
   other.click("Rule: Isolation alert")
   other.click("Lung clinic recall")
   paste_over(tab, "My own rows", "BR21.2 -> 6L2")
-  expect other.value("My own rows") == "BR21.2 -> 6L2" and statuses(other)[3] == "1 blend waiting"
+  expect other.value("My own rows") == "BR21.2 -> 6L2"
+    and status(other, :decide) == "1 blend waiting"
   tab.reload()
   expect tab.value("My own rows") == "BR21.2 -> 6L2"
 }

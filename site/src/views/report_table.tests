@@ -30,7 +30,7 @@ test "both downloads name the code with no successor" {
 
 test "an unfinished report can be read, but not downloaded" {
   tab = open_tab("/")
-  open_stage(tab, "result")
+  open_stage(tab, :result)
   expect tab.count(css(".effect.tone-waiting")) == 6
   expect tab.is_visible("Change report so far") and not tab.is_visible("Download report")
 }

@@ -1,6 +1,8 @@
 import test_tabs { BrowserTab, css, open_tab }
+import ../stages { Stage }
 import ./helpers {
-  compact_list, convert_to_branches, finish_example, open_stage, paste_over, stars_box, statuses,
+  compact_list, convert_to_branches, finish_example, open_stage, paste_over, stars_box, status,
+  statuses,
 }
 
 with test_tabs
@@ -13,17 +15,17 @@ const example_list = """
 
 test "there's no list until the last blend is decided" {
   tab = open_tab("/")
-  open_stage(tab, "decide")
+  open_stage(tab, :decide)
   tab.click("Include 4F1.A")
   tab.click("Leave out 5T3")
   tab.click("Next: Result")
-  expect tab.is_visible("1 blend still needs a decision.") and statuses(tab)[4] == "Held back"
+  expect tab.is_visible("1 blend still needs a decision.") and status(tab, :result) == "Held back"
   expect not tab.is_visible("Copy list")
 
   tab.click("Back to Decide")
   tab.click("Include 6L1.A")
   tab.click("Next: Result")
-  expect tab.is_visible("Copy list") and statuses(tab)[4] == "11 codes approved"
+  expect tab.is_visible("Copy list") and status(tab, :result) == "11 codes approved"
 }
 
 test "the list that's shown, copied and downloaded is the approved one" {
@@ -45,14 +47,14 @@ test "the list that's shown, copied and downloaded is the approved one" {
 test "a list that has lost every code says so" {
   tab = open_tab("/")
   tab.type("Code list", "FV12.2")
-  open_stage(tab, "result")
+  open_stage(tab, :result)
   expect tab.is_visible("No code is approved, so this rule would catch nobody.")
   expect tab.texts(css(".figure dd")) == ["0", "0", "0", "1"]
 }
 
 test "a code that's only partly caught counts as widening the rule" {
   tab = open_tab("/")
-  open_stage(tab, "decide")
+  open_stage(tab, :decide)
   for code in ["4F1.A", "5T3", "6L1.A"] { tab.click("Include {code}") }
   tab.click("See the result")
   expect tab.texts(css(".figure dd")) == ["11", "3", "0", "1"]
@@ -60,33 +62,33 @@ test "a code that's only partly caught counts as widening the rule" {
 
 test "a code that was unticked doesn't come back into the finished list unannounced" {
   tab = open_tab("/")
-  open_stage(tab, "decide")
+  open_stage(tab, :decide)
   tab.click("4F1.D Lantern fever with blisters")
   finish_example(tab)
-  expect statuses(tab)[4] == "9 codes approved" and tab.count(css(".overturned")) == 0
+  expect status(tab, :result) == "9 codes approved" and tab.count(css(".overturned")) == 0
 
-  open_stage(tab, "paste")
+  open_stage(tab, :paste)
   paste_over(tab, "New edition", tab.value("New edition").replace("blisters", "boils"))
-  open_stage(tab, "result")
-  expect statuses(tab)[4] == "10 codes approved"
+  open_stage(tab, :result)
+  expect status(tab, :result) == "10 codes approved"
   expect tab.texts(css(".overturned li span")) == ["Left out 4F1.D Lantern fever with blisters"]
 }
 
 test "a ticked newcomer that becomes a branch is pointed out until it's forgotten" {
   tab = open_tab("/")
-  open_stage(tab, "decide")
+  open_stage(tab, :decide)
   tab.click("4F1.G Lantern fever, drug-resistant")
   finish_example(tab)
-  open_stage(tab, "paste")
+  open_stage(tab, :paste)
   tree = tab.value("New edition").replace("drug-resistant", "drug-resistant\n      4F1.G1 Mild")
   paste_over(tab, "New edition", tree)
-  for stage in ["decide", "result"] {
+  for stage in [Stage.decide, :result] {
     open_stage(tab, stage)
     expect tab.texts(css(".overturned li span")) == ["Included 4F1.G Lantern fever, drug-resistant"]
   }
 
   tab.click("Forget the decision on 4F1.G")
-  expect tab.count(css(".overturned")) == 0 and statuses(tab)[4] == "10 codes approved"
+  expect tab.count(css(".overturned")) == 0 and status(tab, :result) == "10 codes approved"
 }
 
 test "a decision that no longer counts is named wherever the list goes, until it's forgotten" {
@@ -96,12 +98,12 @@ test "a decision that no longer counts is named wherever the list goes, until it
   paste_over(tab, "New edition", "N1 Left\nN2 Right")
   paste_over(tab, "Link table", "A1 -> N1, N2")
   tab.type("Code list", "A1")
-  open_stage(tab, "decide")
+  open_stage(tab, :decide)
   tab.click("N2 Right")
-  open_stage(tab, "paste")
+  open_stage(tab, :paste)
   paste_over(tab, "New edition", "N1 Left\nN2 Other")
-  open_stage(tab, "result")
-  expect statuses(tab)[4] == "2 codes approved"
+  open_stage(tab, :result)
+  expect status(tab, :result) == "2 codes approved"
 
   list = "# Isolation alert\nN1  # Left\nN2  # Other"
   notice = "# The decision to leave out N2 no longer counts. It was about “Right”."
@@ -146,7 +148,7 @@ test "the box stars the list wherever it goes, and changes nothing else" {
   tab.click(stars_box)
   starred = example_list.replace("4F except", "4F* except")
   expect tab.has_text(css(".list-text"), "4F* except 4F1.G, 4F2.C")
-  expect statuses(tab)[4] == "10 codes approved"
+  expect status(tab, :result) == "10 codes approved"
   expect answers(tab) == Answers {
     ..plain,
     shown: plain.shown.replace("4F except", "4F* except"),
@@ -170,13 +172,13 @@ test "all rules share the box, and a starred list waits for decisions too" {
 
   tab.click("Rule: Lung clinic recall")
   tab.click("Isolation alert")
-  open_stage(tab, "decide")
+  open_stage(tab, :decide)
   tab.click("Take back the decision on 5T3")
-  open_stage(tab, "result")
+  open_stage(tab, :result)
   expect tab.is_visible("1 blend still needs a decision.") and tab.count(css(".list-text")) == 0
   expect not tab.is_visible("Copy list") and not tab.is_visible("Download report")
 
-  open_stage(tab, "decide")
+  open_stage(tab, :decide)
   tab.click("Leave out 5T3")
   expect compact_list(tab) == ["4F* except 4F1.G, 4F2.C"]
 }
@@ -189,7 +191,7 @@ test "a branch gets a star after except too, and a leaf gets none" {
   expect compact_list(tab) == ["N* except N4*", "P5"]
   tab.type("Code list", "A1, A5")
   expect compact_list(tab) == ["N1*", "P5"]
-  open_stage(tab, "decide")
+  open_stage(tab, :decide)
   tab.click("N1.1")
   expect compact_list(tab) == ["N1.0", "P5"]
 }
@@ -210,7 +212,7 @@ test "a branch whose star would catch an excluded code is written as its parts" 
   paste_over(tab, "Link table", "A1 -> N1.0, N1.1\nA2 -> N10")
   tab.type("Code list", "A1")
   expect compact_list(tab) == ["N1"]
-  open_stage(tab, "result")
+  open_stage(tab, :result)
   tab.click(stars_box)
   tab.click("Copy list")
   expect tab.copied() == "# Isolation alert\nN1.0  # Dry\nN1.1  # Wet"

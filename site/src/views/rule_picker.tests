@@ -1,5 +1,5 @@
 import test_tabs { css, open_tab }
-import ./helpers { open_stage, statuses }
+import ./helpers { open_stage, status }
 
 with test_tabs
 
@@ -8,26 +8,29 @@ test "each rule keeps its own list, and a reload keeps the choice" {
   tab.click("Rule: Isolation alert")
   tab.click("Lung clinic recall")
   expect tab.value("Code list") == "BR2? except BR21.2"
-  expect statuses(tab)[1..] == ["5 old codes", "3 new codes", "None waiting", "3 codes approved"]
+  expect status(tab, :expand) == "5 old codes"
+    and status(tab, :translate) == "3 new codes"
+    and status(tab, :decide) == "None waiting"
+    and status(tab, :result) == "3 codes approved"
 
   tab.type("Code list", "BR21")
   tab.reload()
   expect tab.value("Code list") == "BR21"
   tab.click("Rule: Lung clinic recall")
   tab.click("Isolation alert")
-  expect statuses(tab)[1] == "12 old codes"
+  expect status(tab, :expand) == "12 old codes"
 }
 
 test "a decision for one rule doesn't settle the same blend in another" {
   tab = open_tab("/")
-  open_stage(tab, "decide")
+  open_stage(tab, :decide)
   tab.click("Include 4F1.A")
   tab.click("Rule: Isolation alert")
   tab.click("New rule")
   expect tab.is_focused("Rule’s name") and tab.value("Code list") == ""
   tab.type("Rule’s name", "Early cases")
   tab.type("Code list", "FV10.0")
-  expect tab.is_visible("Rule: Early cases") and statuses(tab)[3] == "1 blend waiting"
+  expect tab.is_visible("Rule: Early cases") and status(tab, :decide) == "1 blend waiting"
 }
 
 test "a rule is deleted only when that's confirmed, and the last leaves a blank one" {

@@ -1,13 +1,13 @@
 import test_tabs { css, open_tab }
-import ./helpers { open_stage, statuses }
+import ./helpers { open_stage, status }
 
 with test_tabs
 
 test "the example's crossings are counted and can be filtered" {
   tab = open_tab("/")
   tab.resize(1280, 1400)
-  open_stage(tab, "translate")
-  expect statuses(tab)[2] == "12 new codes"
+  open_stage(tab, :translate)
+  expect status(tab, :translate) == "12 new codes"
   expect tab.texts(css(".toolbar button"))
     == ["All 11", "Blends 3", "No successor 1", "Splits 1", "Mergers 1", "One to one 5"]
 
@@ -24,7 +24,7 @@ test "the example's crossings are counted and can be filtered" {
 test "each wire joins the rows of its own two codes" {
   tab = open_tab("/")
   tab.type("Code list", "FV12.1")
-  open_stage(tab, "translate")
+  open_stage(tab, :translate)
   expect tab.texts(css(".code-card b")) == ["FV12.1", "FV13.1", "4F3.B", "5T3"]
   expect tab.count(css(".wire")) == 3
   expect tab.attribute(css(".wire.tone-carried"), "d") == "M0 25C50 25 50 25 100 25"
