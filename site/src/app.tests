@@ -1,14 +1,15 @@
 import test_tabs { css, open_tab }
 import ./core/helpers as samples
 import ./stages { Stage }
-import ./views/helpers { finish_example, open_stage, paste_over, status, statuses }
+import ./views/helpers {
+  all_problems, finish_example, open_stage, paste_over, problems_in, start_over, status, statuses,
+}
 
 with test_tabs
 
 test "an author converts a list of their own, from a blank page" {
   tab = open_tab("/")
-  tab.click("Start over")
-  tab.click("With a blank page")
+  start_over(tab, "With a blank page")
   tab.type("Rule’s name", "Sprains")
   paste_over(tab, "Code list", "S1 except S1.3")
   paste_over(
@@ -38,7 +39,7 @@ test "a wildcard under a heading such as D10-D14 converts only the codes that it
   paste_over(tab, "New edition", samples.new_blood_tree)
   paste_over(tab, "Link table", samples.blood_links)
   tab.type("Code list", "D0*")
-  expect tab.texts(css(".problems li")) == [
+  expect all_problems(tab) == [
     "Line 1: “D0*” matches only headings, such as D00-D49. For all that’s under it, write D00-D49 plainly.",
   ]
 
@@ -64,7 +65,7 @@ test "a heading in a tree with no indentation stops the conversion until it's re
   paste_over(tab, "Link table", samples.blood_links.lines()[..4].join("\n"))
   tab.type("Code list", "D10-D11")
   expect status(tab, :result) == "Not ready"
-  expect tab.texts(css("#input-old_tree .problems li"))
+  expect problems_in(tab, :old_tree)
     == ["Line 1: D10-D11 looks like a heading. Either indent the tree or remove the line."]
 
   paste_over(tab, "Old edition", flat_tree)
@@ -77,7 +78,7 @@ test "a heading in a tree with no indentation stops the conversion until it's re
   open_stage(tab, :paste)
   paste_over(tab, "New edition", "5A0\n5A0-5A2\n5A1\n5A2")
   expect status(tab, :result) == "Not ready"
-  expect tab.texts(css("#input-new_tree .problems li"))
+  expect problems_in(tab, :new_tree)
     == ["Line 2: 5A0-5A2 looks like a heading. Either indent the tree or remove the line."]
 }
 

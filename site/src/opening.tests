@@ -1,30 +1,15 @@
 import test_tabs { BrowserTab, css, open_tab }
 import ./core/helpers as samples
 import ./views/helpers {
-  choose_columns, compact_list, convert_to_branches, finish_example, open_stage, paste_over,
-  publish, stars_box, status, table_badge,
+  badge_in, choose_columns, compact_list, convert_to_branches, drop_file, drop_text, finish_example,
+  open_stage, open_work, paste_over, publish, stars_box, start_over, status, use_rule_menu,
 }
 
 with test_tabs
 
-fn drop_on_list(tab: BrowserTab, contents: [u8]) {
-  tab.add_file("list.txt", "text/plain", contents)
-  tab.drop_files(css("#input-list"), ["list.txt"])
-}
-
-fn choose_work(tab: BrowserTab, text: Str) {
-  tab.add_file("work.json", "application/json", text.bytes)
-  tab.type(css(".masthead input[type=file]"), "work.json")
-}
-
-fn start_over(tab: BrowserTab, choice: Str) {
-  tab.click("Start over")
-  tab.click(choice)
-}
-
 test "a dropped file replaces an input, and that can be undone" {
   tab = open_tab("/")
-  drop_on_list(tab, "FV11\r\nFV12\r\n".bytes)
+  drop_text(tab, :list, "FV11\r\nFV12\r\n")
   expect status(tab, :expand) == "7 old codes"
   tab.click("Undo")
   expect status(tab, :expand) == "12 old codes"
@@ -32,7 +17,7 @@ test "a dropped file replaces an input, and that can be undone" {
 
 test "Undo doesn't erase what was typed after the file" {
   tab = open_tab("/")
-  drop_on_list(tab, "FV11".bytes)
+  drop_text(tab, :list, "FV11")
   tab.type("Code list", "FV13")
   tab.click("Undo")
   expect tab.value("Code list") == "FV13"
@@ -40,7 +25,7 @@ test "Undo doesn't erase what was typed after the file" {
 
 test "a file that isn't text changes nothing" {
   tab = open_tab("/")
-  drop_on_list(tab, [0xff, 0xfe, 0x00])
+  drop_file(tab, :list, "list.txt", [0xff, 0xfe, 0x00])
   expect tab.is_visible("list.txt isn’t plain UTF-8 text, so it wasn’t opened.")
   expect status(tab, :expand) == "12 old codes"
 }
@@ -53,7 +38,7 @@ test "saved work opens in another browser, with its decisions" {
   colleague = open_tab("/", browser: "colleague")
   start_over(colleague, "With a blank page")
   expect status(colleague, :paste) == "4 inputs not ready"
-  choose_work(colleague, author.downloads()[0].text())
+  open_work(colleague, author.downloads()[0].text())
   expect status(colleague, :decide) == "None waiting"
     and status(colleague, :result) == "10 codes approved"
 }
@@ -61,7 +46,7 @@ test "saved work opens in another browser, with its decisions" {
 test "a file that isn't saved work changes nothing" {
   tab = open_tab("/")
   rules = each(`[]`, `[{"id":1},{"id":1}]`, `7`)
-  choose_work(tab, `{"old_tree":"","new_tree":"","link_table":"","book":{"rules":` + rules + `}}`)
+  open_work(tab, `{"old_tree":"","new_tree":"","link_table":"","book":{"rules":` + rules + `}}`)
   expect tab.is_visible("work.json isn’t a file that this page saved.")
   expect status(tab, :expand) == "12 old codes"
 }
@@ -79,15 +64,13 @@ test "starting over asks first if there's work to lose" {
 
 test "Undo doesn't put one rule's old list in another rule" {
   tab = open_tab("/")
-  drop_on_list(tab, "FV11".bytes)
-  tab.click("Rule: Isolation alert")
-  tab.click("Lung clinic recall")
+  drop_text(tab, :list, "FV11")
+  use_rule_menu(tab, "Isolation alert", "Lung clinic recall")
   tab.type("Code list", "FV11")
   tab.click("Undo")
   expect tab.value("Code list") == "FV11"
 
-  tab.click("Rule: Lung clinic recall")
-  tab.click("Isolation alert")
+  use_rule_menu(tab, "Lung clinic recall", "Isolation alert")
   expect status(tab, :expand) == "12 old codes"
 }
 
@@ -119,7 +102,7 @@ test "the table's choices, my rows and a decision outlast a reload, a saved file
   start_over(tab, "With a blank page")
   tab.click("Replace")
   expect not tab.is_visible("Ignore dots") and tab.value("My own rows") == ""
-  choose_work(tab, tab.downloads()[0].text())
+  open_work(tab, tab.downloads()[0].text())
   expect_published_work(tab)
 
   tab.click("Typed")
@@ -132,22 +115,21 @@ test "work that was saved before there were choices opens as Typed, with no rows
   tab.click("Published")
   paste_over(tab, "My own rows", "A1 -> N2")
   book = `"book":{"rules":[{"id":1,"name":"","list":"A1","decisions":[]}]}`
-  choose_work(tab, `{"old_tree":"A1\nA2","new_tree":"N1\nN2","link_table":"A1 -> N1",` + book + "}")
+  open_work(tab, `{"old_tree":"A1\nA2","new_tree":"N1\nN2","link_table":"A1 -> N1",` + book + "}")
   tab.click("Replace")
   expect tab.attribute("Typed", "aria-pressed") == "true" and tab.value("My own rows") == ""
-  expect table_badge(tab) == "1 link" and compact_list(tab) == ["N1"]
+  expect badge_in(tab, :link_table) == "1 link" and compact_list(tab) == ["N1"]
 }
 
 test "a dropped table is kept byte for byte, whatever is chosen" {
   text = "new;old\r\n4F1.A;\"FV10\" \r\n"
   tab = open_tab("/")
-  tab.add_file("table.csv", "text/csv", text.bytes)
-  tab.drop_files(css("#input-link_table"), ["table.csv"])
+  drop_file(tab, :link_table, "table.csv", text.bytes)
   tab.click("Published")
   tab.type("Cells are parted by", "Semicolons")
   tab.click("The first line is a heading")
   choose_columns(tab, 2, 1)
-  expect table_badge(tab) == "7 links"
+  expect badge_in(tab, :link_table) == "7 links"
   tab.click("Save work")
   expect json.try_decode<Work>(tab.downloads()[0].text())?.link_table == text
 }
@@ -171,13 +153,13 @@ test "stars outlast a reload and a saved file, but not starting over or opening 
   tab.click("Replace")
   convert_to_branches(tab, "A1")
   expect_stars(tab, false, ["N1"])
-  choose_work(tab, saved)
+  open_work(tab, saved)
   tab.click("Replace")
   expect_stars(tab, true, ["N* except N4*", "P5"])
 
   trees = `"old_tree":"A1","new_tree":"N\nN1\nN2","link_table":"A1 -> N1, N2"`
   book = `"book":{"rules":[{"id":1,"name":"","list":"A1","decisions":[]}]}`
-  choose_work(tab, "\{{trees},{book}}")
+  open_work(tab, "\{{trees},{book}}")
   tab.click("Replace")
   expect_stars(tab, false, ["N"])
 }

@@ -3,19 +3,14 @@ import test_tabs { BrowserTab, css, open_blank_tab, open_tab }
 import ./core/helpers as samples
 import ./core/rulebook { Rulebook }
 import ./views/helpers {
-  choose_columns, compact_list, finish_example, open_stage, stars_box, status, statuses,
-  table_badge,
+  badge_in, choose_columns, compact_list, drop_text, finish_example, open_stage, open_work,
+  stars_box, start_over, status, statuses, use_rule_menu,
 }
 
 with test_tabs
 
 fn numbered(count: Size, line: fn(Text) -> Text) -> Text {
   List.filled_by(count, number => line(number.zero_pad(5))).join("\n")
-}
-
-fn drop_text(tab: BrowserTab, input: Input, text: Str) {
-  tab.add_file("{input.name}.txt", "text/plain", text.bytes)
-  tab.drop_files(css("#input-{input.name}"), ["{input.name}.txt"])
 }
 
 // Together these are more than the 5 MB that a browser's plain storage holds.
@@ -73,25 +68,21 @@ fn stored_rules(tab: BrowserTab) -> List<Rule> {
   (json.try_decode<Rulebook>(tab.stored(:local, "rules") else "") else panic("none saved")).rules
 }
 
-fn choose_from_menu(tab: BrowserTab, item: Str) {
-  tab.click(css("[aria-label^='Rule: ']"))
-  tab.click(item)
-}
-
 // What another tab does to the first rule, while an Undo or a Delete for it waits to be pressed.
 type Meanwhile = nothing | edit_it | delete_it | replace_it | start_over
 
 fn interfere(tab: BrowserTab, meanwhile: Meanwhile) {
-  choose_from_menu(tab, "Isolation alert")
+  use_rule_menu(tab, "Lung clinic recall", "Isolation alert")
   if meanwhile is :delete_it | :replace_it {
-    choose_from_menu(tab, "Delete this rule")
+    use_rule_menu(tab, "Isolation alert", "Delete this rule")
     tab.click("Delete")
   }
 
-  if meanwhile == :replace_it { choose_from_menu(tab, "New rule") }
+  if meanwhile == :replace_it { use_rule_menu(tab, "Lung clinic recall", "New rule") }
   if meanwhile is :edit_it | :replace_it { tab.type("Code list", "FV13") }
   if meanwhile == :start_over {
-    for step in ["Start over", "With the example", "Replace"] { tab.click(step) }
+    start_over(tab, "With the example")
+    tab.click("Replace")
   }
 }
 
@@ -101,12 +92,11 @@ test "a press that was waited for changes its own rule as it was left, or else n
   (tab, other) = (open_tab("/"), open_tab("/"))
 
   // Both rules get the same list, so that only their ids tell them apart.
-  choose_from_menu(other, "Lung clinic recall")
+  use_rule_menu(other, "Isolation alert", "Lung clinic recall")
   other.type("Code list", "FV11")
   original = stored_rules(tab)
-  tab.add_file("list.txt", "text/plain", "FV11".bytes)
-  tab.drop_files(css("#input-list"), ["list.txt"])
-  if button == "Delete" { choose_from_menu(tab, "Delete this rule") }
+  drop_text(tab, :list, "FV11")
+  if button == "Delete" { use_rule_menu(tab, "Isolation alert", "Delete this rule") }
 
   interfere(other, meanwhile)
   left = stored_rules(tab)
@@ -124,11 +114,11 @@ test "an edition of 30,000 codes carries on through a table of one row" {
   drop_text(tab, :old_tree, numbered(30_000, number => "A{number} Fever"))
   drop_text(tab, :new_tree, numbered(30_000, number => "A{number} Chill"))
   drop_text(tab, :link_table, "A00100 -> A29000")
-  expect tab.texts(css("#input-link_table .badge")) == ["29,999 errors"]
+  expect badge_in(tab, :link_table) == "29,999 errors"
 
   drop_text(tab, :new_tree, numbered(30_000, number => "A{number} Fever"))
   tab.type("Code list", "A29*")
-  expect tab.texts(css("#input-link_table .badge")) == ["30,000 links"]
+  expect badge_in(tab, :link_table) == "30,000 links"
   expect statuses(tab)
     == ["4 inputs read", "1,000 old codes", "1,000 new codes", "1 blend waiting", "Held back"]
 }
@@ -142,7 +132,7 @@ test "saved choices that can't be read aren't passed off as the author's" {
 
 test "two tabs on different rules take turns at the same table's choices" {
   (tab, other) = (open_tab("/"), open_tab("/"))
-  choose_from_menu(other, "Lung clinic recall")
+  use_rule_menu(other, "Isolation alert", "Lung clinic recall")
   tab.click("Published")
   other.type("Old codes", "1")
   tab.type("Cells are parted by", "Tabs")
@@ -172,15 +162,15 @@ test "300 reworded codes among 70,000 can be looked through, and carried on with
   }))
 
   choose_columns(tab, 2, 4)
-  expect table_badge(tab) == "300 errors" and tab.texts(css("#candidates .badge")) == ["300 codes"]
+  expect badge_in(tab, :link_table) == "300 errors"
+    and tab.texts(css("#candidates .badge")) == ["300 codes"]
   expect tab.texts(css("#candidates td.wrap"))[..2] == ["Fever 69700", "Chill 69700"]
   tab.scroll_by(css("#candidates [style*=max-height]"), 0.0, 100_000.0)
   expect tab.is_visible("Chill 69999")
 
   tab.click("Select all rows shown")
   tab.click("Add ticked codes to my own rows")
-  expect table_badge(tab) == "70,000 links"
-    and tab.texts(css("#input-own_rows .badge")) == ["300 rows"]
+  expect badge_in(tab, :link_table) == "70,000 links" and badge_in(tab, :own_rows) == "300 rows"
   tab.type("Code list", "A699*")
   expect status(tab, :result) == "100 codes approved"
 }
@@ -188,7 +178,7 @@ test "300 reworded codes among 70,000 can be looked through, and carried on with
 test "two tabs on different rules take turns at the one box for stars" {
   (tab, other) = (open_tab("/"), open_tab("/"))
   finish_example(tab)
-  choose_from_menu(other, "Lung clinic recall")
+  use_rule_menu(other, "Isolation alert", "Lung clinic recall")
   open_stage(other, :result)
   tab.click(stars_box)
   expect other.is_checked(stars_box) and other.has_text(css(".list-text"), "6L*")
@@ -237,8 +227,7 @@ test "a list of 3,500 starred branches is opened, reloaded and typed in, as a pl
   saved = Work { old_tree: tree, new_tree: tree, link_table: "A000.0 -> A000.0", book }
 
   tab = open_tab("/")
-  tab.add_file("work.json", "application/json", json.encode(saved).bytes)
-  tab.type(css(".masthead input[type=file]"), "work.json")
+  open_work(tab, json.encode(saved))
   open_stage(tab, :result)
   expect status(tab, :expand) == "35,000 old codes"
     and status(tab, :result) == "35,000 codes approved"

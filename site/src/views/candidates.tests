@@ -1,6 +1,8 @@
 import test_tabs { BrowserTab, becomes_true, css, open_tab }
 import ../core/helpers as samples
-import ./helpers { choose_columns, compact_list, paste_over, problems_in, publish, status }
+import ./helpers {
+  all_problems, choose_columns, compact_list, paste_over, problems_in, publish, status,
+}
 
 with test_tabs
 
@@ -27,14 +29,15 @@ test "each ticked code gets a row of my own that links it to itself" {
   tab.click("Select A1.1")
   tab.click(button)
   expect tab.value("My own rows") == "A1.1 -> A1.1\n" and tab.is_disabled(button)
-  expect offered(tab) == ["A3", "Rash", "Rash"] and problems_in(tab, "link_table").size == 1
+  expect offered(tab) == ["A3", "Rash", "Rash"] and problems_in(tab, :link_table).size == 1
   expect status(tab, :result) == "3 codes approved" and compact_list(tab) == ["A1", "A4"]
 
   tab.click("Select A3")
   tab.click(button)
   expect tab.value("My own rows") == "A1.1 -> A1.1\nA3 -> A3\n"
   expect compact_list(tab) == ["A1", "A3", "A4"]
-    and tab.count(css(".problems li, #candidates")) == 0
+    and all_problems(tab) == []
+    and tab.count(css("#candidates")) == 0
   expect tab.value("Link table") == table
 }
 
@@ -46,7 +49,7 @@ test "all can be ticked at once, for a typed table too, and the rows that I had 
   tab.click("Select all rows shown")
   tab.click(button)
   expect tab.value("My own rows") == "A2 -> A4 # Checked\nA1.1 -> A1.1\nA2 -> A2\nA3 -> A3\n"
-  expect tab.count(css(".problems li, #candidates")) == 0
+  expect all_problems(tab) == [] and tab.count(css("#candidates")) == 0
 }
 
 test "a tick doesn't count once another tab has changed that code's label or given it a row" {

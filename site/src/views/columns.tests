@@ -1,7 +1,8 @@
 import test_tabs { css, open_tab }
 import ../core/helpers as samples
 import ./helpers {
-  choose_columns, compact_list, open_stage, paste_over, problems_in, publish, status, table_badge,
+  badge_in, choose_columns, compact_list, drop_file, open_stage, paste_over, problems_in, publish,
+  status,
 }
 
 with test_tabs
@@ -12,9 +13,9 @@ test "a table of spaces, flags and codes without dots is used untouched" {
   tab.type("Code list", "A1, A3")
   tab.type("Cells are parted by", "Runs of spaces")
   choose_columns(tab, 1, 2)
-  expect problems_in(tab, "link_table")[0].starts_with("Line 1: “A10” isn’t a code")
+  expect problems_in(tab, :link_table)[0].starts_with("Line 1: “A10” isn’t a code")
   tab.click("Ignore dots")
-  expect table_badge(tab) == "4 links"
+  expect badge_in(tab, :link_table) == "4 links"
     and status(tab, :decide) == "1 blend waiting"
     and status(tab, :result) == "Held back"
 
@@ -26,7 +27,7 @@ test "a table of spaces, flags and codes without dots is used untouched" {
   expect compact_list(tab) == ["N1"]
 
   paste_over(tab, "Old edition", "{samples.dry_and_wet}\nA10")
-  expect problems_in(tab, "link_table")
+  expect problems_in(tab, :link_table)
     == ["Line 1: Without dots, “A10” could be A1.0 or A10 in the old edition."]
   expect status(tab, :result) == "Not ready" and tab.value("Link table") == samples.dotless_table
 }
@@ -46,17 +47,17 @@ test "a table with titles and a heading is previewed, and read from the two chos
   expect tab.texts(css("#columns td"))[..5] == ["2", "Ague, dry #1", "N1.0", "A2 -> N1.1", "A1.0"]
   expect tab.texts(css("td.old-codes")) == ["A1.0", "A2", ""]
   expect tab.texts(css("td.new-codes")) == ["N1.0", "N2.0, N2.1", "N1.1"]
-  expect table_badge(tab) == "3 links"
+  expect badge_in(tab, :link_table) == "3 links"
   for (list, expected) in [("A2", "N2"), ("A1.0", "N1.0")] {
     tab.type("Code list", list)
     expect compact_list(tab) == ["{expected}"]
   }
 
   paste_over(tab, "Link table", samples.titled_table.replace(`"Ague, dry #1"`, "Ague, dry #1"))
-  expect problems_in(tab, "link_table")
+  expect problems_in(tab, :link_table)
     == ["Line 2: This row has 5 cells, but the first line has 4."]
   paste_over(tab, "Link table", samples.titled_table.lines()[1..].join("\n"))
-  expect problems_in(tab, "link_table")
+  expect problems_in(tab, :link_table)
     == ["Line 1: This line should be a heading, but A1.0 is an old code."]
   expect status(tab, :result) == "Not ready"
 }
@@ -67,12 +68,12 @@ test "there's no result without two different columns, even with rows of my own"
   tab.type("Code list", "A2")
   paste_over(tab, "My own rows", "A3 -> N1.0")
   advice = "Choose a column of old codes, and a different one of new codes."
-  expect table_badge(tab) == "Needs its columns" and tab.is_visible(advice)
+  expect badge_in(tab, :link_table) == "Needs its columns" and tab.is_visible(advice)
   for unusable in ["Choose a column", "Column 1"] {
     choose_columns(tab, 1, 2)
     expect status(tab, :result) == "2 codes approved" and not tab.is_visible(advice)
     tab.type("New codes", unusable)
-    expect table_badge(tab) == "Needs its columns" and status(tab, :result) == "Not ready"
+    expect badge_in(tab, :link_table) == "Needs its columns" and status(tab, :result) == "Not ready"
   }
 }
 
@@ -81,14 +82,15 @@ test "a chosen column stays chosen while the table lacks it" {
   publish(tab, samples.branch_table)
   choose_columns(tab, 1, 2)
   tab.type("Cells are parted by", "Tabs")
-  expect problems_in(tab, "link_table") == ["Line 1: This line has 1 cell, so there’s no column 2."]
+  expect problems_in(tab, :link_table) == ["Line 1: This line has 1 cell, so there’s no column 2."]
   expect tab.value("New codes") == "2"
 
   paste_over(tab, "Link table", "")
   tab.click("The first line is a heading")
-  expect table_badge(tab) == "No links yet" and tab.is_visible("The table has no rows yet.")
+  expect badge_in(tab, :link_table) == "No links yet"
+    and tab.is_visible("The table has no rows yet.")
   paste_over(tab, "Link table", "old\tnew\nA2\tN2")
-  expect table_badge(tab) == "2 links" and tab.value("New codes") == "2"
+  expect badge_in(tab, :link_table) == "2 links" and tab.value("New codes") == "2"
 }
 
 test "a published table can link branches, and a typed one still can't" {
@@ -96,16 +98,16 @@ test "a published table can link branches, and a typed one still can't" {
   publish(tab, samples.branch_table)
   choose_columns(tab, 1, 2)
   tab.type("Code list", "A2")
-  expect table_badge(tab) == "5 links" and compact_list(tab) == ["N2"]
+  expect badge_in(tab, :link_table) == "5 links" and compact_list(tab) == ["N2"]
   tab.type("Code list", "A1.0")
   open_stage(tab, :decide)
   expect tab.is_visible("Include N1.0") and tab.has_text(css("#blends"), "A1.1")
 
   open_stage(tab, :paste)
   paste_over(tab, "Link table", "{samples.branch_table}\nA1.1,N1.1")
-  expect table_badge(tab) == "4 links" and compact_list(tab) == ["N1.0"]
+  expect badge_in(tab, :link_table) == "4 links" and compact_list(tab) == ["N1.0"]
   tab.click("Typed")
-  expect problems_in(tab, "link_table") == [
+  expect problems_in(tab, :link_table) == [
     "Line 1: A1 is a branch. Link the codes under it.",
     "Line 1: N1 is a branch. Link the codes under it.",
     "Line 3: N2 is a branch. Link the codes under it.",
@@ -119,22 +121,21 @@ test "my own rows add to what a branch gives, and can make a blend" {
   tab.type("Code list", "A2")
   for rows in ["A1.1 -> N2.0", "A1.1 -> N2.0\nA2 -> none"] {
     paste_over(tab, "My own rows", rows)
-    expect table_badge(tab) == "6 links" and status(tab, :decide) == "1 blend waiting"
+    expect badge_in(tab, :link_table) == "6 links" and status(tab, :decide) == "1 blend waiting"
     open_stage(tab, :decide)
     expect tab.is_visible("Include N2.0") and tab.has_text(css("#blends"), "A1.1")
     open_stage(tab, :paste)
   }
 
   paste_over(tab, "My own rows", "A1.1 -> N2.0\nA9 -> N1.0")
-  expect problems_in(tab, "own_rows") == ["Line 2: “A9” isn’t a code in the old edition."]
+  expect problems_in(tab, :own_rows) == ["Line 2: “A9” isn’t a code in the old edition."]
   expect status(tab, :result) == "Not ready"
 }
 
 test "a file with a byte-order mark and accents is read, and its errors are shown" {
   tab = open_tab("/")
   publish(tab, "")
-  tab.add_file("table.csv", "text/csv", "\u{feff}A2,éé,éé\r\nA3,N2,é\r\n".bytes)
-  tab.drop_files(css("#input-link_table"), ["table.csv"])
+  drop_file(tab, :link_table, "table.csv", "\u{feff}A2,éé,éé\r\nA3,N2,é\r\n".bytes)
   choose_columns(tab, 1, 2)
-  expect problems_in(tab, "link_table") == ["Line 1: “éé” isn’t a code in the new edition."]
+  expect problems_in(tab, :link_table) == ["Line 1: “éé” isn’t a code in the new edition."]
 }

@@ -1,5 +1,5 @@
 import test_tabs { css, open_tab }
-import ./helpers { open_stage, status }
+import ./helpers { all_problems, open_stage, status }
 
 with test_tabs
 
@@ -43,5 +43,5 @@ test "an error stops the later stages, and points back" {
   open_stage(tab, :expand)
   expect tab.is_visible("Still empty or in error: link table.")
   tab.click("Back to Paste")
-  expect tab.count(css(".problems li")) == 1
+  expect all_problems(tab).size == 1
 }

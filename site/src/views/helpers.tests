@@ -2,6 +2,7 @@
 import test_tabs { BrowserTab, css }
 import ../core/helpers as samples
 import ../stages { Stage }
+import ../workspace { Input }
 
 pub fn open_stage(tab: BrowserTab, stage: Stage) { tab.click(css(".stage-{stage.name}")) }
 
@@ -38,10 +39,42 @@ pub fn choose_columns(tab: BrowserTab, old_column: Int, new_column: Int) {
   tab.type("New codes", "{new_column}")
 }
 
-pub fn table_badge(tab: BrowserTab) -> Text { tab.texts(css("#input-link_table .badge")).join("") }
+// What the page says of one input, or of all of them in the order that it shows them.
+pub fn badge_in(tab: BrowserTab, input: Input) -> Text {
+  [badge] = tab.texts(css("#input-{input.name} .badge")) else panic("an input has one badge")
+  badge
+}
 
-pub fn problems_in(tab: BrowserTab, id: Str) -> List<Text> {
-  tab.texts(css("#input-{id} .problems li"))
+pub fn problems_in(tab: BrowserTab, input: Input) -> List<Text> {
+  tab.texts(css("#input-{input.name} .problems li"))
+}
+
+pub fn all_badges(tab: BrowserTab) -> List<Text> { tab.texts(css(".editor .badge")) }
+pub fn all_problems(tab: BrowserTab) -> List<Text> { tab.texts(css(".problems li")) }
+
+pub fn drop_file(tab: BrowserTab, input: Input, name: Str, contents: [u8]) {
+  tab.add_file(name, if name.ends_with(".csv") { "text/csv" } else { "text/plain" }, contents)
+  tab.drop_files(css("#input-{input.name}"), [name])
+}
+
+pub fn drop_text(tab: BrowserTab, input: Input, text: Str) {
+  drop_file(tab, input, "{input.name}.txt", text.bytes)
+}
+
+pub fn open_work(tab: BrowserTab, text: Str) {
+  tab.add_file("work.json", "application/json", text.bytes)
+  tab.type(css(".masthead input[type=file]"), "work.json")
+}
+
+pub fn start_over(tab: BrowserTab, choice: Str) {
+  tab.click("Start over")
+  tab.click(choice)
+}
+
+// The menu is found by the rule that's showing, so this checks that too.
+pub fn use_rule_menu(tab: BrowserTab, showing: Str, item: Str) {
+  tab.click("Rule: {showing}")
+  tab.click(item)
 }
 
 pub const stars_box = "Stars for branches"

@@ -2,7 +2,7 @@ import test_tabs { BrowserTab, css, open_tab }
 import ../stages { Stage }
 import ./helpers {
   compact_list, convert_to_branches, finish_example, open_stage, paste_over, stars_box, status,
-  statuses,
+  statuses, use_rule_menu,
 }
 
 with test_tabs
@@ -166,12 +166,10 @@ test "all rules share the box, and a starred list waits for decisions too" {
   tab = open_tab("/")
   finish_example(tab)
   tab.click(stars_box)
-  tab.click("Rule: Isolation alert")
-  tab.click("Lung clinic recall")
+  use_rule_menu(tab, "Isolation alert", "Lung clinic recall")
   expect tab.is_checked(stars_box) and compact_list(tab) == ["6L*"]
 
-  tab.click("Rule: Lung clinic recall")
-  tab.click("Isolation alert")
+  use_rule_menu(tab, "Lung clinic recall", "Isolation alert")
   open_stage(tab, :decide)
   tab.click("Take back the decision on 5T3")
   open_stage(tab, :result)
