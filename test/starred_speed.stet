@@ -5,42 +5,21 @@ import /site/src/core/links { Link }
 import /site/src/core/outline
 import /site/src/core/shorthand
 import /site/src/core/translation { Crosswalk }
+import ./large_edition { branch, chapter, every_second }
 
 // The page may take about twice as long with stars. Most of its time goes on drawing and saving,
 // which is the same for both lists and is left out here.
 const most_times_slower = 5
 
-const chapter_size = 270
-
-fn chapter(number: Int) -> Char { Char(u8('A' + number / chapter_size)) }
-fn branch(number: Int) -> Text { "{chapter(number)}{(number % chapter_size).zero_pad(3)}" }
-
-// 7,000 branches of ten leaves, in 26 chapters.
-fn tree() -> Text {
-  var text = ""
-  for number in 0..7_000 {
-    if number % chapter_size == 0 { text.add("{chapter(number)}\n") }
-    text.add(" {branch(number)}\n")
-    for last in 0..10 { text.add("  {branch(number)}.{last}\n") }
-  }
-
-  text
-}
-
-// Writes something about every second branch.
-fn joined(gap: Str, write: fn(Int) -> Text) -> Text {
-  List.filled_by(3_500, at => write(2 * at)).join(gap)
-}
-
 fn starred_lists() -> List<(Text, Text)> {
-  chapters = List.filled_by(26, at => "{chapter(at * chapter_size)}*").join("\n")
+  chapters = large_edition.chapters().map(code => "{code}*").join("\n")
   [
-    ("a branch on each line", joined("\n", at => "{branch(at)}*")),
-    ("percent signs on one line", joined(", ", at => "{branch(at)}%")),
-    ("leaves after except", joined("\n", at => "{branch(at)}* except {branch(at)}.9*")),
-    ("a chapter on each line", joined("\n", at => "{chapter(at)}* except {branch(at)}*")),
-    ("lines of exceptions", chapters + joined("", at => "\nexcept {branch(at)}*")),
-    ("codes that the edition doesn't have", joined("\n", at => "{branch(at)}9*")),
+    ("a branch on each line", every_second("\n", at => "{branch(at)}*")),
+    ("percent signs on one line", every_second(", ", at => "{branch(at)}%")),
+    ("leaves after except", every_second("\n", at => "{branch(at)}* except {branch(at)}.9*")),
+    ("a chapter on each line", every_second("\n", at => "{chapter(at)}* except {branch(at)}*")),
+    ("lines of exceptions", chapters + every_second("", at => "\nexcept {branch(at)}*")),
+    ("codes that the edition doesn't have", every_second("\n", at => "{branch(at)}9*")),
   ]
 }
 
@@ -67,7 +46,7 @@ fn keeps_up(crosswalk: Crosswalk, name: Str, starred: Str) -> Bool {
 }
 
 fn main() -> u8 {
-  edition = outline.read(tree()).edition
+  edition = outline.read(large_edition.tree()).edition
   links = edition.leaves().map(at => Link { from: at, to: at })
   crosswalk = Crosswalk { old_edition: edition, new_edition: edition, links }
   if starred_lists().all(((name, list)) => keeps_up(crosswalk, name, list)) { 0 } else { 1 }

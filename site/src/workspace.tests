@@ -1,6 +1,6 @@
 import json
 import test_tabs { BrowserTab, css, open_blank_tab, open_tab }
-import ./core/helpers as samples
+import /test/large_edition
 import ./core/rulebook { Rulebook }
 import ./views/helpers {
   badge_in, choose_columns, compact_list, drop_text, finish_example, open_stage, open_work,
@@ -221,8 +221,8 @@ test "a heading over 70,000 codes is written as its 7,000 starred branches" {
 test "a list of 3,500 starred branches is opened, reloaded and typed in, as a plain one is" {
   set_time_limit(2m)
   star = each("", "*")
-  (branches, tree) = samples.large_edition()
-  lines = List.filled_by(3_500, at => "{branches[2 * at]}{star}\n").join("")
+  tree = large_edition.tree()
+  lines = large_edition.every_second("", at => "{large_edition.branch(at)}{star}\n")
   book = Rulebook { rules: [Rule { id: 1, list: lines }] }
   saved = Work { old_tree: tree, new_tree: tree, link_table: "A000.0 -> A000.0", book }
 

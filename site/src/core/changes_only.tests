@@ -150,8 +150,7 @@ test "whatever becomes of each code, the table gives just the links and problems
     return
   }
 
-  expect found.links.map(link => "{old_edition.code(link.from)}>{new_edition.code(link.to)}")
-    == meant
+  expect helpers.link_names(old_edition, new_edition, found) == meant
   expect found.problems.size == errors.size + warnings.size
   for index, code in errors + warnings {
     expect found.problems[index].message.contains("“{code} -> ")

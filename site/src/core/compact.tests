@@ -1,19 +1,9 @@
 import ./edition { Row }
-import ./outline
+import ./helpers
 
 const tree = "N\n A\n  A1\n  A2\n  A3\n  A4\n B\n  B1\n  B2\n  B3\n C\n  C1\n D\n E\nZ"
 
-fn names(edition: Edition, spans: [Span]) -> Text {
-  spans.map(span => "{edition.code(span.start)}").join(" ")
-}
-
-fn compacted(approved: Str) -> List<Text> {
-  edition = outline.read(tree).edition
-  is_approved = edition.nodes.map(node => approved.words().list().has(node.code))
-  compact(edition, is_approved).map(clause => {
-    "{names(edition, clause.included)}/{names(edition, clause.excepted)}"
-  })
-}
+fn compacted(approved: Str) -> List<Text> { helpers.named_clauses(tree, approved, compact) }
 
 test "a whole branch is written as one code" {
   expect compacted("A1 A2 A3 A4 Z") == ["A/", "Z/"]

@@ -1,14 +1,17 @@
-// A small pair of editions with one of each kind of change, which several files' tests share.
+// The samples and steps that several files' tests share.
+import ./clauses { Clause, Span }
 import ./conversion { Conversion }
 import ./decisions { Choice, Decision }
 import ./edition { Edition }
 import ./links { Table }
 import ./outline
+import ./published { Format }
 import ./shorthand
 import ./source { Problem }
 import ./translation { Crosswalk }
 import ./typed
 
+// A small pair of editions, with one of each kind of change.
 pub const old_tree = """
   K Fevers
     K1 Plain fever
@@ -46,6 +49,30 @@ pub fn typed_table(
 ) -> Table {
   own = typed.read(old_edition, new_edition, own_rows)
   links.settle(old_edition, new_edition, typed.read(old_edition, new_edition, text), own)
+}
+
+// Returns none unless the format has two different columns.
+pub fn published_table(
+  old_edition: Edition,
+  new_edition: Edition,
+  text: Str,
+  format: Format,
+  own_rows: Str,
+) -> Table? {
+  written = try published.read(old_edition, new_edition, text, format)
+  links.settle(old_edition, new_edition, written, typed.read(old_edition, new_edition, own_rows))
+}
+
+// Writes each link as its two codes, as in A1>N1.
+pub fn link_names(old_edition: Edition, new_edition: Edition, table: Table) -> List<Text> {
+  table.links.map(link => "{old_edition.code(link.from)}>{new_edition.code(link.to)}")
+}
+
+// Returns the links, unless there's an error, and then the problems of both boxes.
+pub fn links_and_problems(old_edition: Edition, new_edition: Edition, table: Table) -> List<Text> {
+  problems = table.problems + table.own_problems
+  if source.has_errors(problems) { return problems.map(with_line) }
+  link_names(old_edition, new_edition, table) + problems.map(with_line)
 }
 
 pub fn crosswalk(
@@ -86,6 +113,41 @@ pub fn listed_codes(tree: Str, list: Str) -> Text {
   edition.leaves().filter(at => reading.is_listed[at]).map(at => "{edition.code(at)}").join(" ")
 }
 
+// Has some leaves written as a list, and returns each line as its code, a slash and its exceptions.
+pub fn named_clauses(
+  tree: Str,
+  approved: Str,
+  write: fn(Edition, [Bool]) -> List<Clause>,
+) -> List<Text> {
+  reading = outline.read(tree)
+  expect reading.problems.is_empty()
+  edition = reading.edition
+  is_approved = edition.nodes.map(node => approved.words().list().has(node.code))
+  write(edition, is_approved).map(clause => {
+    "{names(edition, clause.included)}/{names(edition, clause.excepted)}"
+  })
+}
+
+fn names(edition: Edition, spans: [Span]) -> Text {
+  spans.map(span => "{edition.code(span.start)}").join(" ")
+}
+
+// Each margin that a line can have, with the columns that it takes up.
+pub const margins: List<(Text, Int)> = [
+  ("", 0),
+  (" ", 1),
+  ("\u{a0}", 1),
+  ("  ", 2),
+  ("\t", 4),
+  (" \t", 4),
+  ("    ", 4),
+  ("\t ", 5),
+  ("     ", 5),
+]
+
+// One branch of dotted codes, and a leaf beside it.
+pub const dotted_tree = "K10\n  K10.1\n  K10.2\n  K10.8\n  K10.9\nK11"
+
 // Another pair, whose old edition names its headings by ranges, as published ones do.
 pub const old_blood_tree = """
   D00-D49 Blood
@@ -108,21 +170,6 @@ pub const blood_links = "D10.0 5A0\nD10.9 5A1\nD11.0 5A0\nD11.9 5A2\nD14 5A3\nD2
 // A yearly revision, in which most codes stay as they were.
 pub const last_year = "A\n  A1 Ague\n  A2 Fever\n  A3 Rash"
 pub const this_year = "A\n  A2 Fever\n  A3 Rash\n  A4 Chill"
-
-// Returns 7,000 branches such as A001, in 26 chapters, and a tree that has ten leaves under each.
-pub fn large_edition() -> (List<Text>, Text) {
-  var branches = List<Text>(), tree = ""
-  for number in 0..7_000 {
-    chapter = Char(u8('A' + number / 270))
-    branch = "{chapter}{(number % 270).zero_pad(3)}"
-    if number % 270 == 0 { tree.add("{chapter} Chapter\n") }
-    tree.add("  {branch} Fevers\n")
-    for last in 0..10 { tree.add("    {branch}.{last} Fever\n") }
-    branches.push(branch)
-  }
-
-  (branches, tree)
-}
 
 // A pair for published tables, with branches on both sides.
 pub const dry_and_wet = "A1\n  A1.0 Dry\n  A1.1 Wet\nA2 Fever\nA3 Rash"

@@ -6,7 +6,7 @@ fn settled(table: Str, own_rows: Str, new_tree: Str = this_year) -> (Text, List<
   (old_edition, new_edition) = (outline.read(last_year).edition, outline.read(new_tree).edition)
   found = helpers.typed_table(old_edition, new_edition, table, own_rows)
   (
-    found.links.map(link => "{old_edition.code(link.from)}>{new_edition.code(link.to)}").join(" "),
+    helpers.link_names(old_edition, new_edition, found).join(" "),
     found.problems.map(helpers.with_line),
     found.own_problems.map(helpers.with_line),
   )

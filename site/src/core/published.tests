@@ -1,13 +1,11 @@
 import ./example
 import ./helpers { branch_table, dotless_table, dry_and_wet, titled_table, two_branches }
 import ./outline
-import ./typed
 
 const plain = Format { old_column: 1, new_column: 2 }
 const dotless = Format { ..plain, separator: :spaces, ignores_dots: true }
 const titled = Format { has_heading: true, old_column: 4, new_column: 2 }
 
-// Returns the errors if there are any, and otherwise the links and then the warnings.
 fn outcome(
   text: Str,
   format: Format = plain,
@@ -16,12 +14,9 @@ fn outcome(
   new_tree: Str = two_branches,
 ) -> List<Text> {
   (old_edition, new_edition) = (outline.read(old_tree).edition, outline.read(new_tree).edition)
-  written = read(old_edition, new_edition, text, format) else return ["no columns"]
-  table =
-    links.settle(old_edition, new_edition, written, typed.read(old_edition, new_edition, own_rows))
-  problems = (table.problems + table.own_problems).map(helpers.with_line)
-  if source.has_errors(table.problems + table.own_problems) { return problems }
-  table.links.map(link => "{old_edition.code(link.from)}>{new_edition.code(link.to)}") + problems
+  table = helpers.published_table(old_edition, new_edition, text, format, own_rows)
+    else return ["no columns"]
+  helpers.links_and_problems(old_edition, new_edition, table)
 }
 
 test "only the two chosen columns are read" {

@@ -3,13 +3,11 @@
 import random
 import ./cells { Separator }
 import ./helpers
-import ./links
 import ./model { Entry, Tree, TreeDraw }
 import ./outline
 import ./published { Format }
 import ./source
 import ./translation { Crosswalk }
-import ./typed
 
 // The codes are in the editions' spelling.
 data Row { old_codes: List<Text>, new_codes: List<Text> }
@@ -156,23 +154,17 @@ test "a published table and my own rows give the links, blends and orphans that 
 
   old_edition = outline.read(world.old_tree.text).edition
   new_edition = outline.read(world.new_tree.text).edition
-  written = published.read(
-    old_edition,
-    new_edition,
-    write_table(world.rows, format, edit rng),
-    format,
-  ) else panic("both columns were chosen")
-  table =
-    links.settle(old_edition, new_edition, written, typed.read(old_edition, new_edition, own_text))
+  text = write_table(world.rows, format, edit rng)
+  table = helpers.published_table(old_edition, new_edition, text, format, own_text)
+    else panic("both columns were chosen")
   expect source.has_errors(table.problems) == world.has_error(ignores_dots)
   expect not source.has_errors(table.own_problems)
   if world.has_error(ignores_dots) { return }
 
   (old_leaves, new_leaves) = (world.old_tree.leaves(), world.new_tree.leaves())
-  expect table.links.map(link => "{old_edition.code(link.from)}>{new_edition.code(link.to)}")
-    == old_leaves.flat_map(
-      from => new_leaves.filter(to => world.is_linked(from, to)).map(to => "{from.code}>{to.code}")
-    )
+  expect helpers.link_names(old_edition, new_edition, table) == old_leaves.flat_map(
+    from => new_leaves.filter(to => world.is_linked(from, to)).map(to => "{from.code}>{to.code}")
+  )
 
   listed = some_codes(old_leaves, 1, edit rng)
   outcome =

@@ -1,4 +1,4 @@
-import ./helpers
+import ./helpers { dotted_tree }
 import ./model { ListDraw, Sign, TreeDraw }
 import ./outline
 
@@ -144,12 +144,10 @@ test "a spaced hyphen or dash from a branch to a code under it isn't guessed at"
     == ["{doubt} To keep K10.2, except just {first}, and put K10.2 on a line of its own below."]
 }
 
-const published_tree = "K10\n  K10.1\n  K10.2\n  K10.8\n  K10.9\nK11"
-
 test "a range that can't be a subtraction is read as a range" {
   text = each("K10-K10.8", "K10–K10.8", "K10 to K10.8", "K10 .. K10.8", "K10.1 - K10.8")
-  expect helpers.listed_codes(published_tree, text) == "K10.1 K10.2 K10.8"
-  expect source.has_errors(read(outline.read(published_tree).edition, "K10 - K10.8").problems)
+  expect helpers.listed_codes(dotted_tree, text) == "K10.1 K10.2 K10.8"
+  expect source.has_errors(read(outline.read(dotted_tree).edition, "K10 - K10.8").problems)
 }
 
 test "a range is refused just when it could be a subtraction, wherever it's written" (
@@ -174,24 +172,12 @@ test "codes that are indented below exceptions don't go back on the list" {
   message = "It isn’t clear whether this indented line carries on the exceptions above. "
     + "If it does, begin it with “except”. If it adds codes, remove its indent."
 
-  edition = outline.read(published_tree).edition
+  edition = outline.read(dotted_tree).edition
   expect read(edition, "K10 except K10.1\n  K10.2").problems.map(helpers.with_line)
     == ["2: {message}"]
-  expect helpers.listed_codes(published_tree, "K10 except K10.1\n  except K10.2") == "K10.8 K10.9"
-  expect helpers.listed_codes(published_tree, "K10 except K10.1\nK11") == "K10.2 K10.8 K10.9 K11"
+  expect helpers.listed_codes(dotted_tree, "K10 except K10.1\n  except K10.2") == "K10.8 K10.9"
+  expect helpers.listed_codes(dotted_tree, "K10 except K10.1\nK11") == "K10.2 K10.8 K10.9 K11"
 }
-
-// Each margin, with the columns that it takes up.
-const margins: List<(Text, Int)> = [
-  ("", 0),
-  (" ", 1),
-  ("\u{a0}", 1),
-  ("  ", 2),
-  ("\t", 4),
-  (" \t", 4),
-  ("    ", 4),
-  ("\t ", 5),
-]
 
 type Form = codes | codes_and_exceptions | exceptions | comment | blank
 type Page = List<(u8, Form)> where it.size <= 5
@@ -199,7 +185,7 @@ type Page = List<(u8, Form)> where it.size <= 5
 test "a line is refused just when its indent makes it look like more exceptions" (page: Page) {
   var lines = List<Text>(), expected = List<Size?>(), exceptions_at: Int? = none
   for index, (number, form) in page {
-    (margin, columns) = model.pick(margins, number)
+    (margin, columns) = model.pick(helpers.margins, number)
     lines.push(
       margin + match form {
         :codes => "K9"

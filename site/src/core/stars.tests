@@ -1,18 +1,7 @@
-import ./outline
+import ./helpers
 
-fn names(edition: Edition, spans: [Span]) -> Text {
-  spans.map(span => "{edition.code(span.start)}").join(" ")
-}
-
-// Returns each line as its code, a slash and its exceptions.
 fn named(tree: Str, approved: Str) -> List<Text> {
-  reading = outline.read(tree)
-  expect reading.problems.is_empty()
-  edition = reading.edition
-  is_approved = edition.nodes.map(node => approved.words().list().has(node.code))
-  clauses_for(edition, is_approved).map(clause => {
-    "{names(edition, clause.included)}/{names(edition, clause.excepted)}"
-  })
+  helpers.named_clauses(tree, approved, clauses_for)
 }
 
 const one_and_ten = "K\n K1\n  K1.0\n  K1.1\n K2\n K3\n K4\n K10\nZ"

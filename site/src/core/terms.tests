@@ -126,8 +126,7 @@ test "what comes before a final star can be a pattern too" {
 }
 
 test "a percent sign is a wildcard before .x too" {
-  tree = "K10\n  K10.1\n  K10.2\n  K10.8\n  K10.9\nK11"
-  expect listed_codes(tree, each("K1*.x", "K1%.x")) == "K10.1 K10.2 K10.8 K10.9"
+  expect listed_codes(helpers.dotted_tree, each("K1*.x", "K1%.x")) == "K10.1 K10.2 K10.8 K10.9"
 }
 
 const pattern_pieces: List<Text> = ["D", "D1", "0", ".", "?", "*"]

@@ -14,9 +14,7 @@ const b2_left_behind =
 fn outcome(text: Str, old_text: Str = old_tree, new_text: Str = new_tree) -> List<Text> {
   (old_edition, new_edition) = (outline.read(old_text).edition, outline.read(new_text).edition)
   table = helpers.typed_table(old_edition, new_edition, text)
-  problems = table.problems.map(helpers.with_line)
-  if source.has_errors(table.problems) { return problems }
-  table.links.map(link => "{old_edition.code(link.from)}>{new_edition.code(link.to)}") + problems
+  helpers.links_and_problems(old_edition, new_edition, table)
 }
 
 test "rows are read however they're separated, ordered or repeated" {
@@ -282,8 +280,8 @@ test "wherever a row with an arrow wraps, a mark before the break or an indent a
   }
 }
 
-// Each margin, with the columns that it takes up.
-const margins: List<(Text, Int)> = [("", 0), (" ", 1), ("\u{a0}", 1), ("  ", 2), ("     ", 5)]
+// A tab before a row with no arrow is an empty cell, and not an indent.
+const margins_without_tabs = helpers.margins.filter(((margin, _)) => not margin.has('\t'))
 
 // Each ending, with whether it leaves a row open.
 const endings: List<(Text, Bool)> = [
@@ -296,7 +294,9 @@ const endings: List<(Text, Bool)> = [
   (",, # and", true),
 ]
 
-type Form = with_arrow | with_tab_and_arrow | without_arrow | comment | blank
+const padding = ascii_set(" \t,;|")
+
+type Form = with_arrow | without_arrow | comment | blank
 type Page = List<(u8, Form, u8)> where it.size <= 5
 
 test "a line is refused just when its ending or its indent makes it look like part of a row" (
@@ -304,19 +304,19 @@ test "a line is refused just when its ending or its indent makes it look like pa
 ) {
   var lines = List<Text>(), expected = List<Text>(), arrow_at: Int? = none
   for index, (margin_number, form, ending_number) in page {
+    margins = if form == :without_arrow { margins_without_tabs } else { helpers.margins }
     (margin, columns) = model.pick(margins, margin_number)
     (ending, is_open) = model.pick(endings, ending_number)
     lines.push(match form {
       :with_arrow => "{margin}A1 -> A4{ending}"
-      :with_tab_and_arrow => "\tA1 -> A4{ending}"
       :without_arrow => "{margin}A1{ending}"
       :comment => "{margin}# A1 -> A4{ending}"
       :blank => margin
     })
 
-    if form is :with_arrow | :with_tab_and_arrow {
+    if form == :with_arrow {
       if is_open { expected.push("{index + 1}: {open_end}") }
-      arrow_at = if form == :with_arrow { columns } else { 4 }
+      arrow_at = columns
     } else if form == :without_arrow {
       if arrow_at is some(above) and columns > above {
         expected.push("{index + 1}: {doubtful_indent}")
@@ -326,7 +326,7 @@ test "a line is refused just when its ending or its indent makes it look like pa
     }
   }
 
-  unwrapped = lines.map(line => "{line.cut('#').0.replace("\u{a0}", "").trim_chars(separators)}")
+  unwrapped = lines.map(line => "{line.cut('#').0.replace("\u{a0}", "").trim_chars(padding)}")
   expect yearly(lines.join("\n"))
     == if expected.is_empty() { yearly(unwrapped.join("\n")) } else { expected }
 }
