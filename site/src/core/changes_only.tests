@@ -62,6 +62,11 @@ test "two old codes before an arrow are retired together, or make a blend" {
   expect helpers.waiting_codes(crosswalk(last_year, this_year, "A1, A2 -> A4"), "A1") == ["A4"]
 }
 
+test "new codes that share the first cell are successors, and can make a blend" {
+  expect approved(each(`"A1, A4",`, "A1, A4\t"), "A1") == "A4"
+  expect helpers.waiting_codes(crosswalk(last_year, this_year, "A1, A4;A2"), "A1") == ["A2"]
+}
+
 test "a code with no row whose label has changed is an error, until it has one" {
   label = each("Pox", "rash", "")
   tree = this_year.replace("Rash", label)

@@ -171,6 +171,10 @@ pub const blood_links = "D10.0 5A0\nD10.9 5A1\nD11.0 5A0\nD11.9 5A2\nD14 5A3\nD2
 pub const last_year = "A\n  A1 Ague\n  A2 Fever\n  A3 Rash"
 pub const this_year = "A\n  A2 Fever\n  A3 Rash\n  A4 Chill"
 
+// The error for a typed row that ends in a comma.
+pub const open_end =
+  "This row ends as if it had more codes, but can’t run on. Keep each row on one line."
+
 // A pair for published tables, with branches on both sides.
 pub const dry_and_wet = "A1\n  A1.0 Dry\n  A1.1 Wet\nA2 Fever\nA3 Rash"
 pub const two_branches = "N1\n  N1.0\n  N1.1\nN2\n  N2.0\n  N2.1"

@@ -18,6 +18,30 @@ test "the list is written with its labels, and warns of what it can't cover" {
     """
 }
 
+test "the labels line up, apart from that of a line that's too long" {
+  has_stars = each(false, true)
+  leaves = List.filled_by(12, at => "  N{100 + at}\n").join("")
+  fevers = "N Fevers\n{leaves}P1 Chill\nQ100 Cut"
+  walk = helpers.crosswalk(fevers, fevers, "P1 -> P1")
+  (branch, gap) = if has_stars { ("N*", " ") } else { ("N", "") }
+
+  list = "N except N100, N101, N102, N103\nP1\nQ100"
+  expect write("Fevers", walk, helpers.converted(walk, list), has_stars) == """
+    # Fevers
+    {branch} except N100, N101, N102, N103  # Fevers
+    P1{gap}                               # Chill
+    Q100{gap}                             # Cut
+    """
+
+  longer = list.replace("N103", "N103, N104")
+  expect write("Fevers", walk, helpers.converted(walk, longer), has_stars) == """
+    # Fevers
+    {branch} except N100, N101, N102, N103, N104  # Fevers
+    P1    # Chill
+    Q100  # Cut
+    """
+}
+
 test "a rule's name can't add a code to its list" {
   walk = helpers.crosswalk()
   expect write("A\nP\rN5", walk, helpers.converted(walk, "K1")) == "# A P N5\nN1  # Plain fever"

@@ -240,6 +240,22 @@ test "codes that aren't indented further than such a heading are nested by spell
   expect problems(text) == [] and shape(text) == ["K1", "K10<K1", "K2"]
 }
 
+test "a line that begins with Code is skipped only above the first code" {
+  expect shape("K1 Ague\nCode Blue\nK2 Fever") == ["Code", "K1", "K2"]
+  expect shape("Code\n*\n  Code\n  K1\n  K10") == ["K1", "K10"]
+  expect problems("Code,\"Label\n*\nCode\nK1") == [
+    "1: Code’s label has an open quotation mark. Keep each label on one line.",
+    "2: “*” can’t be a code. {code_advice}",
+  ]
+}
+
+test "the advice for a bare heading goes by whether the codes are indented under the line Code" {
+  tree = "Code Label\n  K1-K2 All\n  K1 Ague\n  K2 Fever"
+  doubt = "2: K1-K2 looks like a heading."
+  expect problems(tree) == ["{doubt} Either indent its codes under it or remove the line."]
+  expect problems(tree.replace("  ", "")) == ["{doubt} Either indent the tree or remove the line."]
+}
+
 const headings: List<Text> = ["Code", "code\tlabel", `"CODE","Label"`, "# Last year\n\nCode Label"]
 
 test "a skipped heading changes nothing, unless it's a top line that codes are indented under" (

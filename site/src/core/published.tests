@@ -1,6 +1,7 @@
 import ./example
 import ./helpers { branch_table, dotless_table, dry_and_wet, titled_table, two_branches }
 import ./outline
+import ./translation { Crosswalk }
 
 const plain = Format { old_column: 1, new_column: 2 }
 const dotless = Format { ..plain, separator: :spaces, ignores_dots: true }
@@ -74,6 +75,24 @@ test "there are several ways to say that there's no code" {
   expect outcome("A2,{nothing}\n{nothing},N1.0\nA3,N2.0") == ["A3>N2.0"]
 }
 
+test "NoDx means no code in a published table, but not in a typed one or in my own rows" {
+  (old_tree, new_tree) = (helpers.last_year, helpers.this_year)
+  (old_edition, new_edition) = (outline.read(old_tree).edition, outline.read(new_tree).edition)
+  unknown: List<Text> = ["1: “NoDx” isn’t a code in the new edition."]
+  expect helpers.typed_table(old_edition, new_edition, "A1,NoDx").problems.map(helpers.with_line)
+    == unknown
+  expect outcome("A1,NoDx", plain, "A1 -> NoDx", old_tree, new_tree) == unknown
+
+  table = helpers.published_table(old_edition, new_edition, "A1,NoDx", plain, "")
+    else panic("both columns were chosen")
+  expect table.problems == []
+  walk = Crosswalk { old_edition, new_edition, links: table.links }
+  expect helpers.converted(walk, "A1")
+      .old_codes_with(:no_successor)
+      .map(at => "{old_edition.code(at)}")
+    == ["A1"]
+}
+
 test "a range, a combined code, a comment or an arrow in a chosen cell is an error" {
   (cell, unknown) = each(
     ("N1.0-N2.1", "N1.0-N2.1"),
@@ -133,6 +152,12 @@ test "a branch's rows count as its leaves' own, so those neither carry on nor ne
   found = outcome("\nA1,A2", new_tree: new_tree)
   expect found[..4] == ["A1.0>A2", "A1.1>A2", "A2>A2", "A3>A3"]
   expect found.size == 5 and found[4].starts_with("2: The new edition still has A1.0,")
+}
+
+test "the warnings for one row's codes are in the tree's order" {
+  found = outcome("A3 A1,A2", new_tree: dry_and_wet).filter(line => line.starts_with("1: "))
+  expect found.map(line => "{line.cut(',').0}")
+    == ["A1.0", "A1.1", "A3"].map(code => "1: The new edition still has {code}")
 }
 
 test "my own row doesn't stop a leaf from taking its branch's rows" {

@@ -1,5 +1,5 @@
 import csv
-import ./helpers
+import ./helpers { open_end }
 import ./model
 import ./outline
 
@@ -147,6 +147,13 @@ test "two old codes in the first cell aren't taken for a code and its successor"
     == ["{doubt} Write either “A1 A2 A3 -> A4” or “A1 -> A2, A3, A4”."]
 }
 
+test "a new code in the first cell is refused only if a tab or quotes part it from later codes" {
+  expect yearly(each(`"A1, A4",`, "A1, A4\t")) == ["A1>A4", "A2>A2", "A3>A3"]
+  expect yearly("A1, A4;A2") == ["A1>A2", "A1>A4", "A2>A2", "A3>A3"]
+  expect yearly("A1, A4\tA2")
+    == ["1: The first cell has several codes. If they’re all old ones, put an arrow after them."]
+}
+
 test "an old code is a successor if nothing puts it in the first cell" {
   text = each(
     "A1, A2, A4",
@@ -248,9 +255,6 @@ test "a row with no arrow is refused just when its gaps or quotes suggest severa
   }
 }
 
-const open_end =
-  "This row ends as if it had more codes, but can’t run on. Keep each row on one line."
-
 const doubtful_indent = "It isn’t clear whether this indented line carries on the row above. "
   + "Keep each row on one line. If this is a row of its own, remove its indent."
 
@@ -265,6 +269,12 @@ test "a row with no arrow can end in empty cells, and one with an arrow can be i
   table = each("A1,A4,,\nA2,,,", "A1 -> A4\nA2", "A1 -> A4\nA2 ->")
   expect yearly(table)[..2] == ["A1>A4", "A3>A3"]
   expect yearly("A1 -> A4\n  A1 -> A2") == ["A1>A2", "A1>A4", "A2>A2", "A3>A3"]
+}
+
+test "a tab is an indent below a row with an arrow, and otherwise an empty first cell" {
+  expect yearly("A1 -> A4\n\tA2") == ["2: {doubtful_indent}"]
+  expect yearly(each("A1 -> A4\n,A2", "A1,A4\n\tA2"))
+    == ["2: This row has no old code. If it has none, write “none”."]
 }
 
 test "a heading isn't a row, so it can't wrap" {

@@ -26,6 +26,14 @@ pub fn paste_over(tab: BrowserTab, field: Str, text: Str) {
   tab.paste(field, text)
 }
 
+// Pastes last year's edition and this year's, with a typed table and a list.
+pub fn paste_yearly(tab: BrowserTab, table: Str, list: Str) {
+  paste_over(tab, "Old edition", samples.last_year)
+  paste_over(tab, "New edition", samples.this_year)
+  paste_over(tab, "Link table", table)
+  tab.type("Code list", list)
+}
+
 // Pastes both editions and a table, and switches to Published.
 pub fn publish(tab: BrowserTab, table: Str, new_tree: Str = samples.two_branches) {
   paste_over(tab, "Old edition", samples.dry_and_wet)

@@ -2,8 +2,8 @@ import test_tabs { css, open_tab }
 import ../core/helpers as samples
 import ../workspace { Input }
 import ./helpers {
-  all_badges, all_problems, badge_in, compact_list, paste_over, problems_in, status, statuses,
-  use_rule_menu,
+  all_badges, all_problems, badge_in, compact_list, paste_over, paste_yearly, problems_in, status,
+  statuses, use_rule_menu,
 }
 
 with test_tabs
@@ -52,10 +52,7 @@ test "what's pasted outlasts a reload, and shows in another tab" {
 
 test "a table of changes only is enough, and is held back by an error but not by a warning" {
   tab = open_tab("/")
-  paste_over(tab, "Old edition", samples.last_year)
-  paste_over(tab, "New edition", samples.this_year)
-  paste_over(tab, "Link table", "A1 -> A2")
-  tab.type("Code list", "A1")
+  paste_yearly(tab, "A1 -> A2", "A1")
   expect status(tab, :decide) == "1 blend waiting" and status(tab, :result) == "Held back"
   expect badge_in(tab, :link_table) == "3 links"
 
@@ -158,10 +155,7 @@ test "my own rows add links, and an error in them shows there and holds the resu
 test "a row that wraps, in either box, stops the conversion until it's on one line" {
   input = each(Input.link_table, Input.own_rows)
   tab = open_tab("/")
-  paste_over(tab, "Old edition", samples.last_year)
-  paste_over(tab, "New edition", samples.this_year)
-  paste_over(tab, "Link table", "A3 -> A3")
-  tab.type("Code list", "A1")
+  paste_yearly(tab, "A3 -> A3", "A1")
   for wrapped in ["A4,\n      A2", "A4,\nA2", "A4\n      A2", "\n      A2"] {
     paste_over(tab, input.title, "A1 -> {wrapped}\nA2 -> A2")
     expect problems_in(tab, input).any(problem => problem.contains("Keep each row on one line."))
@@ -174,13 +168,18 @@ test "a row that wraps, in either box, stops the conversion until it's on one li
   }
 }
 
+test "an indented first line of my own rows doesn't carry on the table's last row" {
+  tab = open_tab("/")
+  paste_yearly(tab, "A1 -> A4", "A1, A2")
+  paste_over(tab, "My own rows", "  A2")
+  expect badge_in(tab, :own_rows) == "1 row" and compact_list(tab) == ["A4"]
+  expect tab.copied() == "# Isolation alert\nA4  # Chill\n# No successor, so not covered: A2 Fever"
+}
+
 test "two old codes in a first cell, in either box, stop the conversion until they have an arrow" {
   input = each(Input.link_table, Input.own_rows)
   tab = open_tab("/")
-  paste_over(tab, "Old edition", samples.last_year)
-  paste_over(tab, "New edition", samples.this_year)
-  paste_over(tab, "Link table", "A3 -> A3")
-  tab.type("Code list", "A1")
+  paste_yearly(tab, "A3 -> A3", "A1")
   for row in [`"A1, A2",`, "A1, A2\t", "A1, A2;", "A1, A2;A4", "A1; A2,A4", "A1, A2|A4"] {
     paste_over(tab, input.title, row)
     expect problems_in(tab, input).any(problem => problem.contains("“A1 A2 -> "))

@@ -1,8 +1,8 @@
 import test_tabs { BrowserTab, css, open_tab }
 import ../stages { Stage }
 import ./helpers {
-  compact_list, convert_to_branches, finish_example, open_stage, paste_over, stars_box, status,
-  statuses, use_rule_menu,
+  compact_list, convert_to_branches, finish_example, open_stage, paste_over, paste_yearly,
+  stars_box, status, statuses, use_rule_menu,
 }
 
 with test_tabs
@@ -42,6 +42,20 @@ test "the list that's shown, copied and downloaded is the approved one" {
   tab.click("Download list")
   expect tab.downloads().map(file => (file.name, file.text()))
     == [("isolation-alert-list.txt", "{example_list}\n")]
+}
+
+test "a download is named after its rule, whatever that's called" {
+  tab = open_tab("/")
+  paste_yearly(tab, "A1 -> A4", "A1")
+  for name in ["Sepsis / ICU (2027)", "???", "   "] {
+    open_stage(tab, :paste)
+    tab.type("Rule’s name", name)
+    open_stage(tab, :result)
+    tab.click("Download list")
+  }
+
+  expect tab.downloads().map(file => file.name)
+    == ["sepsis-icu-2027-list.txt", "rule-list.txt", "untitled-rule-list.txt"]
 }
 
 test "a list that has lost every code says so" {
