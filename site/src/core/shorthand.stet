@@ -6,7 +6,6 @@ import ./source { Problem, Word }
 import ./terms
 
 const separators = ascii_set(" \t,;")
-const blanks = ascii_set(" \t")
 
 pub data Term { word: Word, spans: List<Span> }
 pub data Line { number: Size, included: List<Term>, excepted: List<Term> }
@@ -41,7 +40,7 @@ pub fn read(edition: Edition, text: Str) -> Reading {
     line_text = source.with_plain_spaces(pasted)
     words = join_ranges(source.words(line_text, index + 1, separators), line_text)
     first = words.first() else continue
-    indent = source.width(pasted[..line_text.skip(0, blanks)])
+    indent = source.indent(pasted)
     if lines.last() is some(above) and not above.excepted.is_empty() and not is_except(first) {
       if line_text[..first.start].has(',') {
         problems.push(first.error(doubtful_comma))

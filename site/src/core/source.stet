@@ -48,6 +48,18 @@ pub fn width(margin: Str) -> Int {
   columns
 }
 
+// How many columns of blanks a line begins with. It has to be as it was pasted, since a no-break
+// space takes up one column, and `with_plain_spaces` makes it two.
+pub fn indent(pasted: Str) -> Int {
+  var margin = ""
+  for character in pasted.chars {
+    if character is not ' ' | '\t' | '\u{a0}' { break }
+    margin.push_char(character)
+  }
+
+  width(margin)
+}
+
 // Returns the words of a line up to its comment, if it has one.
 pub fn words(line: Str, line_number: Size, separators: AsciiSet) -> List<Word> {
   all_words(line.cut('#').0, line_number, separators)

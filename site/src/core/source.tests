@@ -8,3 +8,10 @@ test "a word knows where it is, and a comment has none" {
     Word { text: "K2.0", line: 7, start: 6, end: 10 },
   ]
 }
+
+test indent {
+  "K1"               => 0
+  " \u{a0}K1 \u{a0}" => 2
+  " \t K1"           => 5
+  " , K1"            => 1
+}
