@@ -78,17 +78,10 @@ live written: Written? = if @format.is_published {
 pub live needs_columns = @written is none
 live own_written = typed.read(@old_edition, @new_edition, @own_rows)
 
-// Until the table can be read, the author's own rows mustn't pass for the whole of it.
 live table = if @written is some(written) {
   links.settle(@old_edition, @new_edition, written, @own_written)
 } else {
-  links.Table {
-    has_rows: false,
-    links: [],
-    problems: [],
-    own_problems: @own_written.problems,
-    candidates: [],
-  }
+  links.without_table(@own_written)
 }
 
 pub live candidates: List<Candidate> = if waits_for(:link_table) is none {

@@ -1,7 +1,7 @@
 // Settles the links from old codes to new ones, once the table and the author's own rows have been
 // read. A code that hasn't changed needs no row.
 import fields
-import ./edition { Edition, Node }
+import ./edition { Edition }
 import ./source { Problem, Word }
 
 // `from` is a position in the old edition, and `to` is one in the new.
@@ -39,47 +39,15 @@ pub Candidate is fields.Fields
 
 // The links are sorted and all different, so the order of the rows never shows.
 pub data Table {
-  has_rows: Bool,
-  links: List<Link>,
-  problems: List<Problem>,
-  own_problems: List<Problem>,
-  candidates: List<Candidate>,
+  has_rows: Bool = false,
+  links: List<Link> = [],
+  problems: List<Problem> = [],
+  own_problems: List<Problem> = [],
+  candidates: List<Candidate> = [],
 }
 
-pub fn settle(old_edition: Edition, new_edition: Edition, table: Written, own: Written) -> Table {
-  // Neither box takes away a link that the other gives, or hides an error in it.
-  claim every link: Link {
-    result.links.has(link) == is_due(old_edition, new_edition, table, own, link)
-  }
-
-  claim if source.has_errors(table.problems) { source.has_errors(result.problems) }
-  claim if source.has_errors(own.problems) { source.has_errors(result.own_problems) }
-
-  var problems = table.problems, own_problems = own.problems
-  links = link_up(old_edition, new_edition, table, own, edit problems)
-
-  // The page shows only the first few problems, so the warnings come last.
-  for from, word in table.first_words {
-    if is_left_behind(old_edition, new_edition, links, from) {
-      problems.push(word.warning(ask_to_link(old_edition.code(from))))
-    }
-  }
-
-  for from, word in own.first_words {
-    if is_left_behind(old_edition, new_edition, links, from) and not table.first_words.has(from) {
-      own_problems.push(word.warning(ask_to_link(old_edition.code(from))))
-    }
-  }
-
-  candidates = find_candidates(old_edition, new_edition, table, own, links)
-  Table {
-    has_rows: table.row_count > 0 or own.row_count > 0,
-    links: links.into_list().sorted_by(link => (link.from, link.to)),
-    problems,
-    own_problems,
-    candidates,
-  }
-}
+// Until the table can be read, the author's own rows mustn't pass for the whole of it.
+pub fn without_table(own: Written) -> Table { Table { own_problems: own.problems } }
 
 spec fn lacks_row(table: Written, own: Written, from: Int) -> Bool {
   (table.row_count > 0 or own.row_count > 0)
@@ -105,19 +73,11 @@ spec fn is_due(
     or (lacks_row(table, own, link.from) and is_same_leaf(old_edition, new_edition, link))
 }
 
-// Joins what's written, and links each old leaf that has no row to itself, or asks for a row if the
-// new edition has changed it.
-fn link_up(
-  old_edition: Edition,
-  new_edition: Edition,
-  table: Written,
-  own: Written,
-  edit problems: List<Problem>,
-) -> Set<Link> {
-  // The page adds no link for a code that has a row, or between codes that differ at all. And a
-  // link that's missing could hide a blend, so none is.
+pub fn settle(old_edition: Edition, new_edition: Edition, table: Written, own: Written) -> Table {
+  // Neither box takes away a link that the other gives, and the page adds one just for an unchanged
+  // code that has no row.
   claim every link: Link {
-    result.has(link) == is_due(old_edition, new_edition, table, own, link)
+    result.links.has(link) == is_due(old_edition, new_edition, table, own, link)
   }
 
   // A code that the new edition still has, in any form, isn't dropped just for want of a row.
@@ -125,69 +85,104 @@ fn link_up(
     if old_edition.is_leaf(from)
         and new_edition.find(node.code) is some(to)
         and lacks_row(table, own, from) {
-      result.has(Link { from, to }) or source.has_errors(problems)
+      result.links.has(Link { from, to }) or source.has_errors(result.problems)
     }
   }
 
-  var links = table.links
+  // An error in either box is never hidden.
+  claim if source.has_errors(table.problems) { source.has_errors(result.problems) }
+  claim if source.has_errors(own.problems) { source.has_errors(result.own_problems) }
+
+  has_rows = table.row_count > 0 or own.row_count > 0
+  var links = table.links, problems = table.problems, own_problems = own.problems
   for link in own.links { links.add(link) }
-  if table.row_count == 0 and own.row_count == 0 { return links }
+
+  var candidates = List<Candidate>(), left_behind = Set<Int>()
   for from, node in old_edition.nodes {
-    if not old_edition.is_leaf(from) or table.named.has(from) or own.named.has(from) { continue }
-    to = new_edition.find(node.code) else continue
-    if is_unchanged(old_edition, new_edition, Link { from, to }) {
-      links.add(Link { from, to })
-    } else {
-      problems.push(Problem {
-        severity: :error,
-        word: none,
-        message: ask_for_row(node, new_edition, to),
-      })
+    invariant every link: Link {
+      links.has(link)
+        == (is_due(old_edition, new_edition, table, own, link)
+          and (link.from < from or table.links.has(link) or own.links.has(link)))
     }
-  }
 
-  links
-}
+    invariant source.has_errors(problems) or every done in 0..from {
+      if old_edition.is_leaf(done)
+          and new_edition.find(old_edition.nodes[done].code) is some(to)
+          and lacks_row(table, own, done) {
+        links.has(Link { from: done, to })
+      }
+    }
 
-// The link is between two nodes that have the same code.
-fn is_unchanged(old_edition: Edition, new_edition: Edition, link: Link) -> Bool {
-  link.joins_leaves(old_edition, new_edition)
-    and old_edition.nodes[link.from].label == new_edition.nodes[link.to].label
-}
-
-// Whether an old code is unchanged in the new edition, but isn't linked to itself.
-fn is_left_behind(old_edition: Edition, new_edition: Edition, links: Set<Link>, from: Int) -> Bool {
-  link = Link { from, to: new_edition.find(old_edition.code(from)) else return false }
-  is_unchanged(old_edition, new_edition, link) and not links.has(link)
-}
-
-// Returns the old leaves that have the error for a changed label, or the warning of being left
-// behind.
-fn find_candidates(
-  old_edition: Edition,
-  new_edition: Edition,
-  table: Written,
-  own: Written,
-  links: Set<Link>,
-) -> List<Candidate> {
-  var candidates = List<Candidate>()
-  if table.row_count == 0 and own.row_count == 0 { return candidates }
-  for from, node in old_edition.nodes {
+    if not has_rows or not old_edition.is_leaf(from) { continue }
     link = Link { from, to: new_edition.find(node.code) else continue }
-    if not link.joins_leaves(old_edition, new_edition) or links.has(link) { continue }
     new_label = new_edition.nodes[link.to].label
-    is_asked_about = if node.label == new_label {
-      table.first_words.has(from) or own.first_words.has(from)
-    } else {
-      not table.named.has(from) and not own.named.has(from)
+    fate = fate_of(old_edition, new_edition, table, own, link)
+    match fate {
+      :as_written => continue
+      :carries_on => links.add(link)
+      :left_behind => left_behind.add(from)
+      :relabeled => problems.push(ask_about_label(node.code, node.label, new_label))
+      :made_a_branch => problems.push(ask_about_branch(new_edition, link.to))
     }
 
-    if is_asked_about {
+    if fate is :left_behind | :relabeled {
       candidates.push(Candidate { code: node.code, old_label: node.label, new_label })
     }
   }
 
-  candidates
+  // The page shows only the first few problems, so the warnings come last.
+  problems.append(take_warnings(edit left_behind, old_edition, table))
+  own_problems.append(take_warnings(edit left_behind, old_edition, own))
+  Table {
+    has_rows,
+    links: links.into_list().sorted_by(link => (link.from, link.to)),
+    problems,
+    own_problems,
+    candidates,
+  }
+}
+
+// What becomes of an old leaf whose code the new edition still has. The first three are for one
+// with no row. One that's `left_behind` is unchanged, but has rows that don't link it to itself.
+type Fate = carries_on | relabeled | made_a_branch | left_behind | as_written
+
+// `link` runs from the old leaf to the new node that has its code.
+fn fate_of(
+  old_edition: Edition,
+  new_edition: Edition,
+  table: Written,
+  own: Written,
+  link: Link,
+) -> Fate {
+  Link { from, to } = link
+  has_row = table.named.has(from) or own.named.has(from)
+  if not new_edition.is_leaf(to) {
+    return if has_row { :as_written } else { :made_a_branch }
+  }
+
+  if old_edition.nodes[from].label != new_edition.nodes[to].label {
+    return if has_row { :as_written } else { :relabeled }
+  }
+
+  if not has_row { return :carries_on }
+
+  // A row that's refused may have been meant to link the code to itself.
+  has_accepted_row = table.first_words.has(from) or own.first_words.has(from)
+  is_linked = table.links.has(link) or own.links.has(link)
+  if has_accepted_row and not is_linked { :left_behind } else { :as_written }
+}
+
+// Returns a warning for each of these codes that the box names, and takes it out of the set, so
+// that the other box doesn't repeat it.
+fn take_warnings(edit left_behind: Set<Int>, old_edition: Edition, box: Written) -> List<Problem> {
+  var warnings = List<Problem>()
+  for from, word in box.first_words {
+    if left_behind.swap_remove(from) {
+      warnings.push(word.warning(ask_to_link(old_edition.code(from))))
+    }
+  }
+
+  warnings
 }
 
 fn ask_to_link(code: Str) -> Text {
@@ -195,16 +190,19 @@ fn ask_to_link(code: Str) -> Text {
     + "If it carries on, add “{code} -> {code}” to “My own rows”."
 }
 
-// `to` is where the new edition has the old leaf's code.
-fn ask_for_row(leaf: Node, new_edition: Edition, to: Int) -> Text {
-  code = leaf.code
-  if new_edition.is_leaf(to) {
-    return "{code} has no row, and its label has changed from “{leaf.label}” to “{new_edition.nodes[to].label}”. "
+fn ask_about_label(code: Str, old_label: Str, new_label: Str) -> Problem {
+  source.omission(
+    "{code} has no row, and its label has changed from “{old_label}” to “{new_label}”. "
       + "In “My own rows”, add “{code} -> {code}” if it means the same, or else a row with its successors, or “{code} -> none”."
-  }
+  )
+}
 
-  var first_leaf = to
+fn ask_about_branch(new_edition: Edition, branch: Int) -> Problem {
+  code = new_edition.code(branch)
+  var first_leaf = branch
   while not new_edition.is_leaf(first_leaf) { first_leaf += 1 }
-  "{code} has no row, and is a branch in the new edition. "
-    + "In “My own rows”, add a row with its successors, such as “{code} -> {new_edition.code(first_leaf)}”, or “{code} -> none”."
+  source.omission(
+    "{code} has no row, and is a branch in the new edition. "
+      + "In “My own rows”, add a row with its successors, such as “{code} -> {new_edition.code(first_leaf)}”, or “{code} -> none”."
+  )
 }

@@ -19,6 +19,9 @@ pub fn Word.warning(self, message: Str) -> Problem {
   Problem { severity: :warning, word: self, message }
 }
 
+// An error about something that the text lacks.
+pub fn omission(message: Str) -> Problem { Problem { severity: :error, word: none, message } }
+
 pub fn has_errors(problems: [Problem]) -> Bool {
   problems.any(problem => problem.severity == :error)
 }
