@@ -45,7 +45,7 @@ pub fn read(old_edition: Edition, new_edition: Edition, text: Str, format: Forma
   new_codes = Spellings(new_edition, "new", format.ignores_dots)
   var problems = List<Problem>()
   rows = pick_rows(lines, format.has_heading, old_column, new_column, old_codes, edit problems)
-  var written = link_up(old_codes, new_codes, rows, problems)
+  var written = link_through_branches(old_codes, new_codes, rows, problems)
   written.problems.sort_by(problem => problem.word?.line else 0)
   written
 }
@@ -144,7 +144,7 @@ spec fn calls_for(rows: [Row], old_codes: Spellings, new_codes: Spellings, link:
     }
 }
 
-fn link_up(
+fn link_through_branches(
   old_codes: Spellings,
   new_codes: Spellings,
   rows: [Row],
@@ -167,8 +167,8 @@ fn link_up(
     }
   }
 
-  (words, successors) = gather(old_codes, new_codes, rows, edit problems)
-  nearest = nearest_with_rows(old_codes.edition, words)
+  gathered = gather(old_codes, new_codes, rows, edit problems)
+  nearest = nearest_with_rows(old_codes.edition, gathered.first_words)
   var named = Set<Int>(), first_words = Map<Int, Word>()
   for leaf, found in nearest {
     invariant every at in 0..nearest.size {
@@ -177,7 +177,7 @@ fn link_up(
 
     if old_codes.edition.is_leaf(leaf) and found is some(giver) {
       named.add(leaf)
-      first_words[leaf] = words[giver]
+      first_words[leaf] = gathered.first_words[giver]
     }
   }
 
@@ -185,7 +185,7 @@ fn link_up(
     every above in 0..nearest.size { goes_by(rows, old_codes, leaf, above) == (found == above) }
   }
 
-  links = link_leaves(old_codes.edition, new_codes.edition, nearest, successors)
+  links = link_leaves(old_codes.edition, new_codes.edition, nearest, gathered.successors)
   row_count = rows.count(row => not row.old_words.is_empty() or not row.new_words.is_empty())
   Written { row_count, named, first_words, links, problems }
 }
@@ -244,46 +244,48 @@ fn leaves_under(new_edition: Edition, successors: Set<Int>) -> List<Int> {
   leaves
 }
 
-// Returns where each old code, leaf or branch, is first named, and the new codes in all its rows.
+// Where each old code, leaf or branch, is first named, and the new codes in all its rows.
+data Gathered { first_words: Map<Int, Word>, successors: List<Set<Int>> }
+
 fn gather(
   old_codes: Spellings,
   new_codes: Spellings,
   rows: [Row],
   edit problems: List<Problem>,
-) -> (Map<Int, Word>, List<Set<Int>>) {
+) -> Gathered {
   claim if source.has_errors(old problems) { source.has_errors(problems) }
-  claim result.1.size == old_codes.edition.size()
+  claim result.successors.size == old_codes.edition.size()
   claim source.has_errors(problems) or every from in 0..old_codes.edition.size() {
-    result.0.has(from) == has_row(rows, old_codes, from) and every to: Int {
-      result.1[from].has(to) == is_paired(rows, old_codes, new_codes, from, to)
+    result.first_words.has(from) == has_row(rows, old_codes, from) and every to: Int {
+      result.successors[from].has(to) == is_paired(rows, old_codes, new_codes, from, to)
     }
   }
 
-  var words = Map<Int, Word>(), successors = List.filled(old_codes.edition.size(), Set<Int>())
+  var first_words = Map<Int, Word>(), successors = List.filled(old_codes.edition.size(), Set<Int>())
   for done, row in rows {
     invariant source.has_errors(problems) or every from in 0..successors.size {
-      words.has(from) == has_row(rows[..done], old_codes, from) and every to: Int {
+      first_words.has(from) == has_row(rows[..done], old_codes, from) and every to: Int {
         successors[from].has(to) == is_paired(rows[..done], old_codes, new_codes, from, to)
       }
     }
 
     old_found = find_codes(old_codes, row.old_words, edit problems)
     new_found = find_codes(new_codes, row.new_words, edit problems)
-    add_row(edit words, edit successors, old_found, new_found)
+    add_row(edit first_words, edit successors, old_found, new_found)
   }
 
-  (words, successors)
+  Gathered { first_words, successors }
 }
 
 fn add_row(
-  edit words: Map<Int, Word>,
+  edit first_words: Map<Int, Word>,
   edit successors: List<Set<Int>>,
   old_found: Map<Int, Word>,
   new_found: Map<Int, Word>,
 ) {
   claim successors.size == old successors.size
   claim every from: Int {
-    words.has(from) == ((old words).has(from) or old_found.has(from))
+    first_words.has(from) == ((old first_words).has(from) or old_found.has(from))
   }
 
   claim every from in 0..successors.size {
@@ -302,7 +304,7 @@ fn add_row(
       }
     }
 
-    if not words.has(from) { words[from] = word }
+    if not first_words.has(from) { first_words[from] = word }
     add_keys(edit successors[from], new_found)
   }
 }
@@ -314,13 +316,13 @@ fn add_keys(edit codes: Set<Int>, found: Map<Int, Word>) {
 }
 
 // For each old code, returns the nearest that has rows, out of itself and the branches above it.
-fn nearest_with_rows(old_edition: Edition, words: Map<Int, Word>) -> List<Int?> {
+fn nearest_with_rows(old_edition: Edition, first_words: Map<Int, Word>) -> List<Int?> {
   claim result.size == old_edition.size()
   claim every at, found in result {
     (found is none
-        or (found is some(above) and covers(old_edition, above, at) and words.has(above)))
+        or (found is some(above) and covers(old_edition, above, at) and first_words.has(above)))
       and every other in 0..at + 1 {
-        if covers(old_edition, other, at) and words.has(other) {
+        if covers(old_edition, other, at) and first_words.has(other) {
           found is some(above) and other <= above
         }
       }
@@ -330,7 +332,7 @@ fn nearest_with_rows(old_edition: Edition, words: Map<Int, Word>) -> List<Int?> 
 
   // A nearer code comes later in the edition, so it overwrites a farther one.
   for above in 0..old_edition.size() {
-    if not words.has(above) { continue }
+    if not first_words.has(above) { continue }
     for at in above..old_edition.end(above) { nearest[at] = above }
   }
 
