@@ -23,25 +23,11 @@ pub fn compact(edition: Edition, is_approved: [Bool]) -> List<Clause> {
   }
 
   is_chosen = choose_branches(edition, is_approved)
-  var found = List<Clause>(), at = 0
-  while at < edition.size() {
-    invariant every leaf in 0..edition.size() {
-      if edition.is_leaf(leaf) {
-        found.any(clause => clause.has(leaf)) == (leaf < at and is_approved[leaf])
-      }
-    }
+  named = outermost(edition, Span { start: 0, end: edition.size() }, at => {
+    if edition.is_leaf(at) { is_approved[at] } else { is_chosen[at] }
+  })
 
-    is_named = if edition.is_leaf(at) { is_approved[at] } else { is_chosen[at] }
-    if is_named {
-      span = branch_span(edition, at)
-      found.push(Clause { included: [span], excepted: exceptions(edition, is_approved, span) })
-      at = span.end
-    } else {
-      at += 1
-    }
-  }
-
-  found
+  named.map(span => Clause { included: [span], excepted: exceptions(edition, is_approved, span) })
 }
 
 // Returns the largest branches inside the span that have no approved leaf.
@@ -52,14 +38,30 @@ fn exceptions(edition: Edition, is_approved: [Bool], within: Span) -> List<Span>
     if edition.is_leaf(at) { result.any(span => span.has(at)) != is_approved[at] }
   }
 
+  outermost(
+    edition,
+    within,
+    at => not has_approved_leaf(edition, is_approved, branch_span(edition, at)),
+  )
+}
+
+// Returns each wanted node in the span, with all that's under it, unless one above it is wanted
+// too.
+pub fn outermost(edition: Edition, within: Span, is_wanted: pure fn(Int) -> Bool) -> List<Span> {
+  require 0 <= within.start and within.end <= edition.size()
+  claim are_branches(edition, result)
+  claim every span in result { within.has(span.start) and is_wanted(span.start) }
+  claim every at in within.start..within.end {
+    if is_wanted(at) { result.any(span => span.has(at)) }
+  }
+
   var found = List<Span>(), at = within.start
   while at < within.end {
-    span = branch_span(edition, at)
-    if has_approved_leaf(edition, is_approved, span) {
-      at += 1
+    if is_wanted(at) {
+      found.push(branch_span(edition, at))
+      at = edition.end(at)
     } else {
-      found.push(span)
-      at = span.end
+      at += 1
     }
   }
 
