@@ -46,6 +46,6 @@ fn decide_status(waiting: Int) -> Status {
 }
 
 fn result_status(outcome: Conversion) -> Status {
-  if outcome.compact_list is none { return Status { text: "Held back" } }
+  if outcome.plain_list is none { return Status { text: "Held back" } }
   Status { text: "{outcome.count(:approved).with_noun("code", "codes")} approved" }
 }

@@ -7,7 +7,7 @@ import ./typed
 fn approved(table: Str, list: Str, new_tree: Str = this_year) -> Text {
   walk = crosswalk(last_year, new_tree, table)
   outcome = converted(walk, list)
-  expect outcome.compact_list is not none
+  expect outcome.plain_list is not none
   leaves = walk.new_edition.leaves().filter(at => outcome.verdicts[at] == :approved)
   leaves.map(at => "{walk.new_edition.code(at)}").join(" ")
 }
@@ -27,7 +27,7 @@ fn problems(table: Str, new_tree: Str = this_year) -> List<Text> {
 
 test "an excluded code that carries on without a row makes a blend" {
   walk = crosswalk(last_year, this_year, "A1 -> A2")
-  expect converted(walk, "A1").compact_list is none
+  expect converted(walk, "A1").plain_list is none
   expect findings("A1 -> A2", "A1") == ["A1: Waiting for a decision", "A2: Waiting for a decision"]
 
   made = helpers.decision(walk, "A1", "A2", :include)

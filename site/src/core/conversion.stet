@@ -28,8 +28,9 @@ pub type Conversion {
   pub readonly is_listed: List<Bool>,
   pub readonly successors: List<List<Int>>,
   pub readonly changes: List<Change>,
-  // There's no list while a decision is waiting.
-  pub readonly compact_list: List<Clause>?,
+  // The compact list as it's shown without stars. With them, list_text.stet shows one from
+  // stars.stet instead. There's neither while a decision is waiting.
+  pub readonly plain_list: List<Clause>?,
   // The decisions that have lapsed, where the list now goes against them without asking again.
   pub readonly overturned: List<Decision>,
 }
@@ -88,7 +89,7 @@ pub fn convert(crosswalk: Crosswalk, is_listed: [Bool], made: [Decision]) -> Con
   }
 
   // The compact list expands to exactly the approved codes.
-  claim if result.compact_list is some(list) {
+  claim if result.plain_list is some(list) {
     every at in 0..new_edition.size() {
       if new_edition.is_leaf(at) {
         list.any(clause => clause.has(at)) == (result.verdicts[at] == :approved)
@@ -103,7 +104,7 @@ pub fn convert(crosswalk: Crosswalk, is_listed: [Bool], made: [Decision]) -> Con
   }
 
   // The list is made of whole branches, so each part of it can be written as one code.
-  claim if result.compact_list is some(list) {
+  claim if result.plain_list is some(list) {
     every clause in list {
       compact.are_branches(new_edition, clause.included)
         and compact.are_branches(new_edition, clause.excepted)
@@ -118,7 +119,7 @@ pub fn convert(crosswalk: Crosswalk, is_listed: [Bool], made: [Decision]) -> Con
         and not result.decisions.has(at))
   }
 
-  claim (result.compact_list is none) == result.verdicts.has(:waiting)
+  claim (result.plain_list is none) == result.verdicts.has(:waiting)
 
   // Each decision that counts is the author's, and answered the question as it stands now.
   claim every at, decision in result.decisions {
@@ -199,7 +200,7 @@ pub fn convert(crosswalk: Crosswalk, is_listed: [Bool], made: [Decision]) -> Con
   }
 
   // Wherever the finished list treats a patient differently from the old one, the changes say so.
-  claim if result.compact_list is some(list) {
+  claim if result.plain_list is some(list) {
     every link in links {
       is_caught = list.any(clause => clause.has(link.to))
       if is_caught != is_listed[link.from] {
@@ -241,7 +242,7 @@ pub fn convert(crosswalk: Crosswalk, is_listed: [Bool], made: [Decision]) -> Con
   }
 
   // No patient of a code that's called kept is missed by the list that the author takes away.
-  claim if result.compact_list is some(list) {
+  claim if result.plain_list is some(list) {
     every link in links {
       if result.changes.has(Change { from: link.from, effect: :kept }) {
         new_edition.is_leaf(link.to) and list.any(clause => clause.has(link.to))
@@ -254,7 +255,7 @@ pub fn convert(crosswalk: Crosswalk, is_listed: [Bool], made: [Decision]) -> Con
   counted = decisions.in_force(crosswalk, sources, made)
   verdicts =
     List.filled_by(sources.size, at => verdict(sources[at].origin(), counted.get(at)?.choice))
-  compact_list = if verdicts.has(:waiting) {
+  plain_list = if verdicts.has(:waiting) {
     none
   } else {
     compact.compact(crosswalk.new_edition, verdicts.map(each => each == :approved))
@@ -269,7 +270,7 @@ pub fn convert(crosswalk: Crosswalk, is_listed: [Bool], made: [Decision]) -> Con
     is_listed,
     successors,
     changes: changes.find(crosswalk.old_edition, is_listed, successors, verdicts),
-    compact_list,
+    plain_list,
     overturned,
   }
 }

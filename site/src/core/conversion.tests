@@ -11,15 +11,15 @@ test "splits and mergers within the list are approved, and a blend holds the lis
   outcome = converted(walk, "K")
   expect codes(walk, outcome, :approved) == "N1 N2 N3 N4"
   expect codes(walk, outcome, :waiting) == "N5"
-  expect outcome.compact_list is none
+  expect outcome.plain_list is none
 }
 
 test "either decision about a blend releases the list" {
   walk = crosswalk()
   included = converted(walk, "K", [decision(walk, "K", "N5", :include)])
-  expect codes(walk, included, :approved) == "N1 N2 N3 N4 N5" and included.compact_list is not none
+  expect codes(walk, included, :approved) == "N1 N2 N3 N4 N5" and included.plain_list is not none
   left_out = converted(walk, "K", [decision(walk, "K", "N5", :leave_out)])
-  expect codes(walk, left_out, :approved) == "N1 N2 N3 N4" and left_out.compact_list is not none
+  expect codes(walk, left_out, :approved) == "N1 N2 N3 N4" and left_out.plain_list is not none
 }
 
 test "an author can drop half of a split and add a newcomer, but not an unrelated code" {
@@ -47,17 +47,17 @@ test "a decision outlasts codes that are added above it, and a lapsed one beside
 
 test "a blend has to be decided again once it means something else" {
   made = [decision(crosswalk(), "K", "N5", :include)]
-  expect converted(crosswalk(), "L1", made).compact_list is none
+  expect converted(crosswalk(), "L1", made).plain_list is none
 
   more_links = crosswalk(table: "{helpers.link_table}\nL2 N5")
-  expect converted(more_links, "K", made).compact_list is none
+  expect converted(more_links, "K", made).plain_list is none
 
   relabeled = crosswalk(new_text: helpers.new_tree.replace("Any fever", "Any illness"))
-  expect converted(relabeled, "K", made).compact_list is none
+  expect converted(relabeled, "K", made).plain_list is none
 
   for label in ["True fever", "False fever"] {
     walk = crosswalk(old_text: helpers.old_tree.replace(label, "Odd fever"))
-    expect converted(walk, "K", made).compact_list is none
+    expect converted(walk, "K", made).plain_list is none
   }
 }
 
@@ -71,11 +71,11 @@ test "a heading's name doesn't hide a blend from a wildcard" {
   walk = crosswalk(helpers.old_blood_tree, helpers.new_blood_tree, helpers.blood_links)
   for list in ["D10*", "D10%", "D1* except D10%"] {
     outcome = converted(walk, list)
-    expect codes(walk, outcome, :waiting) == "5A0" and outcome.compact_list is none
+    expect codes(walk, outcome, :waiting) == "5A0" and outcome.plain_list is none
   }
 
   left_out = converted(walk, "D10*", [decision(walk, "D10*", "5A0", :leave_out)])
-  expect codes(walk, left_out, :approved) == "5A1" and left_out.compact_list is not none
+  expect codes(walk, left_out, :approved) == "5A1" and left_out.plain_list is not none
   expect codes(walk, converted(walk, "D20*"), :approved) == "5A4"
 }
 

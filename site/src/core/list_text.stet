@@ -1,5 +1,5 @@
 // Writes the compact list in the same shorthand that authors paste.
-import ./clauses { Clause, Span }
+import ./clauses { Clause }
 import ./conversion { Conversion }
 import ./decisions { Decision }
 import ./edition { Edition }
@@ -17,21 +17,23 @@ pub fn write(
   outcome: Conversion,
   has_stars: Bool = false,
 ) -> Text? {
-  claim (result is none) == (outcome.compact_list is none)
+  claim (result is none) == (outcome.plain_list is none)
 
   // This holds because every call checks it.
   claim if result is some(written) {
     reads_back(crosswalk.new_edition, written, outcome, has_stars)
   }
 
-  shortest = try outcome.compact_list
-  list = if has_stars {
-    stars.clauses_for(crosswalk.new_edition, outcome.verdicts.map(each => each == :approved))
+  edition = crosswalk.new_edition
+  plain_list = try outcome.plain_list
+  code_lines = if has_stars {
+    starred_list = stars.clauses_for(edition, outcome.verdicts.map(each => each == :approved))
+    clause_lines(edition, starred_list, at => stars.term(edition, at))
   } else {
-    shortest
+    clause_lines(edition, plain_list, at => edition.code(at))
   }
 
-  var lines = [comment(name)] + clause_lines(crosswalk.new_edition, list, has_stars)
+  var lines = [comment(name)] + code_lines
   for change in outcome.changes {
     if change.effect == :no_successor {
       lines.push(
@@ -45,7 +47,7 @@ pub fn write(
   for decision in outcome.overturned { lines.push(comment(lapse_notice(decision))) }
 
   text = lines.join("\n")
-  if not reads_back(crosswalk.new_edition, text, outcome, has_stars) {
+  if not reads_back(edition, text, outcome, has_stars) {
     panic("the compact list doesn't read back as the approved codes")
   }
 
@@ -75,27 +77,19 @@ fn reads_back(edition: Edition, text: Str, outcome: Conversion, has_stars: Bool 
 
 const widest_aligned = 32
 
-fn clause_lines(edition: Edition, list: [Clause], has_stars: Bool) -> List<Text> {
-  texts = list.map(clause => clause_text(edition, clause, has_stars))
+// `term` writes the code at a position.
+fn clause_lines(edition: Edition, list: [Clause], term: fn(Int) -> Text) -> List<Text> {
+  texts = list.map(clause => {
+    included = clause.included.map(span => term(span.start)).join(", ")
+    if clause.excepted.is_empty() { return included }
+    "{included} except {clause.excepted.map(span => term(span.start)).join(", ")}"
+  })
+
   width = texts.map(text => text.size).filter(size => size <= widest_aligned).max() else 0
   List.filled_by(list.size, index => {
     label = edition.nodes[list[index].included[0].start].label
     if label.is_empty() { texts[index] } else { "{texts[index].pad_end(width)}  {comment(label)}" }
   })
-}
-
-fn clause_text(edition: Edition, clause: Clause, has_stars: Bool) -> Text {
-  included = terms(edition, clause.included, has_stars)
-  if clause.excepted.is_empty() { return included }
-  "{included} except {terms(edition, clause.excepted, has_stars)}"
-}
-
-fn terms(edition: Edition, branches: [Span], has_stars: Bool) -> Text {
-  branches.map(branch => term(edition, branch.start, has_stars)).join(", ")
-}
-
-fn term(edition: Edition, at: Int, has_stars: Bool) -> Text {
-  if has_stars and not edition.is_leaf(at) { "{edition.code(at)}*" } else { edition.code(at) }
 }
 
 fn comment(text: Str) -> Text { "# {source.lines(text).join(" ")}" }

@@ -15,6 +15,10 @@ spec fn is_caught(edition: Edition, terms: [Span], leaf: Int) -> Bool {
   }
 }
 
+pub fn term(edition: Edition, at: Int) -> Text {
+  if edition.is_leaf(at) { edition.code(at) } else { "{edition.code(at)}*" }
+}
+
 pub fn clauses_for(edition: Edition, is_approved: [Bool]) -> List<Clause> {
   require is_approved.size == edition.size()
   claim every clause in result {

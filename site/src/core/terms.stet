@@ -134,7 +134,8 @@ fn matches(edition: Edition, term: Str, pattern: Str) -> List<Span> fails BadTer
   spans
 }
 
-// Returns what comes before the pattern's final star, if that stands for just itself.
+// Returns what comes before the pattern's final star, if that stands for just itself. No code has a
+// backslash, but glob reads one as an escape, so D\10* takes in what D10* does.
 fn plain_stem(pattern: Str) -> Str? {
   claim if result is some(stem) {
     every code: Text { fits(pattern, code) == code.starts_with(stem) }
