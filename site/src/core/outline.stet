@@ -1,5 +1,8 @@
 // Reads a pasted code tree. Each line has a code and then its label. Indentation says what's under
 // what, and if nothing is indented, a code goes under the longest other code that begins it.
+//
+// A title is a top line such as "Code,Label", which is skipped. A heading is a branch that's named
+// by a range, such as D10-D14.
 import ./edition { Edition, Row }
 import ./labels
 import ./source { Problem, Word }
@@ -29,9 +32,10 @@ pub fn read(text: Str) -> Outline {
   }
 
   var problems = List<Problem>()
-  (heading_indent, entries) = usable_entries(text, edit problems)
-  is_flat = entries.all(entry => entry.indent == entries[0].indent)
-    and not (heading_indent is some(top) and entries.any(entry => entry.indent > top))
+  var lines = read_entries(text, edit problems)
+  title = remove_title(edit lines)
+  entries = usable_entries(lines, edit problems)
+  is_flat = is_level(entries, title)
   rows = if is_flat { nest_by_prefix(entries) } else { nest_by_indent(entries, edit problems) }
   edition = Edition(rows)
   problems.append(stray_headings(edition, entries, is_flat))
@@ -41,40 +45,24 @@ pub fn read(text: Str) -> Outline {
   Outline { edition, problems }
 }
 
-// A heading that begins with "Code" is skipped, so this returns its indent as well as the entries.
-fn usable_entries(text: Str, edit problems: List<Problem>) -> (Int?, List<Entry>) {
-  claim result.1.all_distinct(entry => entry.word.text)
-
-  var entries = List<Entry>(), first_lines = Map<Text, Int>(), heading_indent: Int? = none
+fn read_entries(text: Str, edit problems: List<Problem>) -> List<Entry> {
+  var entries = List<Entry>()
   for index, line in source.pasted_lines(text) {
-    invariant every entry in entries { first_lines.has(entry.word.text) }
-
     entry = read_entry(line, index + 1) else continue
-    word = entry.word
 
     // The rest of such a label would be read as a code.
     if labels.runs_on(line) {
       advice = "Keep each label on one line."
-      problems.push(word.error("{word.text}’s label has an open quotation mark. {advice}"))
+      problems.push(
+        entry.word.error("{entry.word.text}’s label has an open quotation mark. {advice}")
+      )
     }
 
-    is_heading = entries.is_empty() and word.text.lower_ascii() == "code"
-    if is_heading {
-      heading_indent = heading_indent else entry.indent
-    } else if not is_code(word.text) {
-      problems.push(word.error("“{word.text}” can’t be a code. {code_advice}"))
-    } else if first_lines.get(word.text) is some(first) {
-      problems.push(word.error("{word.text} is already on line {first}."))
-    } else {
-      first_lines[word.text] = word.line
-      entries.push(entry)
-    }
+    entries.push(entry)
   }
 
-  (heading_indent, entries)
+  entries
 }
-
-const code_advice = "Use letters, digits, dots and hyphens, and not the words except, to or none."
 
 fn read_entry(pasted: Str, line_number: Size) -> Entry? {
   line = source.with_plain_spaces(pasted)
@@ -85,6 +73,49 @@ fn read_entry(pasted: Str, line_number: Size) -> Entry? {
     indent: source.width(pasted[..word.start]),
   }
 }
+
+// Removes every title above the first code, and returns the first of them. Further down, "Code" is
+// a code like any other.
+fn remove_title(edit entries: List<Entry>) -> Entry? {
+  first_code = entries.find_where(entry => is_code(entry.word.text) and not is_title(entry))
+  top = entries[..first_code else entries.size]
+  title = copy try top.first_where(is_title)
+  last_top_line = top[top.size - 1].word.line
+  entries.retain(entry => entry.word.line > last_top_line or not is_title(entry))
+  title
+}
+
+fn is_title(entry: Entry) -> Bool { entry.word.text.lower_ascii() == "code" }
+
+// Whether the codes all line up, and aren't indented under the title.
+fn is_level(entries: [Entry], title: Entry?) -> Bool {
+  first = entries.first() else return true
+  if title is some(top) and first.indent > top.indent { return false }
+  entries.all(entry => entry.indent == first.indent)
+}
+
+fn usable_entries(take entries: List<Entry>, edit problems: List<Problem>) -> List<Entry> {
+  claim result.all_distinct(entry => entry.word.text)
+
+  var usable = List<Entry>(), first_lines = Map<Text, Int>()
+  for entry in take entries {
+    invariant every kept in usable { first_lines.has(kept.word.text) }
+
+    word = entry.word
+    if not is_code(word.text) {
+      problems.push(word.error("“{word.text}” can’t be a code. {code_advice}"))
+    } else if first_lines.get(word.text) is some(first) {
+      problems.push(word.error("{word.text} is already on line {first}."))
+    } else {
+      first_lines[word.text] = word.line
+      usable.push(entry)
+    }
+  }
+
+  usable
+}
+
+const code_advice = "Use letters, digits, dots and hyphens, and not the words except, to or none."
 
 fn is_code(text: Str) -> Bool {
   text.skip(0, code_characters) == text.size

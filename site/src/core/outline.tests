@@ -28,7 +28,7 @@ test "a flat list is nested by its prefixes, in any order" {
   expect shape("  K10\n  K1") == ["K1", "K10<K1"]
 }
 
-test "rows from a spreadsheet are read, without their heading" {
+test "rows from a spreadsheet are read, without their title" {
   nodes = read("Code,Label\n\"K1\",\"Fever, type #2\"\nK2\tChill\nK3").edition.nodes
   expect nodes.map(node => "{node.code}={node.label}") == ["K1=Fever, type #2", "K2=Chill", "K3="]
 }
@@ -230,12 +230,12 @@ test "codes that are indented under one top line keep their order, and stay leav
   expect problems(tree) == [] and helpers.listed_codes(tree, "K") == "K1 K2 K10"
 }
 
-test "codes that are indented under a heading that begins with Code stay leaves too" {
+test "codes that are indented under a title that begins with Code stay leaves too" {
   text = each("Code Label\n  K1 Ague\n  K2 Fever\n  K10 Rash", "code,label\n,K1\n,K2\n,K10")
   expect problems(text) == [] and shape(text) == ["K1", "K2", "K10"]
 }
 
-test "codes that aren't indented further than such a heading are nested by spelling" {
+test "codes that aren't indented further than such a title are nested by spelling" {
   text = each("Code\nK1\nK2\nK10", "  Code\n  K1\n  K2\n  K10", "  Code\nK1\nK2\nK10")
   expect problems(text) == [] and shape(text) == ["K1", "K10<K1", "K2"]
 }
@@ -256,15 +256,15 @@ test "the advice for a bare heading goes by whether the codes are indented under
   expect problems(tree.replace("  ", "")) == ["{doubt} Either indent the tree or remove the line."]
 }
 
-const headings: List<Text> = ["Code", "code\tlabel", `"CODE","Label"`, "# Last year\n\nCode Label"]
+const titles: List<Text> = ["Code", "code\tlabel", `"CODE","Label"`, "# Last year\n\nCode Label"]
 
-test "a skipped heading changes nothing, unless it's a top line that codes are indented under" (
+test "a skipped title changes nothing, unless it's a top line that codes are indented under" (
   draw: TreeDraw,
-  heading: u8,
+  title: u8,
   step: u8,
 ) {
   lines = model.grow("A", draw).text.lines().map(line => "{line}")
-  (top, margin) = (model.pick(headings, heading), model.pick(steps, step))
+  (top, margin) = (model.pick(titles, title), model.pick(steps, step))
   indented = lines.map(line => margin + line).join("\n")
   expect shape("{top}\n{lines.join("\n")}") == shape(lines.join("\n"))
   expect shape("{margin}Code\n{indented}") == shape(lines.join("\n"))
