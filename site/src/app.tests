@@ -2,10 +2,58 @@ import test_tabs { css, open_tab }
 import ./core/helpers as samples
 import ./stages { Stage }
 import ./views/helpers {
-  all_problems, finish_example, open_stage, paste_over, problems_in, start_over, status, statuses,
+  all_problems, compact_list, finish_example, open_stage, paste_over, problems_in, stars_box,
+  start_over, status, statuses,
 }
 
 with test_tabs
+
+test "README.md's example runs as shown" {
+  old_tree = """
+    A Fevers
+      A1 Marsh ague
+      A2 Lantern fever
+      A3 Suspected lantern fever
+      A4 Mill fever
+    """
+
+  new_tree = """
+    N Fevers
+      N1 Three-day ague
+      N2 Four-day ague
+      N3 Lantern fever, proven or suspected
+      N4 Tonic fever
+    """
+
+  tab = open_tab("/")
+  start_over(tab, "With a blank page")
+  tab.type("Rule’s name", "Fever alert")
+  paste_over(tab, "Code list", "A except A3")
+  paste_over(tab, "Old edition", old_tree)
+  paste_over(tab, "New edition", new_tree)
+  paste_over(tab, "Link table", "A1 -> N1, N2\nA2, A3 -> N3\nA4 -> none")
+  tab.click("Next: Expand")
+  expect tab.texts(css(".chip:not(.struck)")) == ["A1", "A2", "A4"]
+
+  for button in ["Next: Translate", "Next: Decide", "Include N3", "Next: Result", "Copy list"] {
+    tab.click(button)
+  }
+
+  expect tab.copied() == """
+    # Fever alert
+    N except N4  # Fevers
+    # No successor, so not covered: A4 Mill fever
+    """
+  expect tab.texts(css("td.code")) == ["A4", "A3", "A1", "A2"]
+  expect tab.texts(css(".effect"))
+    == ["No successor", "Now caught too", "Carried over", "Carried over"]
+
+  tab.click(stars_box)
+  expect compact_list(tab) == ["N* except N4"]
+  open_stage(tab, :decide)
+  tab.click("Leave out N3")
+  expect compact_list(tab) == ["N1", "N2"]
+}
 
 test "an author converts a list of their own, from a blank page" {
   tab = open_tab("/")
